@@ -1,0 +1,17 @@
+import keys { KeyChecks }
+import server/scenarios { anonymous }
+import ./scenes { admin, hire, with_server }
+
+with scenarios, Keys, KeyChecks = scenes.test_keys()
+
+test "only the admin hands out tokens, and a new token ends the last one" {
+  with_server(() => {
+    tom = hire("tom", "toolroom")
+    expect tom.put("/wheels/40", `{"copies":1}`).status() == 200
+    expect anonymous().put("/wheels/40", `{"copies":1}`).status() == 401
+    expect tom.post("/accounts", `{"name":"eve","role":"admin"}`).status() == 403
+    expect tom.post("/accounts/2/token", "").status() == 403
+    expect admin().post("/accounts/2/token", "").status() == 201
+    expect tom.put("/wheels/40", `{"copies":1}`).status() == 401
+  })
+}

@@ -1,0 +1,19 @@
+// The rules of NOTES.md, in the terms that the claims use. None of this runs, and it calls none of
+// the code that it judges, so that one slip can't change both.
+import ./trains { Clearance, Constant, Train }
+
+// a/b × c/d equals the constant over the tooth count, with both sides multiplied out.
+pub spec fn is_exact(train: Train, constant: Constant, teeth: Int) -> Bool {
+  (train.a * train.c) * (constant.denominator * teeth) == (train.b * train.d) * constant.numerator
+}
+
+pub spec fn has_room(train: Train, room: Clearance) -> Bool {
+  room.min_wheel <= train.a <= room.max_wheel
+    and room.min_wheel <= train.b <= room.max_wheel
+    and room.min_wheel <= train.c <= room.max_wheel
+    and room.min_wheel <= train.d <= room.max_wheel
+    and room.min_first_pair <= train.a + train.b <= room.max_first_pair
+    and room.min_second_pair <= train.c + train.d <= room.max_second_pair
+    and train.a + train.b >= train.c + room.shaft_margin
+    and train.c + train.d >= train.b + room.shaft_margin
+}

@@ -1,0 +1,56 @@
+// A train of four change gears, and what a machine asks of one.
+import json { Json }
+import sql { Row }
+import ./rules
+
+pub const max_wheel = 300
+
+// A wheel is known by its number of teeth.
+pub type Wheel = Int where 1 <= it <= max_wheel
+
+// a drives b, which turns c on the same stud, and c drives d. So the ratio is a/b × c/d.
+pub data Train is Json, Row { a: Wheel, b: Wheel, c: Wheel, d: Wheel }
+
+// How many teeth a customer's gear has.
+pub type ToothCount = Int where 1 <= it <= 10_000
+
+pub type Term = Int where 1 <= it <= 1_000_000
+
+// A machine's ratio constant. Most are whole numbers.
+pub data Constant is Json, Row { numerator: Term, denominator: Term = 1 }
+
+type PairTeeth = Int where 2 <= it <= 2 * max_wheel
+type Margin = Int where 0 <= it <= max_wheel
+
+// The room for a machine's wheels. They all have one tooth size, so it's measured in teeth.
+pub data Clearance is Json, Row {
+  min_wheel: Wheel,
+  max_wheel: Wheel,
+
+  // The teeth of a meshing pair add up to the distance between its two shafts.
+  min_first_pair: PairTeeth,
+  max_first_pair: PairTeeth,
+  min_second_pair: PairTeeth,
+  max_second_pair: PairTeeth,
+
+  // What keeps c clear of a's shaft, and b clear of d's.
+  shaft_margin: Margin,
+}
+
+pub fn Train.cuts(self, teeth: ToothCount, constant: Constant) -> Bool {
+  claim result == rules.is_exact(self, constant, teeth)
+
+  @a * @c * constant.denominator * teeth == @b * @d * constant.numerator
+}
+
+pub fn Train.fits(self, room: Clearance) -> Bool {
+  claim result == rules.has_room(self, room)
+
+  (first_pair, second_pair) = (@a + @b, @c + @d)
+  min(min(@a, @b), min(@c, @d)) >= room.min_wheel
+    and max(max(@a, @b), max(@c, @d)) <= room.max_wheel
+    and room.min_first_pair <= first_pair <= room.max_first_pair
+    and room.min_second_pair <= second_pair <= room.max_second_pair
+    and first_pair - @c >= room.shaft_margin
+    and second_pair - @b >= room.shaft_margin
+}

@@ -17,3 +17,17 @@ pub spec fn has_room(train: Train, room: Clearance) -> Bool {
     and train.a + train.b >= train.c + room.shaft_margin
     and train.c + train.d >= train.b + room.shaft_margin
 }
+
+// The two trains have the same drivers and the same driven wheels, though perhaps in other places.
+pub spec fn is_rearranged(one: Train, other: Train) -> Bool {
+  ((one.a, one.c) == (other.a, other.c) or (one.a, one.c) == (other.c, other.a))
+    and ((one.b, one.d) == (other.b, other.d) or (one.b, one.d) == (other.d, other.b))
+}
+
+pub spec fn works(train: Train, teeth: Int, constant: Constant, room: Clearance) -> Bool {
+  is_exact(train, constant, teeth) and has_room(train, room)
+}
+
+pub spec fn is_listed(train: Train, list: [Train]) -> Bool {
+  any listed in list { is_rearranged(listed, train) }
+}

@@ -1,6 +1,7 @@
 // The rules of NOTES.md, in the terms that the claims use. None of this runs, and it calls none of
 // the code that it judges, so that one slip can't change both.
-import ./trains { Clearance, Constant, Train }
+import ./shelf { Copies, Shelf }
+import ./trains { Clearance, Constant, Train, Wheel }
 
 // a/b × c/d equals the constant over the tooth count, with both sides multiplied out.
 pub spec fn is_exact(train: Train, constant: Constant, teeth: Int) -> Bool {
@@ -30,4 +31,33 @@ pub spec fn works(train: Train, teeth: Int, constant: Constant, room: Clearance)
 
 pub spec fn is_listed(train: Train, list: [Train]) -> Bool {
   any listed in list { is_rearranged(listed, train) }
+}
+
+pub spec fn copies_used(wheel: Int, train: Train) -> Int {
+  (if train.a == wheel { 1 } else { 0 })
+    + (if train.b == wheel { 1 } else { 0 })
+    + (if train.c == wheel { 1 } else { 0 })
+    + (if train.d == wheel { 1 } else { 0 })
+}
+
+pub spec fn free_copies(wheel: Wheel, owned: Map<Wheel, Copies>, mounted: [Train]) -> Int {
+  (owned.get(wheel) else 0) - mounted.sum(train => copies_used(wheel, train))
+}
+
+// How many more copies of the wheel the train uses than are free.
+pub spec fn excess(wheel: Wheel, train: Train, shelf: Shelf) -> Int {
+  copies_used(wheel, train) - free_copies(wheel, shelf.owned, shelf.mounted)
+}
+
+pub spec fn is_on_shelf(train: Train, shelf: Shelf) -> Bool {
+  every wheel in [train.a, train.b, train.c, train.d] { excess(wheel, train, shelf) <= 0 }
+}
+
+// The train isn't on the shelf, and would be with one more copy of `missing`.
+pub spec fn lacks_only(missing: Wheel, train: Train, shelf: Shelf) -> Bool {
+  copies_used(missing, train) > 0
+    and excess(missing, train, shelf) == 1
+    and every wheel in [train.a, train.b, train.c, train.d] {
+      wheel == missing or excess(wheel, train, shelf) <= 0
+    }
 }

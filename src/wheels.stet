@@ -6,13 +6,12 @@ import server/http
 import server/row
 import server/verbs { Verbs }
 import ./access { Toolroom }
+import ./shelf { Copies }
 import ./trains { Wheel }
 
 pub fn add_routes(edit router: http.Router<Text>) {
   router.change("PUT /wheels/:teeth", set_copies)
 }
-
-type Copies = Int where 1 <= it <= 1000
 
 data Count is Json { copies: Copies }
 data Stock is Json, Row { teeth: Wheel, copies: Copies }

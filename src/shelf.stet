@@ -1,0 +1,69 @@
+// Which wheels are free: those that the shop owns, less those that are on a machine.
+import ./rules
+import ./trains { Train, Wheel, max_wheel }
+
+pub type Copies = Int where 1 <= it <= 1000
+
+pub type Shelf {
+  pub readonly owned: Map<Wheel, Copies>,
+  pub readonly mounted: List<Train>,
+
+  // Counted once, since a search asks about many thousands of trains.
+  free_by_teeth: List<Size>,
+}
+  claim @free_by_teeth.size == max_wheel + 1
+  claim every wheel: Wheel {
+    @free_by_teeth[wheel] == rules.free_copies(wheel, @owned, @mounted)
+  }
+
+pub fn Shelf.new(take owned: Map<Wheel, Copies>, take mounted: List<Train>) -> Shelf {
+  claim identical(result.owned, old owned) and result.mounted == old mounted
+
+  free_by_teeth = List.filled_by(max_wheel + 1, teeth => {
+    Size.of((owned.get(teeth) else 0) - mounted.sum(train => copies_in(train, teeth)))
+      else panic("the database refuses to have more copies mounted than are owned")
+  })
+
+  Shelf { owned, mounted, free_by_teeth }
+}
+
+fn copies_in(train: Train, teeth: Int) -> Int {
+  Int(train.a == teeth) + Int(train.b == teeth) + Int(train.c == teeth) + Int(train.d == teeth)
+}
+
+pub fn Shelf.free(self, wheel: Wheel) -> Size { @free_by_teeth[wheel] }
+
+pub fn Shelf.in_use(self, wheel: Wheel) -> Int { (@owned.get(wheel) else 0) - @free(wheel) }
+
+// What a train needs beyond the free wheels.
+pub type Shortage = nothing | one(Wheel) | several
+
+pub fn Shelf.shortage(self, train: Train) -> Shortage {
+  claim (result is :nothing) == rules.is_on_shelf(train, self)
+  claim every wheel: Wheel {
+    (result == :one(wheel)) == rules.lacks_only(wheel, train, self)
+  }
+
+  // Mounting a train that lacks nothing takes no wheel from another machine.
+  claim every wheel: Wheel {
+    if result is :nothing {
+      rules.copies_used(wheel, train) + @mounted.sum(other => rules.copies_used(wheel, other))
+        <= (@owned.get(wheel) else 0)
+    }
+  }
+
+  // Each place on the machine takes a copy, after the places before it have taken theirs.
+  Train { a, b, c, d } = train
+  lacks_a = @free(a) < 1
+  lacks_b = @free(b) < 1 + Int(b == a)
+  lacks_c = @free(c) < 1 + Int(c == a) + Int(c == b)
+  lacks_d = @free(d) < 1 + Int(d == a) + Int(d == b) + Int(d == c)
+  match (lacks_a, lacks_b, lacks_c, lacks_d) {
+    (false, false, false, false) => :nothing
+    (true, false, false, false) => :one(a)
+    (false, true, false, false) => :one(b)
+    (false, false, true, false) => :one(c)
+    (false, false, false, true) => :one(d)
+    else => :several
+  }
+}

@@ -6,6 +6,7 @@ import keys
 import sql { Row }
 import server/auth
 import server/http { SignedIn, Staff }
+import server/row_ids
 import server/tables
 import server/verbs
 
@@ -56,3 +57,15 @@ pub type Wheels {}
 Wheels is tables.Shared { name = "wheel" }
 
 pub fn wheels_for_toolroom(_: Toolroom) -> sql.Writable<Wheels, sql.Everyone> { Wheels.rows() }
+
+pub type Cutters {}
+Cutters is tables.Shared { name = "cutter" }
+
+pub Cutters is row_ids.Table {
+  Key = Int
+  fn column() -> row_ids.Column { Cutters.whole().ids_in("id") }
+}
+
+pub fn cutters() -> sql.Rows<Cutters> { Cutters.rows().read_only() }
+
+pub fn cutters_for_toolroom(_: Toolroom) -> sql.Writable<Cutters, sql.Everyone> { Cutters.rows() }

@@ -31,5 +31,16 @@ pub Migrations is db.Schema {
           copies integer not null check (copies > 0))
         """,
     ),
+    db.step(
+      "create_cutter",
+      """
+        create table cutter (
+          id bigserial primary key,
+          name text not null unique,
+          module_mm numeric(7, 4) not null check (module_mm > 0),
+          angle_degrees numeric(6, 4) not null check (angle_degrees > 0));
+        create index cutter_by_tooth on cutter (module_mm, angle_degrees)
+        """,
+    ),
   ]
 }

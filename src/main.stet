@@ -11,11 +11,13 @@ import server/http
 import ./access { Role }
 import ./accounts
 import ./database
+import ./cutters
 import ./wheels
 
 fn add_routes(edit router: http.Router<Text>) {
   accounts.add_routes(edit router)
   wheels.add_routes(edit router)
+  cutters.add_routes(edit router)
   router.health("/healthz", () => true)
 }
 

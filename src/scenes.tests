@@ -2,7 +2,7 @@
 import json
 import keys { FakeKeys }
 import server/db { Schema }
-import server/scenarios { TestClient, as_user }
+import server/scenarios { Reply, TestClient, as_user }
 import server/test_db
 import ./database
 import ./main
@@ -27,4 +27,8 @@ pub fn hire(name: Str, role: Str) -> TestClient {
     .post("/accounts", json.object().put("name", name).put("role", role).finish())
     .int_at("id")
   with_token(name, admin().post("/accounts/{id}/token", "").text_at("token"))
+}
+
+pub fn add_cutter(client: TestClient, name: Str, size: Str = "2", angle: Str = "20") -> Reply {
+  client.post("/cutters", "\{\"name\":\"{name}\",\"module_mm\":{size},\"angle_degrees\":{angle}}")
 }

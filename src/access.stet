@@ -69,3 +69,17 @@ pub Cutters is row_ids.Table {
 pub fn cutters() -> sql.Rows<Cutters> { Cutters.rows().read_only() }
 
 pub fn cutters_for_toolroom(_: Toolroom) -> sql.Writable<Cutters, sql.Everyone> { Cutters.rows() }
+
+pub type Machines {}
+Machines is tables.Shared { name = "machine" }
+
+pub Machines is row_ids.Table {
+  Key = Int
+  fn column() -> row_ids.Column { Machines.whole().ids_in("id") }
+}
+
+pub fn machines() -> sql.Rows<Machines> { Machines.rows().read_only() }
+
+pub fn machines_for_toolroom(_: Toolroom) -> sql.Writable<Machines, sql.Everyone> {
+  Machines.rows()
+}

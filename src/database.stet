@@ -42,5 +42,24 @@ pub Migrations is db.Schema {
         create index cutter_by_tooth on cutter (module_mm, angle_degrees)
         """,
     ),
+    db.step(
+      "create_machine",
+      """
+        create table machine (
+          id bigserial primary key,
+          name text not null unique,
+          constant_numerator integer not null check (constant_numerator > 0),
+          constant_denominator integer not null check (constant_denominator > 0),
+          min_wheel integer not null,
+          max_wheel integer not null check (max_wheel >= min_wheel),
+          min_first_pair integer not null,
+          max_first_pair integer not null check (max_first_pair >= min_first_pair),
+          min_second_pair integer not null,
+          max_second_pair integer not null check (max_second_pair >= min_second_pair),
+          shaft_margin integer not null,
+          max_diameter_mm numeric(9, 4) not null,
+          max_module_mm numeric(7, 4) not null)
+        """,
+    ),
   ]
 }

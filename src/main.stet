@@ -12,12 +12,14 @@ import ./access { Role }
 import ./accounts
 import ./database
 import ./cutters
+import ./machines
 import ./wheels
 
 fn add_routes(edit router: http.Router<Text>) {
   accounts.add_routes(edit router)
   wheels.add_routes(edit router)
   cutters.add_routes(edit router)
+  machines.add_routes(edit router)
   router.health("/healthz", () => true)
 }
 

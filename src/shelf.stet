@@ -1,6 +1,6 @@
 // Which wheels are free: those that the shop owns, less those that are on a machine.
 import ./rules
-import ./trains { Train, Wheel, max_wheel }
+import ./trains { Train, Wheel, largest_wheel }
 
 pub type Copies = Int where 1 <= it <= 1000
 
@@ -11,7 +11,7 @@ pub type Shelf {
   // Counted once, since a search asks about many thousands of trains.
   free_by_teeth: List<Size>,
 }
-  claim @free_by_teeth.size == max_wheel + 1
+  claim @free_by_teeth.size == largest_wheel + 1
   claim every wheel: Wheel {
     @free_by_teeth[wheel] == rules.free_copies(wheel, @owned, @mounted)
   }
@@ -19,7 +19,7 @@ pub type Shelf {
 pub fn Shelf.new(take owned: Map<Wheel, Copies>, take mounted: List<Train>) -> Shelf {
   claim identical(result.owned, old owned) and result.mounted == old mounted
 
-  free_by_teeth = List.filled_by(max_wheel + 1, teeth => {
+  free_by_teeth = List.filled_by(largest_wheel + 1, teeth => {
     Size.of((owned.get(teeth) else 0) - mounted.sum(train => copies_in(train, teeth)))
       else panic("the database refuses to have more copies mounted than are owned")
   })

@@ -3,10 +3,10 @@ import json { Json }
 import sql { Row }
 import ./rules
 
-pub const max_wheel = 300
+pub const largest_wheel = 300
 
 // A wheel is known by its number of teeth.
-pub type Wheel = Int where 1 <= it <= max_wheel
+pub type Wheel = Int where 1 <= it <= largest_wheel
 
 // a drives b, which turns c on the same stud, and c drives d. So the ratio is a/b × c/d.
 pub data Train is Json, Row { a: Wheel, b: Wheel, c: Wheel, d: Wheel }
@@ -17,10 +17,15 @@ pub type ToothCount = Int where 1 <= it <= 10_000
 pub type Term = Int where 1 <= it <= 1_000_000
 
 // A machine's ratio constant. Most are whole numbers.
-pub data Constant is Json, Row { numerator: Term, denominator: Term = 1 }
+pub data Constant is Json { numerator: Term, denominator: Term = 1 }
 
-type PairTeeth = Int where 2 <= it <= 2 * max_wheel
-type Margin = Int where 0 <= it <= max_wheel
+pub Constant is Row {
+  numerator as "constant_numerator"
+  denominator as "constant_denominator"
+}
+
+type PairTeeth = Int where 2 <= it <= 2 * largest_wheel
+type Margin = Int where 0 <= it <= largest_wheel
 
 // The room for a machine's wheels. They all have one tooth size, so it's measured in teeth.
 pub data Clearance is Json, Row {
@@ -36,6 +41,9 @@ pub data Clearance is Json, Row {
   // What keeps c clear of a's shaft, and b clear of d's.
   shaft_margin: Margin,
 }
+  where min_wheel <= max_wheel
+      and min_first_pair <= max_first_pair
+      and min_second_pair <= max_second_pair, "has a minimum that's above its maximum"
 
 pub fn Train.cuts(self, teeth: ToothCount, constant: Constant) -> Bool {
   claim result == rules.is_exact(self, constant, teeth)

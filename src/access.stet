@@ -83,3 +83,15 @@ pub fn machines() -> sql.Rows<Machines> { Machines.rows().read_only() }
 pub fn machines_for_toolroom(_: Toolroom) -> sql.Writable<Machines, sql.Everyone> {
   Machines.rows()
 }
+
+pub type Orders {}
+Orders is tables.Shared { name = "gear_order" }
+
+pub Orders is row_ids.Table {
+  Key = Int
+  fn column() -> row_ids.Column { Orders.whole().ids_in("id") }
+}
+
+pub fn orders() -> sql.Rows<Orders> { Orders.rows().read_only() }
+
+pub fn orders_for_employee(_: Employee) -> sql.Writable<Orders, sql.Everyone> { Orders.rows() }

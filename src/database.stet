@@ -61,5 +61,17 @@ pub Migrations is db.Schema {
           max_module_mm numeric(7, 4) not null)
         """,
     ),
+    db.step(
+      "create_gear_order",
+      """
+        create table gear_order (
+          id bigserial primary key,
+          customer text,
+          teeth integer not null check (teeth > 0),
+          module_mm numeric(7, 4) not null check (module_mm > 0),
+          angle_degrees numeric(6, 4) not null check (angle_degrees > 0),
+          diameter_mm numeric(9, 4) not null check (diameter_mm > 0))
+        """,
+    ),
   ]
 }

@@ -13,6 +13,7 @@ import ./accounts
 import ./database
 import ./cutters
 import ./machines
+import ./orders
 import ./wheels
 
 fn add_routes(edit router: http.Router<Text>) {
@@ -20,6 +21,7 @@ fn add_routes(edit router: http.Router<Text>) {
   wheels.add_routes(edit router)
   cutters.add_routes(edit router)
   machines.add_routes(edit router)
+  orders.add_routes(edit router)
   router.health("/healthz", () => true)
 }
 

@@ -1,0 +1,37 @@
+import keys { KeyChecks }
+import server/scenarios
+import ./scenes { hire, with_server }
+
+with scenarios, Keys, KeyChecks = scenes.test_keys()
+
+const plain_order: Str = `{"teeth":37,"module_mm":2,"diameter_mm":78}`
+
+test "an estimator enters a tooth count, a tooth size and a diameter" {
+  with_server(() => {
+    eva = hire("eva", "estimator")
+    id = eva.post("/orders", plain_order).int_at("id")
+    expect eva.get("/orders/{id}").body
+      == `{"id":1,"teeth":37,"module_mm":2.0000,"angle_degrees":20.0000,"diameter_mm":78.0000}`
+    expect eva.delete("/orders/{id}").status() == 204
+    expect eva.get("/orders/{id}").status() == 404
+  })
+}
+
+test "an angle is kept, and a misspelled one isn't taken for 20 degrees" {
+  with_server(() => {
+    eva = hire("eva", "estimator")
+    with_angle = plain_order.replace("}", `,"angle_degrees":14.5}`)
+    expect eva.post("/orders", with_angle).json_at("angle_degrees") == "14.5000"
+    expect eva.post("/orders", with_angle.replace("angle_degrees", "angle")).status() == 400
+    expect eva.post("/orders", plain_order.replace("37", "0")).status() == 400
+  })
+}
+
+test "a retry doesn't enter an order twice, even if a reply is lost" {
+  with_server(() => {
+    eva = hire("eva", "estimator").with_header("idempotency-key", "k")
+    _ = simulate(only: [:lost_reply], () => eva.post("/orders", plain_order))
+    expect eva.post("/orders", plain_order).status() == 201
+    expect eva.get("/orders").int_at("items.size") == 1
+  })
+}

@@ -1,5 +1,8 @@
 // The rules of NOTES.md, in the terms that the claims use. None of this runs, and it calls none of
 // the code that it judges, so that one slip can't change both.
+import ./machines { Machine }
+import ./orders { Order }
+import ./planning { Setup, Shop }
 import ./shelf { Copies, Shelf }
 import ./trains { Clearance, Constant, Train, Wheel }
 
@@ -60,4 +63,21 @@ pub spec fn lacks_only(missing: Wheel, train: Train, shelf: Shelf) -> Bool {
     and every wheel in [train.a, train.b, train.c, train.d] {
       wheel == missing or excess(wheel, train, shelf) <= 0
     }
+}
+
+pub spec fn can_run(train: Train, order: Order, machine: Machine, shelf: Shelf) -> Bool {
+  works(train, order.teeth, machine.constant, machine.clearance) and is_on_shelf(train, shelf)
+}
+
+// All that an order asks of a setup, apart from having its wheels.
+pub spec fn is_right(setup: Setup, order: Order) -> Bool {
+  setup.cutter.module_mm == order.module_mm
+    and setup.cutter.angle_degrees == order.angle_degrees
+    and setup.machine.max_diameter_mm >= order.diameter_mm
+    and setup.machine.max_module_mm >= order.module_mm
+    and works(setup.train, order.teeth, setup.machine.constant, setup.machine.clearance)
+}
+
+pub spec fn suits(setup: Setup, order: Order, shop: Shop) -> Bool {
+  is_right(setup, order) and shop.cutters.has(setup.cutter) and shop.machines.has(setup.machine)
 }

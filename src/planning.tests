@@ -1,0 +1,74 @@
+import server/row_ids { Id }
+import ./access { Cutters, Machines, Orders }
+import ./fields { Angle, Diameter, Module }
+import ./shelf { Copies }
+import ./trains { Clearance, Constant, Term, ToothCount, Wheel }
+
+fn machine(id: Int, numerator: Term = 24, max_diameter_mm: Diameter = 400) -> Machine {
+  Machine {
+    id: Id<Machines>(id),
+    name: "Machine {id}",
+    constant: Constant { numerator },
+    clearance: Clearance {
+      min_wheel: 20,
+      max_wheel: 127,
+      min_first_pair: 50,
+      max_first_pair: 180,
+      min_second_pair: 60,
+      max_second_pair: 200,
+      shaft_margin: 15,
+    },
+    max_diameter_mm,
+    max_module_mm: 5,
+  }
+}
+
+fn cutter(id: Int, module_mm: Module = 2, angle_degrees: Angle = 20) -> Cutter {
+  Cutter { id: Id<Cutters>(id), name: "Hob {id}", module_mm, angle_degrees }
+}
+
+fn order(teeth: ToothCount, module_mm: Module = 2, diameter_mm: Diameter = 100) -> Order {
+  Order { id: Id<Orders>(1), customer: none, teeth, module_mm, angle_degrees: 20, diameter_mm }
+}
+
+fn shop_with(wheels: [Wheel], mounted: List<Train> = []) -> Shop {
+  var owned = Map<Wheel, Copies>()
+  for wheel in wheels { owned[wheel] = wheels.count(each => each == wheel) }
+  Shop { cutters: [cutter(1)], machines: [machine(1)], shelf: Shelf(owned, mounted) }
+}
+
+fn listed(found: Plan) -> List<Setup> {
+  :setups(listing) = found else return []
+  listing.setups
+}
+
+test "a setup has the ratio, from wheels that are free" {
+  train = Train { a: 24, b: 37, c: 40, d: 40 }
+  expect listed(plan(order(37), shop_with([24, 37, 40, 40]), 10))
+    == [Setup { machine: machine(1), cutter: cutter(1), train }]
+  expect listed(plan(order(37), shop_with([24, 37, 40]), 10)).is_empty()
+  expect listed(plan(order(37), shop_with([24, 37, 40, 40], [train]), 10)).is_empty()
+}
+
+test "a cutter has to match both the size and the angle" {
+  var shop = shop_with([24, 37, 40, 40])
+  shop.cutters = [cutter(1, 2, 14.5), cutter(2, 2.0001, 20)]
+  expect plan(order(37), shop, 10) is :no_cutter
+  shop.cutters.push(cutter(3))
+  expect listed(plan(order(37), shop, 10))[0].cutter == cutter(3)
+}
+
+test "a machine has to take the blank and the tooth size" {
+  var shop = shop_with([24, 37, 40, 40])
+  shop.cutters = [cutter(1, 5), cutter(2, 5.5)]
+  expect plan(order(37, 5, 400), shop, 10) is :setups(_)
+  expect plan(order(37, 5, 400.0001), shop, 10) is :no_machine
+  expect plan(order(37, 5.5, 400), shop, 10) is :no_machine
+}
+
+test "the limit is for each machine, and the total ignores it" {
+  var shop = shop_with([24, 37, 40, 40, 45, 45, 50, 50])
+  shop.machines = [machine(1), machine(2, max_diameter_mm: 50), machine(3)]
+  expect plan(order(37), shop, 2) is :setups(Listing { total: 6, .. })
+  expect listed(plan(order(37), shop, 2)).map(setup => setup.machine.id.value) == [1, 1, 3, 3]
+}

@@ -5,7 +5,7 @@ import ./orders { Order }
 import ./rules
 import ./search
 import ./shelf { Shelf }
-import ./trains { Train }
+import ./trains { Train, Wheel }
 
 pub data Shop { cutters: List<Cutter>, machines: List<Machine>, shelf: Shelf }
 pub data Setup { machine: Machine, cutter: Cutter, train: Train }
@@ -13,7 +13,15 @@ pub data Setup { machine: Machine, cutter: Cutter, train: Train }
 // `total` also counts the setups that the limit left out.
 pub data Listing { setups: List<Setup> = [], total: Int = 0 }
 
-pub type Plan = setups(Listing) | no_cutter | no_machine | no_wheels
+// A setup that one more copy of `wheel` would complete.
+pub data NearMiss { wheel: Wheel, setup: Setup }
+
+pub type Plan =
+  | setups(Listing)
+  | missing_wheel(NearMiss)
+  | no_cutter
+  | no_machine
+  | no_wheels  // No one wheel would be enough.
 
 pub type PerMachine = Int where 1 <= it <= 200
 
@@ -41,12 +49,27 @@ pub fn plan(order: Order, shop: Shop, limit: PerMachine) -> Plan {
     }
   }
 
+  claim if result is :missing_wheel(miss) {
+    rules.suits(miss.setup, order, shop)
+      and rules.lacks_only(miss.wheel, miss.setup.train, shop.shelf)
+  }
+
+  // If one wheel would do, one is named. Nobody is sent to buy one if waiting for another would do.
+  claim every wheel: Wheel, setup: Setup {
+    if rules.suits(setup, order, shop) and rules.lacks_only(wheel, setup.train, shop.shelf) {
+      result is :setups(_)
+        or (result is :missing_wheel(miss) and rules.is_as_handy(miss.wheel, wheel, shop.shelf))
+    }
+  }
+
   cutter = shop.cutters.first_where(each => matches(each, order)) else return :no_cutter
   usable = shop.machines.filter(machine => takes(machine, order))
   if usable.is_empty() { return :no_machine }
 
   listing = list_setups(order, cutter, usable, shop.shelf, limit)
-  if listing.setups.is_empty() { :no_wheels } else { :setups(listing) }
+  if not listing.setups.is_empty() { return :setups(listing) }
+
+  :missing_wheel(find_near_miss(order, cutter, usable, shop.shelf) else return :no_wheels)
 }
 
 fn list_setups(
@@ -98,4 +121,65 @@ fn free_trains(order: Order, machine: Machine, stock: Shelf) -> List<Train> {
 
   search.exact_trains(order.teeth, machine.constant, machine.clearance)
     .filter(train => stock.shortage(train) is :nothing)
+}
+
+// Prefers a wheel that will come off a machine to one that has to be bought.
+fn find_near_miss(order: Order, cutter: Cutter, usable: [Machine], stock: Shelf) -> NearMiss? {
+  claim if result is some(miss) { is_near_miss(miss, order, cutter, usable, stock) }
+  claim every machine in usable, wheel: Wheel, train: Train {
+    if rules.could_run_with(wheel, train, order, machine, stock) {
+      result is some(miss) and rules.is_as_handy(miss.wheel, wheel, stock)
+    }
+  }
+
+  var to_buy: NearMiss? = none
+  for at, machine in usable {
+    invariant if to_buy is some(miss) { is_near_miss(miss, order, cutter, usable, stock) }
+    invariant every done in usable[..at], wheel: Wheel, train: Train {
+      if rules.could_run_with(wheel, train, order, done, stock) {
+        to_buy is not none and not rules.is_mounted(wheel, stock)
+      }
+    }
+
+    (wheel, train) = lacking_one(order, machine, stock) else continue
+    miss = NearMiss { wheel, setup: Setup { machine, cutter, train } }
+    if stock.in_use(wheel) > 0 { return miss }
+    if to_buy is none { to_buy = miss }
+  }
+
+  to_buy
+}
+
+spec fn is_near_miss(
+  miss: NearMiss,
+  order: Order,
+  cutter: Cutter,
+  usable: [Machine],
+  stock: Shelf,
+) -> Bool {
+  miss.setup.cutter == cutter
+    and usable.has(miss.setup.machine)
+    and rules.could_run_with(miss.wheel, miss.setup.train, order, miss.setup.machine, stock)
+}
+
+// Returns a train that lacks one wheel, and that wheel, which is one that's in use if it can be.
+fn lacking_one(order: Order, machine: Machine, stock: Shelf) -> (Wheel, Train)? {
+  claim if result is some((wheel, train)) {
+    rules.could_run_with(wheel, train, order, machine, stock)
+  }
+
+  claim every wheel: Wheel, train: Train {
+    if rules.could_run_with(wheel, train, order, machine, stock) {
+      result is some((named, _)) and rules.is_as_handy(named, wheel, stock)
+    }
+  }
+
+  misses = search.exact_trains(order.teeth, machine.constant, machine.clearance)
+    .filter_map(train => if stock.shortage(train) is :one(wheel) {
+      some((wheel, train))
+    } else {
+      none
+    })
+
+  misses.first_where(((wheel, _)) => stock.in_use(wheel) > 0) else misses.first()
 }

@@ -72,3 +72,28 @@ test "the limit is for each machine, and the total ignores it" {
   expect plan(order(37), shop, 2) is :setups(Listing { total: 6, .. })
   expect listed(plan(order(37), shop, 2)).map(setup => setup.machine.id.value) == [1, 1, 3, 3]
 }
+
+fn missing(found: Plan) -> Wheel? {
+  :missing_wheel(miss) = found else return none
+  miss.wheel
+}
+
+test "the one wheel that's missing is named, even if it's a second copy" {
+  expect missing(plan(order(37), shop_with([24, 40, 40]), 10)) == 37
+  expect missing(plan(order(37), shop_with([24, 40, 80]), 10)) == 74
+  expect missing(plan(order(37), shop_with([24, 37, 40]), 10)) == 40
+}
+
+test "no wheel is named if two are missing, or if the machine couldn't take it" {
+  expect plan(order(37), shop_with([24, 40]), 10) is :no_wheels
+  expect plan(order(37), shop_with([]), 10) is :no_wheels
+  expect plan(order(131), shop_with([24, 40, 40]), 10) is :no_wheels
+}
+
+test "a wheel that's in use is named before one that has to be bought" {
+  expect missing(plan(order(37), shop_with([24, 37, 40, 50]), 10)) == 40
+
+  elsewhere = Train { a: 50, b: 101, c: 103, d: 107 }
+  shop = shop_with([24, 37, 40, 50, 50, 101, 103, 107], [elsewhere])
+  expect missing(plan(order(37), shop, 10)) == 50
+}

@@ -81,3 +81,23 @@ pub spec fn is_right(setup: Setup, order: Order) -> Bool {
 pub spec fn suits(setup: Setup, order: Order, shop: Shop) -> Bool {
   is_right(setup, order) and shop.cutters.has(setup.cutter) and shop.machines.has(setup.machine)
 }
+
+pub spec fn could_run_with(
+  missing: Wheel,
+  train: Train,
+  order: Order,
+  machine: Machine,
+  shelf: Shelf,
+) -> Bool {
+  works(train, order.teeth, machine.constant, machine.clearance)
+    and lacks_only(missing, train, shelf)
+}
+
+pub spec fn is_mounted(wheel: Wheel, shelf: Shelf) -> Bool {
+  shelf.mounted.sum(train => copies_used(wheel, train)) > 0
+}
+
+// A wheel that's on a machine only has to be waited for, and any other has to be bought.
+pub spec fn is_as_handy(named: Wheel, other: Wheel, shelf: Shelf) -> Bool {
+  is_mounted(named, shelf) or not is_mounted(other, shelf)
+}

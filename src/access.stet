@@ -56,6 +56,8 @@ pub fn accounts_for_admin(_: Admin) -> sql.Writable<Accounts, sql.Everyone> { Ac
 pub type Wheels {}
 Wheels is tables.Shared { name = "wheel" }
 
+pub fn wheels() -> sql.Rows<Wheels> { Wheels.rows().read_only() }
+
 pub fn wheels_for_toolroom(_: Toolroom) -> sql.Writable<Wheels, sql.Everyone> { Wheels.rows() }
 
 pub type Cutters {}

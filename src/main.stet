@@ -14,6 +14,7 @@ import ./database
 import ./cutters
 import ./machines
 import ./orders
+import ./setups
 import ./wheels
 
 fn add_routes(edit router: http.Router<Text>) {
@@ -22,6 +23,7 @@ fn add_routes(edit router: http.Router<Text>) {
   cutters.add_routes(edit router)
   machines.add_routes(edit router)
   orders.add_routes(edit router)
+  setups.add_routes(edit router)
   router.health("/healthz", () => true)
 }
 

@@ -40,3 +40,16 @@ pub fn machine_json(name: Str, constant: Int = 24) -> Text {
     "min_second_pair":60,"max_second_pair":200,"shaft_margin":15}}
     """
 }
+
+// Records one copy of a wheel for each time that it's listed.
+pub fn stock_up(client: TestClient, wheels: [Int]) {
+  for teeth in wheels {
+    copies = json.object().put("copies", wheels.count(each => each == teeth)).finish()
+    expect client.put("/wheels/{teeth}", copies).status() == 200
+  }
+}
+
+pub fn add_order(client: TestClient, teeth: Int) -> Int {
+  body = json.object().put("teeth", teeth).put("module_mm", 2).put("diameter_mm", 100).finish()
+  client.post("/orders", body).int_at("id")
+}

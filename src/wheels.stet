@@ -6,7 +6,7 @@ import server/http
 import server/row
 import server/verbs { Verbs }
 import ./access { Toolroom }
-import ./shelf { Copies }
+import ./shelf { Copies, Shelf }
 import ./trains { Wheel }
 
 pub fn add_routes(edit router: http.Router<Text>) {
@@ -22,4 +22,9 @@ fn set_copies(toolroom: Toolroom, edit tx: Tx, teeth: Wheel, count: Count) -> St
     values ({teeth}, {count.copies})
     on conflict (teeth) do update set copies = excluded.copies returning *
     """))
+}
+
+pub fn load_shelf(edit tx: Tx) -> Shelf {
+  owned = tx.all<Stock>("select * from {access.wheels()} order by teeth")
+  Shelf(Map.of(owned, stock => (stock.teeth, stock.copies)), [])
 }

@@ -1,0 +1,49 @@
+import keys { KeyChecks }
+import server/scenarios
+import ./scenes { add_cutter, add_order, hire, machine_json, stock_up, with_server }
+
+with scenarios, Keys, KeyChecks = scenes.test_keys()
+
+const first_setup: Str = `{"machine_id":1,"machine":"Pfauter","cutter_id":3,"cutter":"Hob","wheels":{"a":24,"b":37,"c":40,"d":40}}`
+
+test "the answer says what's lacking, until the shop has a setup" {
+  with_server(() => {
+    (tom, eva) = (hire("tom", "toolroom"), hire("eva", "estimator"))
+    path = "/orders/{add_order(eva, 37)}/setups"
+    _ = add_cutter(tom, "Wrong angle", angle: "14.5")
+    _ = add_cutter(tom, "Wrong size", size: "2.25")
+    expect eva.get(path).body == `{"outcome":"no_cutter"}`
+
+    _ = add_cutter(tom, "Hob", "2.0", "20.00")
+    expect eva.get(path).body == `{"outcome":"no_machine"}`
+
+    _ = tom.post("/machines", machine_json("Pfauter"))
+    expect eva.get(path).body == `{"outcome":"no_wheels"}`
+
+    stock_up(tom, [24, 37, 40])
+    expect eva.get(path).body
+      == `{"outcome":"missing_wheel","teeth":40,"owned":1,"in_use":0,"setup":` + first_setup + "}"
+
+    stock_up(tom, [40, 40])
+    expect eva.get(path).body == `{"outcome":"setups","total":1,"setups":[` + first_setup + "]}"
+    expect eva.get("/orders/2/setups").status() == 404
+  })
+}
+
+test "each machine is tried with its own constant, and lists as many setups as were asked for" {
+  with_server(() => {
+    tom = hire("tom", "toolroom")
+    _ = add_cutter(tom, "Hob")
+    _ = tom.post("/machines", machine_json("Pfauter", 24))
+    _ = tom.post("/machines", machine_json("Lorenz", 29))
+    stock_up(tom, [24, 29, 37, 41, 41, 43, 43])
+
+    path = "/orders/{add_order(tom, 37)}/setups"
+    expect tom.get(path).int_at("setups.size") == 4
+    expect tom.get("{path}?per_machine=0").status() == 400
+
+    short = tom.get("{path}?per_machine=1")
+    expect (short.int_at("total"), short.int_at("setups.size")) == (4, 2)
+    expect short.json_at("setups.1.wheels") == `{"a":29,"b":37,"c":41,"d":41}`
+  })
+}

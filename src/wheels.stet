@@ -5,12 +5,28 @@ import server/db { Tx }
 import server/http
 import server/row
 import server/verbs { Verbs }
-import ./access { Toolroom }
+import ./access { Employee, Toolroom }
 import ./shelf { Copies, Shelf }
 import ./trains { Wheel }
 
 pub fn add_routes(edit router: http.Router<Text>) {
+  router.query("GET /wheels", list_wheels)
   router.change("PUT /wheels/:teeth", set_copies)
+  router.change("DELETE /wheels/:teeth", remove_wheel)
+}
+
+data Availability { teeth: Wheel, copies: Copies, free: Int }
+data Inventory is Json { items: List<Availability> }
+
+fn list_wheels(_: Employee, edit tx: Tx) -> Inventory {
+  stock = load_shelf(edit tx)
+  Inventory {
+    items: stock.owned.map((teeth, copies) => Availability {
+      teeth,
+      copies,
+      free: stock.free(teeth),
+    }),
+  }
 }
 
 data Count is Json { copies: Copies }
@@ -22,6 +38,10 @@ fn set_copies(toolroom: Toolroom, edit tx: Tx, teeth: Wheel, count: Count) -> St
     values ({teeth}, {count.copies})
     on conflict (teeth) do update set copies = excluded.copies returning *
     """))
+}
+
+fn remove_wheel(toolroom: Toolroom, edit tx: Tx, teeth: Wheel) {
+  tx.must_change("delete from {access.wheels_for_toolroom(toolroom)} where teeth = {teeth}")
 }
 
 pub fn load_shelf(edit tx: Tx) -> Shelf {

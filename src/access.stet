@@ -97,3 +97,15 @@ pub Orders is row_ids.Table {
 pub fn orders() -> sql.Rows<Orders> { Orders.rows().read_only() }
 
 pub fn orders_for_employee(_: Employee) -> sql.Writable<Orders, sql.Everyone> { Orders.rows() }
+
+pub type Mounts {}
+Mounts is tables.Shared { name = "mount" }
+
+pub Mounts is row_ids.Table {
+  Key = Int
+  fn column() -> row_ids.Column { Mounts.whole().ids_in("id") }
+}
+
+pub fn mounts() -> sql.Rows<Mounts> { Mounts.rows().read_only() }
+
+pub fn mounts_for_toolroom(_: Toolroom) -> sql.Writable<Mounts, sql.Everyone> { Mounts.rows() }

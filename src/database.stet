@@ -1,5 +1,6 @@
 // The tables. `stet test` checks every statement in the program against them.
 import server/db
+import server/db_rules
 import server/idempotency_sql
 
 pub type Migrations {}
@@ -72,6 +73,36 @@ pub Migrations is db.Schema {
           angle_degrees numeric(6, 4) not null check (angle_degrees > 0),
           diameter_mm numeric(9, 4) not null check (diameter_mm > 0))
         """,
+    ),
+    db.step(
+      "create_mount",
+      """
+        create table mount (
+          id bigserial primary key,
+          order_id bigint not null references gear_order,
+          machine_id bigint not null unique references machine,
+          cutter_id bigint not null unique references cutter,
+          a integer not null references wheel,
+          b integer not null references wheel,
+          c integer not null references wheel,
+          d integer not null references wheel);
+        create index on mount (order_id);
+        create index on mount (a);
+        create index on mount (b);
+        create index on mount (c);
+        create index on mount (d)
+        """,
+    ),
+    db_rules.always(
+      "mounted_wheels_are_owned",
+      "wheel",
+      """
+        copies >= (select count(*) from mount where a = wheel.teeth)
+          + (select count(*) from mount where b = wheel.teeth)
+          + (select count(*) from mount where c = wheel.teeth)
+          + (select count(*) from mount where d = wheel.teeth)
+        """,
+      message: "More copies of that wheel would be on machines than the shop owns.",
     ),
   ]
 }

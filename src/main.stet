@@ -15,6 +15,7 @@ import ./cutters
 import ./machines
 import ./orders
 import ./setups
+import ./mounts
 import ./wheels
 
 fn add_routes(edit router: http.Router<Text>) {
@@ -24,6 +25,7 @@ fn add_routes(edit router: http.Router<Text>) {
   machines.add_routes(edit router)
   orders.add_routes(edit router)
   setups.add_routes(edit router)
+  mounts.add_routes(edit router)
   router.health("/healthz", () => true)
 }
 

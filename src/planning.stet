@@ -1,4 +1,5 @@
 // Decides how the shop can cut an order, from plain values.
+import error { Sentence }
 import ./cutters { Cutter }
 import ./machines { Machine }
 import ./orders { Order }
@@ -31,6 +32,26 @@ fn matches(cutter: Cutter, order: Order) -> Bool {
 
 fn takes(machine: Machine, order: Order) -> Bool {
   order.diameter_mm <= machine.max_diameter_mm and order.module_mm <= machine.max_module_mm
+}
+
+pub table Fault   | code: Sentence    | message: Sentence {
+  wrong_cutter    | "wrong_cutter"    | "The cutter's tooth size or angle isn't the order's."
+  gear_too_large  | "gear_too_large"  | "The machine can't take that blank or tooth size."
+  wrong_ratio     | "wrong_ratio"     | "The wheels don't give the ratio exactly."
+  no_clearance    | "no_clearance"    | "The wheels don't fit the machine."
+  wheels_not_free | "wheels_not_free" | "There aren't enough free copies of those wheels."
+}
+
+// Says what's wrong with a setup that someone proposes, if anything is.
+pub fn fault(setup: Setup, order: Order, stock: Shelf) -> Fault? {
+  claim (result is none) == (rules.is_right(setup, order) and rules.is_on_shelf(setup.train, stock))
+
+  if not matches(setup.cutter, order) { return :wrong_cutter }
+  if not takes(setup.machine, order) { return :gear_too_large }
+  if not setup.train.cuts(order.teeth, setup.machine.constant) { return :wrong_ratio }
+  if not setup.train.fits(setup.machine.clearance) { return :no_clearance }
+  if stock.shortage(setup.train) is not :nothing { return :wheels_not_free }
+  none
 }
 
 // Any cutter that matches would do as well as another, so every setup has the first of them.

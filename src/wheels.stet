@@ -7,7 +7,7 @@ import server/row
 import server/verbs { Verbs }
 import ./access { Employee, Toolroom }
 import ./shelf { Copies, Shelf }
-import ./trains { Wheel }
+import ./trains { Train, Wheel }
 
 pub fn add_routes(edit router: http.Router<Text>) {
   router.query("GET /wheels", list_wheels)
@@ -46,5 +46,6 @@ fn remove_wheel(toolroom: Toolroom, edit tx: Tx, teeth: Wheel) {
 
 pub fn load_shelf(edit tx: Tx) -> Shelf {
   owned = tx.all<Stock>("select * from {access.wheels()} order by teeth")
-  Shelf(Map.of(owned, stock => (stock.teeth, stock.copies)), [])
+  mounted = tx.all<Train>("select a, b, c, d from {access.mounts()}")
+  Shelf(Map.of(owned, stock => (stock.teeth, stock.copies)), mounted)
 }

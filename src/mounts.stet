@@ -1,0 +1,85 @@
+// What's on each machine now. A mount holds its machine, its cutter and its wheels until it's
+// taken off.
+import error
+import json { Json }
+import sql { Row }
+import server/db { Page, Tx }
+import server/http { Created }
+import server/row
+import server/row_ids { Id }
+import server/verbs { Verbs }
+import ./access { Cutters, Employee, Machines, Mounts, Orders, Toolroom }
+import ./cutters { Cutter }
+import ./fields { Paging }
+import ./machines { Machine }
+import ./orders { Order }
+import ./planning { Setup }
+import ./rules
+import ./shelf { Shelf }
+import ./trains { Train }
+import ./wheels
+
+pub fn add_routes(edit router: http.Router<Text>) {
+  router.read("GET /mounts", list_mounts)
+  router.change("POST /mounts", mount)
+  router.change("DELETE /mounts/:id", take_off)
+}
+
+data Mount is Json, Row {
+  id: Id<Mounts>,
+  order_id: Id<Orders>,
+  machine_id: Id<Machines>,
+  cutter_id: Id<Cutters>,
+  wheels: Train,
+}
+
+fn list_mounts(_: Employee, paging: Paging) -> Page<Mount> {
+  db.page<Mount>(access.mounts(), "id", paging.page())
+}
+
+data NewMount is Json {
+  order_id: Id<Orders>,
+  machine_id: Id<Machines>,
+  cutter_id: Id<Cutters>,
+  wheels: Train,
+}
+
+// The shop may have changed since the setup was listed, so it's judged afresh.
+fn mount(toolroom: Toolroom, edit tx: Tx, new: NewMount) -> Created<Mount> {
+  order = error.found(tx.find<Order>(access.orders(), new.order_id))
+  setup = Setup {
+    machine: error.found(tx.find<Machine>(access.machines(), new.machine_id)),
+    cutter: error.found(tx.find<Cutter>(access.cutters(), new.cutter_id)),
+    train: new.wheels,
+  }
+
+  current = tx.all<Mount>("select * from {access.mounts()}")
+  if current.any(other => other.machine_id == new.machine_id) {
+    fail error.conflict("That machine already has a setup on it.", code: "machine_in_use")
+  }
+
+  if current.any(other => other.cutter_id == new.cutter_id) {
+    fail error.conflict("That cutter is on another machine.", code: "cutter_in_use")
+  }
+
+  stock = wheels.load_shelf(edit tx)
+  if planning.fault(setup, order, stock) is some(fault) {
+    fail error.conflict(fault.message, code: fault.code)
+  }
+
+  Created(save(toolroom, edit tx, order, setup, stock))
+}
+
+fn save(toolroom: Toolroom, edit tx: Tx, order: Order, setup: Setup, stock: Shelf) -> Mount {
+  proved require rules.is_right(setup, order) and rules.is_on_shelf(setup.train, stock)
+
+  Train { a, b, c, d } = setup.train
+  row.required(tx.execute_one<Mount>("""
+    insert into {access.mounts_for_toolroom(toolroom)} (order_id, machine_id, cutter_id, a, b, c, d)
+    values ({order.id}, {setup.machine.id}, {setup.cutter.id}, {a}, {b}, {c}, {d}) returning *
+    """))
+}
+
+fn take_off(toolroom: Toolroom, edit tx: Tx, id: Id<Mounts>) {
+  tx.must_change("delete from {access.mounts_for_toolroom(toolroom)} where id = {id}")
+}

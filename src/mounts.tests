@@ -1,0 +1,89 @@
+import keys { KeyChecks }
+import tasks
+import server/scenarios { Reply, TestClient, kill, start }
+import ./scenes { add_cutter, add_order, hire, machine_json, stock_up, with_server }
+
+with scenarios, Keys, KeyChecks = scenes.test_keys()
+
+const for_37 = Train { a: 24, b: 37, c: 40, d: 40 }
+
+// Makes machines 1 and 2, cutters 1 and 2, order 1, and the wheels for one setup.
+fn open_shop() -> TestClient {
+  tom = hire("tom", "toolroom")
+  for name in ["One", "Two"] {
+    _ = tom.post("/machines", machine_json(name))
+    _ = add_cutter(tom, name)
+  }
+
+  stock_up(tom, [24, 37, 40, 40])
+  _ = add_order(tom, 37)
+  tom
+}
+
+fn put_on(
+  client: TestClient,
+  machine: Int,
+  cutter: Int,
+  train: Train = for_37,
+  order: Int = 1,
+) -> Reply {
+  body = json.object().put("order_id", order).put("machine_id", machine).put("cutter_id", cutter)
+  client.post("/mounts", body.put("wheels", train).finish())
+}
+
+test "mounted wheels aren't offered or mounted again until they're taken off" {
+  with_server(() => {
+    tom = open_shop()
+    id = put_on(tom, 1, 1).int_at("id")
+    kill()
+    start([])
+
+    expect tom.get("/mounts").json_at("items.0.wheels") == json.encode(for_37)
+    expect tom.get("/wheels").json_at("items.2") == `{"teeth":40,"copies":2,"free":0}`
+    expect tom.get("/orders/1/setups").text_at("outcome") == "no_wheels"
+
+    stock_up(tom, [24, 24, 37, 37, 40, 40, 40])
+    missing = tom.get("/orders/1/setups")
+    expect ["teeth", "owned", "in_use"].map(field => missing.int_at(field)) == [40, 3, 2]
+    expect put_on(tom, 2, 2).text_at("code") == "wheels_not_free"
+
+    expect tom.delete("/mounts/{id}").status() == 204
+    expect put_on(tom, 2, 2).status() == 201
+  })
+}
+
+test "a setup that's wrong for the order can't be mounted" {
+  with_server(() => {
+    tom = open_shop()
+    wrong_angle = add_cutter(tom, "Old", angle: "14.5").int_at("id")
+    too_big = tom.post("/orders", `{"teeth":37,"module_mm":2,"diameter_mm":401}`).int_at("id")
+    stock_up(tom, [120, 120])
+
+    expect put_on(tom, 1, wrong_angle).text_at("code") == "wrong_cutter"
+    expect put_on(tom, 1, 1, order: too_big).text_at("code") == "gear_too_large"
+    expect put_on(tom, 1, 1, Train { ..for_37, a: 37, b: 24 }).text_at("code") == "wrong_ratio"
+    expect put_on(tom, 1, 1, Train { ..for_37, c: 120, d: 120 }).text_at("code") == "no_clearance"
+    expect put_on(tom, 1, 1, Train { ..for_37, c: 41, d: 41 }).text_at("code") == "wheels_not_free"
+    expect put_on(tom, 3, 1).status() == 404
+    expect tom.get("/mounts").int_at("items.size") == 0
+  })
+}
+
+test "a machine or a cutter is in one setup at a time" {
+  with_server(() => {
+    tom = open_shop()
+    stock_up(tom, [24, 24, 37, 37, 40, 40, 40, 40])
+    expect put_on(tom, 1, 1).status() == 201
+    expect put_on(tom, 1, 2).text_at("code") == "machine_in_use"
+    expect put_on(tom, 2, 1).text_at("code") == "cutter_in_use"
+    expect put_on(tom, 2, 2).status() == 201
+  })
+}
+
+test "when two setters want the same wheels at once, only one gets them" {
+  with_server(() => {
+    setters = [open_shop(), hire("uwe", "toolroom")]
+    statuses = tasks.map_index(2, i => put_on(setters[i], i + 1, i + 1).status())
+    expect statuses.sorted() == [201, 409]
+  })
+}

@@ -61,7 +61,11 @@ pub fn wheels() -> sql.Rows<Wheels> { Wheels.rows().read_only() }
 pub fn wheels_for_toolroom(_: Toolroom) -> sql.Writable<Wheels, sql.Everyone> { Wheels.rows() }
 
 pub type Cutters {}
-Cutters is tables.Shared { name = "cutter" }
+
+Cutters is tables.Shared {
+  name = "cutter"
+  fixed = ["module_mm", "angle_degrees"]
+}
 
 pub Cutters is row_ids.Table {
   Key = Int
@@ -87,7 +91,11 @@ pub fn machines_for_toolroom(_: Toolroom) -> sql.Writable<Machines, sql.Everyone
 }
 
 pub type Orders {}
-Orders is tables.Shared { name = "gear_order" }
+
+Orders is tables.Shared {
+  name = "gear_order"
+  fixed = ["teeth", "module_mm", "angle_degrees", "diameter_mm"]
+}
 
 pub Orders is row_ids.Table {
   Key = Int

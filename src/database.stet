@@ -104,5 +104,11 @@ pub Migrations is db.Schema {
         """,
       message: "More copies of that wheel would be on machines than the shop owns.",
     ),
+    db_rules.on_update(
+      "mounted_machine_is_fixed",
+      "machine",
+      "not exists (select 1 from mount where machine_id = new.id)",
+      message: "Take the setup off that machine before you change its record.",
+    ),
   ]
 }

@@ -87,3 +87,39 @@ test "when two setters want the same wheels at once, only one gets them" {
     expect statuses.sorted() == [201, 409]
   })
 }
+
+fn changes_to_mounted_things(tom: TestClient) -> List<Reply> {
+  [
+    tom.put("/wheels/40", `{"copies":1}`),
+    tom.delete("/wheels/37"),
+    tom.put("/machines/1", machine_json("One", 48)),
+    tom.delete("/machines/1"),
+    tom.delete("/cutters/1"),
+    tom.delete("/orders/1"),
+  ]
+}
+
+test "nothing that a mounted setup relies on can be changed or removed" {
+  with_server(() => {
+    tom = open_shop()
+    id = put_on(tom, 1, 1).int_at("id")
+    for reply in changes_to_mounted_things(tom) { expect reply.status() == 409 }
+
+    _ = tom.delete("/mounts/{id}")
+    expect changes_to_mounted_things(tom).map(reply => reply.status())
+      == [200, 204, 200, 204, 204, 204]
+  })
+}
+
+test "of a mount and a change that would spoil it, made at once, only one is done" {
+  (path, body) =
+    each(("/wheels/40", Text(`{"copies":1}`)), ("/machines/1", machine_json("One", 48)))
+  with_server(() => {
+    (tom, uwe) = (open_shop(), hire("uwe", "toolroom"))
+    statuses = simulate(only: [], () => tasks.map_index(2, i => {
+      if i == 0 { put_on(tom, 1, 1).status() } else { uwe.put(path, body).status() }
+    }))
+
+    expect statuses == [201, 409] or statuses == [409, 200]
+  })
+}

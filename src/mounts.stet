@@ -25,7 +25,7 @@ pub fn add_routes(edit router: http.Router<Text>) {
   router.change("DELETE /mounts/:id", take_off)
 }
 
-data Mount is Json, Row {
+pub data Mount is Json, Row {
   id: Id<Mounts>,
   order_id: Id<Orders>,
   machine_id: Id<Machines>,
@@ -36,6 +36,9 @@ data Mount is Json, Row {
 fn list_mounts(_: Employee, paging: Paging) -> Page<Mount> {
   db.page<Mount>(access.mounts(), "id", paging.page())
 }
+
+// There's at most one for each machine.
+pub fn load_all(edit tx: Tx) -> List<Mount> { tx.all<Mount>("select * from {access.mounts()}") }
 
 data NewMount is Json {
   order_id: Id<Orders>,
@@ -53,7 +56,7 @@ fn mount(toolroom: Toolroom, edit tx: Tx, new: NewMount) -> Created<Mount> {
     train: new.wheels,
   }
 
-  current = tx.all<Mount>("select * from {access.mounts()}")
+  current = load_all(edit tx)
   if current.any(other => other.machine_id == new.machine_id) {
     fail error.conflict("That machine already has a setup on it.", code: "machine_in_use")
   }

@@ -123,3 +123,19 @@ test "of a mount and a change that would spoil it, made at once, only one is don
     expect statuses == [201, 409] or statuses == [409, 200]
   })
 }
+
+test "a listed setup has a free cutter if there's one, and says what's busy" {
+  with_server(() => {
+    tom = open_shop()
+    stock_up(tom, [24, 24, 24, 37, 37, 37, 40, 40, 40, 40, 40, 40])
+    _ = put_on(tom, 1, 1)
+    found = tom.get("/orders/1/setups")
+    expect found.json_at("setups.0.machine_is_free") == "false"
+    expect found.json_at("setups.1.machine_is_free") == "true"
+    expect (found.int_at("setups.1.cutter_id"), found.json_at("setups.1.cutter_is_free"))
+      == (2, "true")
+
+    _ = put_on(tom, 2, 2)
+    expect tom.get("/orders/1/setups").json_at("setups.0.cutter_is_free") == "false"
+  })
+}

@@ -4,7 +4,8 @@ import ./scenes { add_cutter, add_order, hire, machine_json, stock_up, with_serv
 
 with scenarios, Keys, KeyChecks = scenes.test_keys()
 
-const first_setup: Str = `{"machine_id":1,"machine":"Pfauter","cutter_id":3,"cutter":"Hob","wheels":{"a":24,"b":37,"c":40,"d":40}}`
+const first_setup: Text = `{"machine_id":1,"machine":"Pfauter","machine_is_free":true,`
+  + `"cutter_id":3,"cutter":"Hob","cutter_is_free":true,"wheels":{"a":24,"b":37,"c":40,"d":40}}`
 
 test "the answer says what's lacking, until the shop has a setup" {
   with_server(() => {

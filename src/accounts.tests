@@ -15,3 +15,13 @@ test "only the admin hands out tokens, and a new token ends the last one" {
     expect tom.put("/wheels/40", `{"copies":1}`).status() == 401
   })
 }
+
+test "the admin looks up someone who has left, and ends their token" {
+  with_server(() => {
+    eva = hire("eva", "estimator")
+    expect eva.get("/accounts").status() == 403
+    expect admin().get("/accounts").json_at("items.1") == `{"id":2,"name":"eva","role":"estimator"}`
+    expect admin().delete("/accounts/2/token").status() == 204
+    expect eva.get("/orders").status() == 401
+  })
+}

@@ -139,3 +139,12 @@ test "a listed setup has a free cutter if there's one, and says what's busy" {
     expect tom.get("/orders/1/setups").json_at("setups.0.cutter_is_free") == "false"
   })
 }
+
+test "an estimator can't mount a setup, take one off or remove a wheel" {
+  with_server(() => {
+    (tom, eva) = (open_shop(), hire("eva", "estimator"))
+    expect eva.delete("/wheels/24").status() == 403
+    expect put_on(eva, 1, 1).status() == 403
+    expect eva.delete("/mounts/{put_on(tom, 1, 1).int_at("id")}").status() == 403
+  })
+}

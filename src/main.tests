@@ -1,0 +1,60 @@
+// Tests that find every route by themselves, including any that are added later.
+import json
+import keys { KeyChecks }
+import server/access_test { Customer }
+import server/request_search
+import server/scenarios
+import server/test_db
+import ./scenes { add_cutter, add_order, admin, hire, machine_json, with_server }
+import ./trains
+
+with scenarios, Keys, KeyChecks = scenes.test_keys()
+
+fn set_up_shop(name: Str) -> Customer {
+  (tom, eva) = (hire("{name} tom", "toolroom"), hire("{name} eva", "estimator"))
+  for (teeth, copies) in [(24, 4), (37, 4), (40, 8), (50, 1), (60, 1)] {
+    _ = tom.put("/wheels/{teeth}", json.object().put("copies", copies).finish())
+  }
+
+  for label in ["{name} one", "{name} two"] {
+    mount = json.object()
+      .put("order_id", add_order(eva, 37))
+      .put("machine_id", tom.post("/machines", machine_json(label)).int_at("id"))
+      .put("cutter_id", add_cutter(tom, label).int_at("id"))
+      .put("wheels", trains.Train { a: 24, b: 37, c: 40, d: 40 })
+    expect tom.post("/mounts", mount.finish()).status() == 201
+  }
+
+  _ = tom.get("/mounts?after={tom.get("/mounts?limit=1").text_at("next")}")
+
+  // These aren't mounted, so they can be changed and removed.
+  spare = tom.post("/machines", machine_json("{name} spare")).int_at("id")
+  _ = tom.put("/machines/{spare}", machine_json("{name} spare", 48))
+  _ = add_cutter(tom, "{name} spare")
+  _ = add_order(eva, 41)
+  _ = tom.delete("/wheels/60")
+
+  Customer {
+    people: [tom, eva],
+    staff: [admin()],
+    staff_only: ["/accounts/*"],
+    refused: [(eva, "POST PUT DELETE /* except /orders/*")],
+    never_changes: [
+      ([eva], "select * from wheel"),
+      ([eva], "select * from cutter"),
+      ([eva], "select * from machine"),
+      ([eva], "select * from mount"),
+      ([tom, eva], "select id, role, token_hash::text from account"),
+    ],
+  }
+}
+
+test "only the toolroom changes the shop's equipment, and only the admin its accounts" {
+  set_time_limit(5m)
+  access_test.run(with_server, set_up_shop, [:shared("/*")], read_rows: test_db.rows)
+}
+
+test "no sequence of requests makes the server fail" (seed: request_search.Seed) {
+  set_time_limit(5m)
+  request_search.run(with_server, seed, set_up_shop, requests: 250)
+}

@@ -10,12 +10,12 @@ import server/db { Db, Tx }
 import server/http
 import ./access { Role }
 import ./accounts
-import ./database
 import ./cutters
+import ./database
 import ./machines
+import ./mounts
 import ./orders
 import ./setups
-import ./mounts
 import ./wheels
 
 fn add_routes(edit router: http.Router<Text>) {

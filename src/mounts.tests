@@ -40,11 +40,12 @@ test "mounted wheels aren't offered or mounted again until they're taken off" {
 
     expect tom.get("/mounts").json_at("items.0.wheels") == json.encode(for_37)
     expect tom.get("/wheels").json_at("items.2") == `{"teeth":40,"copies":2,"free":0}`
-    expect tom.get("/orders/1/setups").text_at("outcome") == "no_wheels"
+    expect tom.get("/orders/1/setups").body == `{"outcome":"no_wheels","waiting_would_do":true}`
 
     stock_up(tom, [24, 24, 37, 37, 40, 40, 40])
     missing = tom.get("/orders/1/setups")
     expect ["teeth", "owned", "in_use"].map(field => missing.int_at(field)) == [40, 3, 2]
+    expect missing.json_at("waiting_would_do") == "true"
     expect put_on(tom, 2, 2).text_at("code") == "wheels_not_free"
 
     expect tom.delete("/mounts/{id}").status() == 204

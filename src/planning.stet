@@ -93,6 +93,14 @@ pub fn plan(order: Order, shop: Shop, limit: PerMachine) -> Plan {
   :missing_wheel(find_near_miss(order, cutter, usable, shop.shelf) else return :no_wheels)
 }
 
+// Says whether some machine would have the wheels for this order if every setup were taken off.
+pub fn owns_wheels_for(order: Order, shop: Shop) -> Bool {
+  all_free = Shelf(shop.shelf.owned, [])
+  shop.machines.any(machine => {
+    takes(machine, order) and not free_trains(order, machine, all_free).is_empty()
+  })
+}
+
 fn list_setups(
   order: Order,
   cutter: Cutter,

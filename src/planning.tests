@@ -97,3 +97,10 @@ test "a wheel that's in use is named before one that has to be bought" {
   shop = shop_with([24, 37, 40, 50, 50, 101, 103, 107], [elsewhere])
   expect missing(plan(order(37), shop, 10)) == 50
 }
+
+test "waiting helps only if the shop owns the wheels, for a machine that takes the gear" {
+  busy = shop_with([24, 37, 40, 40], [Train { a: 24, b: 37, c: 40, d: 40 }])
+  expect owns_wheels_for(order(37), busy)
+  expect not owns_wheels_for(order(41), busy)
+  expect not owns_wheels_for(order(37, diameter_mm: 401), busy)
+}

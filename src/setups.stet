@@ -10,8 +10,7 @@ import ./cutters { Cutter }
 import ./machines { Machine }
 import ./mounts { Mount }
 import ./orders { Order }
-import ./planning { PerMachine, Plan, Setup, Shop }
-import ./shelf { Shelf }
+import ./planning { PerMachine, Setup, Shop }
 import ./trains { Train, Wheel }
 import ./wheels
 
@@ -32,17 +31,20 @@ data SetupView {
 }
 
 data Found { total: Int, setups: List<SetupView> }
-data Missing { teeth: Wheel, owned: Int, in_use: Int, setup: SetupView }
 
-type Answer = setups(Found) | missing_wheel(Missing) | no_cutter | no_machine | no_wheels
+// `waiting_would_do` tells an estimator not to turn the order down, or buy a wheel, just because
+// the shop is busy.
+data Missing { teeth: Wheel, owned: Int, in_use: Int, waiting_would_do: Bool, setup: SetupView }
+data Lacking { waiting_would_do: Bool }
+
+type Answer = setups(Found) | missing_wheel(Missing) | no_cutter | no_machine | no_wheels(Lacking)
 Answer is Json { tag = :member("outcome") }
 
 // The search runs after the snapshot has ended, so that it holds up neither a connection to the
 // database nor other requests.
 fn find_setups(_: Employee, request: http.Request, id: Id<Orders>, wanted: Wanted) -> Answer {
   (order, shop, mounted) = db.snapshot(tx => load(edit tx, id))
-  plan = request.compute(() => planning.plan(order, shop, wanted.per_machine))
-  answer(plan, shop.shelf, mounted)
+  request.compute(() => answer(order, shop, mounted, wanted.per_machine))
 }
 
 fn load(edit tx: Tx, id: Id<Orders>) -> (Order, Shop, List<Mount>) {
@@ -63,21 +65,22 @@ fn load(edit tx: Tx, id: Id<Orders>) -> (Order, Shop, List<Mount>) {
   (order, shop, mounts.load_all(edit tx))
 }
 
-fn answer(plan: Plan, stock: Shelf, mounted: [Mount]) -> Answer {
-  match plan {
+fn answer(order: Order, shop: Shop, mounted: [Mount], limit: PerMachine) -> Answer {
+  match planning.plan(order, shop, limit) {
     :setups(listing) => :setups(Found {
       total: listing.total,
       setups: listing.setups.map(setup => view(setup, mounted)),
     })
     :missing_wheel(miss) => :missing_wheel(Missing {
       teeth: miss.wheel,
-      owned: stock.owned.get(miss.wheel) else 0,
-      in_use: stock.in_use(miss.wheel),
+      owned: shop.shelf.owned.get(miss.wheel) else 0,
+      in_use: shop.shelf.in_use(miss.wheel),
+      waiting_would_do: planning.owns_wheels_for(order, shop),
       setup: view(miss.setup, mounted),
     })
     :no_cutter => :no_cutter
     :no_machine => :no_machine
-    :no_wheels => :no_wheels
+    :no_wheels => :no_wheels(Lacking { waiting_would_do: planning.owns_wheels_for(order, shop) })
   }
 }
 

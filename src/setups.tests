@@ -19,11 +19,14 @@ test "the answer says what's lacking, until the shop has a setup" {
     expect eva.get(path).body == `{"outcome":"no_machine"}`
 
     _ = tom.post("/machines", machine_json("Pfauter"))
-    expect eva.get(path).body == `{"outcome":"no_wheels"}`
+    expect eva.get(path).body == `{"outcome":"no_wheels","waiting_would_do":false}`
 
     stock_up(tom, [24, 37, 40])
     expect eva.get(path).body
-      == `{"outcome":"missing_wheel","teeth":40,"owned":1,"in_use":0,"setup":` + first_setup + "}"
+      == `{"outcome":"missing_wheel","teeth":40,"owned":1,"in_use":0,"waiting_would_do":false,`
+        + `"setup":`
+        + first_setup
+        + "}"
 
     stock_up(tom, [40, 40])
     expect eva.get(path).body == `{"outcome":"setups","total":1,"setups":[` + first_setup + "]}"

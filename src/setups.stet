@@ -15,7 +15,10 @@ import ./trains { Train, Wheel }
 import ./wheels
 
 pub fn add_routes(edit router: http.Router<Text>) {
-  router.read("GET /orders/:id/setups", find_setups)
+  // In the largest shop, a search takes seconds, which is past a request's usual CPU limit.
+  router.with(http.Options { slow: :cut }, group => {
+    group.read("GET /orders/:id/setups", find_setups)
+  })
 }
 
 data Wanted is http.Query { per_machine: PerMachine = 10 }

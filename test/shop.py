@@ -1,0 +1,146 @@
+#!/usr/bin/env python3
+"""Runs the built server against a brute-force search, and then on the largest shop allowed."""
+import itertools
+import json
+import os
+import random
+import subprocess
+import time
+import urllib.error
+import urllib.request
+from collections import Counter
+from concurrent.futures import ThreadPoolExecutor
+from fractions import Fraction
+
+TOKEN = "the-admin-token-for-this-script"
+
+
+def call(method, path, body=None):
+    request = urllib.request.Request(
+        os.environ["URL"] + path,
+        method=method,
+        data=None if body is None else json.dumps(body).encode(),
+        headers={"Authorization": f"Bearer {TOKEN}", "Content-Type": "application/json"},
+    )
+    with urllib.request.urlopen(request, timeout=60) as reply:
+        return json.loads(reply.read() or "null")
+
+
+def machine(name, constant, wheels, pairs, margin):
+    return {
+        "name": name,
+        "constant": {"numerator": constant.numerator, "denominator": constant.denominator},
+        "max_diameter_mm": 20000,
+        "max_module_mm": 100,
+        "clearance": {
+            "min_wheel": wheels[0], "max_wheel": wheels[1],
+            "min_first_pair": pairs[0], "max_first_pair": pairs[1],
+            "min_second_pair": pairs[0], "max_second_pair": pairs[1],
+            "shaft_margin": margin,
+        },
+    }
+
+
+def add_order(teeth):
+    return call("POST", "/orders", {"teeth": teeth, "module_mm": 2, "diameter_mm": 100})["id"]
+
+
+def add_cutter(name):
+    return call("POST", "/cutters", {"name": name, "module_mm": 2, "angle_degrees": 20})["id"]
+
+
+def train_of(setup):
+    return tuple(setup["wheels"][place] for place in "abcd")
+
+
+def choice_of(train):
+    return sorted(train[0::2]), sorted(train[1::2])
+
+
+def agrees_with_brute_force():
+    constant, sizes = Fraction(15, 2), range(10, 35)
+    trains_by_teeth = {}
+    for a, b, c, d in itertools.product(sizes, repeat=4):
+        if 25 <= a + b <= 60 and 25 <= c + d <= 60 and a + b >= c + 8 and c + d >= b + 8:
+            trains_by_teeth.setdefault(constant / Fraction(a * c, b * d), []).append((a, b, c, d))
+
+    machine_id = call("POST", "/machines", machine("Small", constant, (10, 34), (25, 60), 8))["id"]
+    cutter_id = add_cutter("Small")
+    owned = Counter(random.Random(1).choices(sizes, k=14))
+    for teeth, copies in owned.items():
+        call("PUT", f"/wheels/{teeth}", {"copies": copies})
+
+    outcomes, in_use, mount = Counter(), Counter(), None
+    for teeth in list(range(2, 40)) * 2:
+        free, order_id = owned - in_use, add_order(teeth)
+        lacks = {t: list((Counter(t) - free).elements()) for t in trains_by_teeth.get(teeth, [])}
+        ready = [train for train in lacks if not lacks[train]]
+        would_do = {short[0] for short in lacks.values() if len(short) == 1}
+        owns = any(not Counter(train) - owned for train in lacks)
+
+        answer = call("GET", f"/orders/{order_id}/setups?per_machine=200")
+        outcomes[answer["outcome"]] += 1
+        if ready:
+            listed = [train_of(setup) for setup in answer["setups"]]
+            assert set(listed) <= set(ready) and answer["total"] == len(listed), answer
+            assert all(sum(choice_of(t) == choice_of(u) for u in listed) == 1 for t in ready), answer
+            if mount:
+                call("DELETE", f"/mounts/{mount['id']}")
+            ids = {"order_id": order_id, "machine_id": machine_id, "cutter_id": cutter_id}
+            mount = call("POST", "/mounts", {**ids, "wheels": answer["setups"][0]["wheels"]})
+            in_use = Counter(listed[0])
+        elif would_do:
+            assert lacks[train_of(answer["setup"])] == [answer["teeth"]], answer
+            assert answer["teeth"] in ((would_do & set(in_use)) or would_do), answer
+            assert answer["waiting_would_do"] == owns, answer
+        else:
+            assert answer == {"outcome": "no_wheels", "waiting_would_do": owns}, answer
+
+    assert set(outcomes) == {"setups", "missing_wheel", "no_wheels"}, outcomes
+    call("DELETE", f"/mounts/{mount['id']}")
+    call("DELETE", f"/machines/{machine_id}")
+
+
+def timed_search(teeth):
+    path, began = f"/orders/{add_order(teeth)}/setups?per_machine=200", time.monotonic()
+    answer = call("GET", path)
+    print(f"{teeth} teeth: {answer['outcome']} in {time.monotonic() - began:.2f} s")
+    return answer
+
+
+def answers_for_the_largest_shop():
+    # With a constant of 1, no pair of drivers is ruled out early, which is the slowest case.
+    for i in range(100):
+        call("POST", "/machines", machine(f"Large {i}", Fraction(1), (1, 300), (2, 600), 0))
+    assert timed_search(1)["outcome"] == "setups"
+
+    for wheel in call("GET", "/wheels")["items"]:
+        call("DELETE", f"/wheels/{wheel['teeth']}")
+    assert timed_search(1)["outcome"] == "no_wheels"
+
+    for teeth in range(1, 301):
+        call("PUT", f"/wheels/{teeth}", {"copies": 1000})
+    assert timed_search(9973)["outcome"] == "no_wheels"
+    assert timed_search(10000)["outcome"] == "setups"
+    with ThreadPoolExecutor(4) as pool:
+        for answer in pool.map(timed_search, [1] * 4):
+            assert len(answer["setups"]) == 100 * 200
+
+
+def wait_until_up(server):
+    for _ in range(600):
+        assert server.poll() is None, "the server ended"
+        try:
+            return call("GET", "/wheels")
+        except urllib.error.URLError:
+            time.sleep(0.1)
+    raise TimeoutError("the server didn't start")
+
+
+with subprocess.Popen([os.environ["PROGRAM"]], env={**os.environ, "ADMIN_TOKEN": TOKEN}) as server:
+    try:
+        wait_until_up(server)
+        agrees_with_brute_force()
+        answers_for_the_largest_shop()
+    finally:
+        server.terminate()

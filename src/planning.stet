@@ -122,12 +122,6 @@ fn list_setups(
 
   var listing = Listing {}
   for at, machine in usable {
-    invariant every setup in listing.setups {
-      setup.cutter == cutter
-        and usable.has(setup.machine)
-        and rules.can_run(setup.train, order, setup.machine, stock)
-    }
-
     invariant every done in usable[..at], train: Train {
       if rules.can_run(train, order, done, stock) {
         any listed in listing.setups { listed.machine == done }

@@ -24,14 +24,8 @@ pub fn exact_trains(teeth: ToothCount, constant: Constant, room: Clearance) -> L
   var found = List<Train>()
   for small in room.min_wheel..room.max_wheel + 1 {
     invariant every train in found { rules.works(train, teeth, constant, room) }
-    invariant every train: Train {
-      if rules.works(train, teeth, constant, room) and drivers_of(train).small < small {
-        rules.is_listed(train, found)
-      }
-    }
 
     for large in small..room.max_wheel + 1 {
-      invariant every train in found { rules.works(train, teeth, constant, room) }
       invariant every train: Train {
         drivers = drivers_of(train)
         is_done = drivers.small < small or (drivers.small == small and drivers.large < large)
@@ -102,7 +96,6 @@ fn pairs_with_product(product: Int, largest: Wheel) -> List<Pair> {
 
   var pairs = List<Pair>()
   for small in product.ceil_div(largest)..largest + 1 {
-    invariant every pair in pairs { pair.small * pair.large == product }
     invariant every pair: Pair {
       if pair.small < small and pair.large <= largest and pair.small * pair.large == product {
         pairs.has(pair)

@@ -11,6 +11,19 @@
 2. A setup never needs more copies of a wheel than are free, and no wheel is on two machines at once.
 3. The cutter has both the tooth size and the tooth angle that were ordered.
 4. The wheels and the blank fit the machine.
-5. We never turn down an order that we could cut, or buy a wheel that we don't need: if there's a setup, one is listed.
+5. We never turn down an order that we could cut: if there's a setup, one is listed.
 6. The wheel that's named as missing is all that's missing, and if one wheel would do, one is named.
 7. Only the toolroom changes what's recorded of wheels, cutters and machines, or of what's mounted.
+
+## Other rules
+- Tooth size is the metric module. Sizes, angles and diameters have up to four decimal places, and more are refused, not rounded.
+- The diameter is the blank's outside diameter. It's only compared with the machine's maximum, and not with the tooth count and size.
+- A wheel has 1 to 300 teeth and up to 1,000 copies, and a gear 1 to 10,000 teeth. A module is at most 100 mm, a diameter 20,000 mm, and each term of a constant 1,000,000. The shop has at most 100 machines.
+- Any wheel goes on any machine whose limits allow it. Bores aren't recorded.
+- Trains that only swap the two drivers, or the two driven wheels, are listed once. Any arrangement that fits may be mounted, listed or not.
+- Setups are listed by machine, oldest first, and then smallest drivers first.
+- All the setups in a list have the same cutter: the oldest free one that matches, or else the oldest that matches.
+- A busy machine or cutter is still listed, with `machine_is_free` or `cutter_is_free` false, but can't be mounted. An order may be on several machines.
+- While a setup is mounted, removing its order, machine, cutter or wheels gets 409.
+- An order or a cutter can't be edited. Remove it and enter it again.
+- No two machines have the same name, and no two cutters.

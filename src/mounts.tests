@@ -53,6 +53,47 @@ test "mounted wheels aren't offered or mounted again until they're taken off" {
   })
 }
 
+fn free_copies(client: TestClient, sizes: Int) -> List<Int> {
+  shelf = client.get("/wheels")
+  List.filled_by(sizes, at => shelf.int_at("items.{at}.free"))
+}
+
+test "the wheels of two mounts are both counted, even if their trains are the same" {
+  with_server(() => {
+    tom = open_shop()
+    stock_up(tom, [24, 24, 24, 37, 37, 37, 40, 40, 40, 40, 40])
+    first = put_on(tom, 1, 1).int_at("id")
+    expect put_on(tom, 2, 2).status() == 201
+    expect free_copies(tom, 3) == [1, 1, 1]
+
+    missing = tom.get("/orders/1/setups")
+    expect ["teeth", "owned", "in_use"].map(field => missing.int_at(field)) == [40, 5, 4]
+
+    _ = tom.post("/machines", machine_json("Three"))
+    _ = add_cutter(tom, "Three")
+    expect put_on(tom, 3, 3).text_at("code") == "wheels_not_free"
+    expect tom.put("/wheels/40", `{"copies":3}`).status() == 409
+
+    // Taking one off frees its own wheels, and no others.
+    _ = tom.delete("/mounts/{first}")
+    expect free_copies(tom, 3) == [2, 2, 3]
+    expect put_on(tom, 3, 3).status() == 201
+  })
+}
+
+test "a wheel is held whichever place it's in, and whichever order it's mounted for" {
+  with_server(() => {
+    tom = open_shop()
+    stock_up(tom, [24, 24, 37, 37, 40, 40, 40, 74, 80])
+    expect put_on(tom, 1, 1, Train { a: 24, b: 40, c: 40, d: 37 }).status() == 201
+
+    for_160 = Train { a: 24, b: 80, c: 37, d: 74 }
+    expect put_on(tom, 2, 2, for_160, add_order(tom, 160)).status() == 201
+    expect free_copies(tom, 5) == [0, 0, 1, 0, 0]
+    expect tom.get("/orders/1/setups").body == `{"outcome":"no_wheels","waiting_would_do":true}`
+  })
+}
+
 test "a setup that's wrong for the order can't be mounted" {
   with_server(() => {
     tom = open_shop()

@@ -51,3 +51,35 @@ test "each machine is tried with its own constant, and lists as many setups as w
     expect short.json_at("setups.1.wheels") == `{"a":29,"b":37,"c":41,"d":41}`
   })
 }
+
+test "an order that isn't for 20 degrees gets the cutter of its own angle and size" {
+  with_server(() => {
+    tom = hire("tom", "toolroom")
+    _ = tom.post("/machines", machine_json("Pfauter"))
+    stock_up(tom, [24, 37, 40, 40])
+    _ = add_cutter(tom, "Standard", "1.75", "20")
+    _ = add_cutter(tom, "Nearly", "1.75", "14.5001")
+    _ = add_cutter(tom, "Coarser", "2", "14.5")
+
+    order = `{"teeth":37,"module_mm":1.75,"angle_degrees":14.5,"diameter_mm":68.25}`
+    path = "/orders/{tom.post("/orders", order).int_at("id")}/setups"
+    expect tom.get(path).body == `{"outcome":"no_cutter"}`
+
+    _ = add_cutter(tom, "Old English", "1.75", "14.5")
+    found = tom.get(path)
+    expect (found.int_at("total"), found.text_at("setups.0.cutter")) == (1, "Old English")
+
+    // The toolroom can mount what was listed, but not with any of the other cutters.
+    mount = json.object()
+      .put("order_id", 1)
+      .put("machine_id", 1)
+      .put("wheels", Train { a: 24, b: 37, c: 40, d: 40 })
+    for cutter in 1..=3 {
+      expect tom.post("/mounts", mount.put("cutter_id", cutter).finish()).text_at("code")
+        == "wrong_cutter"
+    }
+
+    listed = found.int_at("setups.0.cutter_id")
+    expect tom.post("/mounts", mount.put("cutter_id", listed).finish()).status() == 201
+  })
+}

@@ -1,29 +1,13 @@
 #!/usr/bin/env python3
 """Runs the built server against a brute-force search, and then on the largest shop allowed."""
 import itertools
-import json
-import os
 import random
-import subprocess
 import time
-import urllib.error
-import urllib.request
 from collections import Counter
 from concurrent.futures import ThreadPoolExecutor
 from fractions import Fraction
 
-TOKEN = "the-admin-token-for-this-script"
-
-
-def call(method, path, body=None):
-    request = urllib.request.Request(
-        os.environ["URL"] + path,
-        method=method,
-        data=None if body is None else json.dumps(body).encode(),
-        headers={"Authorization": f"Bearer {TOKEN}", "Content-Type": "application/json"},
-    )
-    with urllib.request.urlopen(request, timeout=60) as reply:
-        return json.loads(reply.read() or "null")
+from client import call, running_server
 
 
 def machine(name, constant, wheels, pairs, margin):
@@ -127,20 +111,6 @@ def answers_for_the_largest_shop():
             assert len(answer["setups"]) == 100 * 200
 
 
-def wait_until_up(server):
-    for _ in range(600):
-        assert server.poll() is None, "the server ended"
-        try:
-            return call("GET", "/wheels")
-        except urllib.error.URLError:
-            time.sleep(0.1)
-    raise TimeoutError("the server didn't start")
-
-
-with subprocess.Popen([os.environ["PROGRAM"]], env={**os.environ, "ADMIN_TOKEN": TOKEN}) as server:
-    try:
-        wait_until_up(server)
-        agrees_with_brute_force()
-        answers_for_the_largest_shop()
-    finally:
-        server.terminate()
+with running_server():
+    agrees_with_brute_force()
+    answers_for_the_largest_shop()

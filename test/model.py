@@ -1,0 +1,287 @@
+#!/usr/bin/env python3
+"""Makes random changes to a shop with several machines, cutters and mounts, and after each one
+compares the built server with a model. The model follows README.md and NOTES.md, and tries every
+train."""
+import itertools
+import json
+import random
+import urllib.error
+from collections import Counter, defaultdict
+from fractions import Fraction
+
+from client import call, running_server
+
+SIZES = range(6, 25)
+MODULES, ANGLES, DIAMETERS = [1.75, 2], [14.5, 20], [100, 100.0001, 250]
+CONSTANTS = [(6, 1), (12, 1), (15, 2), (20, 6)]
+
+TRAINS_BY_RATIO = defaultdict(list)
+for a, b, c, d in itertools.product(SIZES, repeat=4):
+    TRAINS_BY_RATIO[Fraction(a, b) * Fraction(c, d)].append((a, b, c, d))
+
+rng = random.Random(1)
+names = (f"No. {number}" for number in itertools.count(10**6, -1))  # Not in the order of the ids.
+seen = Counter()  # What the run has reached.
+
+# What was sent, by id, oldest first. Nothing in them but the ids comes from the server.
+owned, cutters, machines, orders, mounts = Counter(), {}, {}, {}, {}
+RECORDS = {"/cutters": cutters, "/machines": machines, "/orders": orders, "/mounts": mounts}
+
+
+# ## The model
+
+def train_of(setup):
+    return tuple(setup["wheels"][place] for place in "abcd")
+
+
+def choice_of(train):
+    return (*sorted(train[0::2]), *sorted(train[1::2]))
+
+
+def in_use():
+    return Counter(wheel for mount in mounts.values() for wheel in train_of(mount))
+
+
+def is_held(field, id):
+    return any(mount[field] == id for mount in mounts.values())
+
+
+def lacks(train, wheels):
+    return list((Counter(train) - wheels).elements())
+
+
+def matches(cutter, order):
+    return all(cutter[field] == order[field] for field in ["module_mm", "angle_degrees"])
+
+
+def takes(machine, order):
+    return all(order[field] <= machine[f"max_{field}"] for field in ["diameter_mm", "module_mm"])
+
+
+def exact_trains(machine, order):
+    return TRAINS_BY_RATIO[Fraction(**machine["constant"]) / order["teeth"]]
+
+
+def fits(train, machine):
+    (a, b, c, d), room = train, machine["clearance"]
+    return (
+        all(room["min_wheel"] <= wheel <= room["max_wheel"] for wheel in train)
+        and room["min_first_pair"] <= a + b <= room["max_first_pair"]
+        and room["min_second_pair"] <= c + d <= room["max_second_pair"]
+        and a + b >= c + room["shaft_margin"]
+        and c + d >= b + room["shaft_margin"]
+    )
+
+
+def refusal(mount):
+    order, train = orders[mount["order_id"]], train_of(mount)
+    machine, cutter = machines[mount["machine_id"]], cutters[mount["cutter_id"]]
+    faults = {
+        "machine_in_use": is_held("machine_id", mount["machine_id"]),
+        "cutter_in_use": is_held("cutter_id", mount["cutter_id"]),
+        "wrong_cutter": not matches(cutter, order),
+        "gear_too_large": not takes(machine, order),
+        "wrong_ratio": train not in exact_trains(machine, order),
+        "no_clearance": not fits(train, machine),
+        "wheels_not_free": lacks(train, owned - in_use()),
+    }
+    return next((code for code, applies in faults.items() if applies), None)
+
+
+# ## What the server shows
+
+def check_shelf():
+    free = owned - in_use()
+    assert call("GET", "/wheels")["items"] == [
+        {"teeth": teeth, "copies": owned[teeth], "free": free[teeth]} for teeth in sorted(owned)
+    ]
+
+
+def check_setups(order_id):
+    order, limit, busy = orders[order_id], rng.choice([None, 1, 2, 200]), in_use()
+    answer = call("GET", f"/orders/{order_id}/setups" + (f"?per_machine={limit}" if limit else ""))
+    seen[answer["outcome"], answer.get("waiting_would_do")] += 1
+
+    matching = [id for id in cutters if matches(cutters[id], order)]
+    usable = [id for id in machines if takes(machines[id], order)]
+    if not matching or not usable:
+        assert answer == {"outcome": "no_machine" if matching else "no_cutter"}, answer
+        return
+
+    cutter_id = min(matching, key=lambda id: is_held("cutter_id", id))
+    free = owned - busy
+    lacking = {
+        (id, train): lacks(train, free)
+        for id in usable
+        for train in exact_trains(machines[id], order)
+        if fits(train, machines[id])
+    }
+
+    def lacked_by(setup):
+        id = setup["machine_id"]
+        assert setup == {
+            "machine_id": id,
+            "machine": machines[id]["name"],
+            "machine_is_free": not is_held("machine_id", id),
+            "cutter_id": cutter_id,
+            "cutter": cutters[cutter_id]["name"],
+            "cutter_is_free": not is_held("cutter_id", cutter_id),
+            "wheels": setup["wheels"],
+        }, answer
+        return lacking[id, train_of(setup)]
+
+    ready = sorted({(id, choice_of(train)) for (id, train), short in lacking.items() if not short})
+    would_do = {short[0] for short in lacking.values() if len(short) == 1}
+    can_wait = any(not lacks(train, owned) for _, train in lacking)
+    if ready:
+        shown = [each for id in usable for each in [r for r in ready if r[0] == id][: limit or 10]]
+        assert (answer["outcome"], answer["total"]) == ("setups", len(ready)), answer
+        assert [(s["machine_id"], choice_of(train_of(s))) for s in answer["setups"]] == shown, answer
+        assert all(lacked_by(setup) == [] for setup in answer["setups"]), answer
+        seen["a list cut at the default"] += not limit and len(shown) < len(ready)
+        seen["a list with several machines"] += shown[0][0] != shown[-1][0]
+        seen["a newer cutter that's free"] += cutter_id != matching[0]
+        seen["a list at 14.5 degrees"] += order["angle_degrees"] == 14.5
+    elif would_do:
+        teeth = answer["teeth"]
+        assert answer["outcome"] == "missing_wheel" and lacked_by(answer["setup"]) == [teeth], answer
+        assert teeth in ((would_do & set(busy)) or would_do), answer
+        assert (answer["owned"], answer["in_use"]) == (owned[teeth], busy[teeth]), answer
+        assert answer["waiting_would_do"] == can_wait, answer
+    else:
+        assert answer == {"outcome": "no_wheels", "waiting_would_do": can_wait}, answer
+
+
+# ## Changes
+
+def change(method, path, body=None, is_refused=False):
+    """Returns the reply, which has to be a 409 if the model refuses, and otherwise a success."""
+    try:
+        reply = call(method, path, body)
+    except urllib.error.HTTPError as error:
+        assert is_refused and error.code == 409, (method, path, body, error.read())
+        return json.load(error)
+    assert not is_refused, (method, path, body)
+    return reply
+
+
+def add(path, record):
+    RECORDS[path][change("POST", path, record)["id"]] = record
+
+
+def remove(path, id):
+    is_refused = path != "/mounts" and is_held(f"{path[1:-1]}_id", id)
+    change("DELETE", f"{path}/{id}", is_refused=is_refused)
+    if not is_refused:
+        del RECORDS[path][id]
+
+
+def random_tooth():
+    return {"module_mm": rng.choice(MODULES), "angle_degrees": rng.choice(ANGLES)}
+
+
+def random_machine():
+    numerator, denominator = rng.choice(CONSTANTS)
+    return {
+        "name": next(names),
+        "constant": {"numerator": numerator, "denominator": denominator},
+        "max_diameter_mm": rng.choice(DIAMETERS),
+        "max_module_mm": rng.choice(MODULES + [5]),
+        "clearance": {
+            "min_wheel": rng.randint(6, 9), "max_wheel": rng.randint(19, 24),
+            "min_first_pair": rng.randint(12, 26), "max_first_pair": rng.randint(30, 48),
+            "min_second_pair": rng.randint(12, 26), "max_second_pair": rng.randint(30, 48),
+            "shaft_margin": rng.randint(0, 9),
+        },
+    }
+
+
+def random_order():
+    return {"teeth": rng.randint(2, 19), "diameter_mm": rng.choice(DIAMETERS), **random_tooth()}
+
+
+def random_cutter():
+    return {"name": next(names), **random_tooth()}
+
+
+def set_copies(teeth, copies):
+    is_refused = copies < in_use()[teeth]
+    if copies:
+        change("PUT", f"/wheels/{teeth}", {"copies": copies}, is_refused)
+    elif teeth in owned:
+        change("DELETE", f"/wheels/{teeth}", is_refused=is_refused)
+    if not is_refused:
+        owned[teeth] = copies
+        if not copies:
+            del owned[teeth]
+
+
+def correct_machine():
+    id, machine = rng.choice(list(machines)), random_machine()
+    change("PUT", f"/machines/{id}", machine, is_refused=is_held("machine_id", id))
+    if not is_held("machine_id", id):
+        machines[id] = machine
+
+
+def random_mount():
+    order_id, machine_id, cutter_id = (rng.choice(list(ids)) for ids in [orders, machines, cutters])
+    exact = exact_trains(machines[machine_id], orders[order_id])
+    train = rng.choice(exact) if exact and rng.random() < 0.9 else rng.choices(SIZES, k=4)
+    ids = {"order_id": order_id, "machine_id": machine_id, "cutter_id": cutter_id}
+    return {**ids, "wheels": dict(zip("abcd", train))}
+
+
+def try_mounts():
+    """Sends a mount that's valid, if it finds one, after one of each kind that isn't."""
+    by_refusal = {refusal(mount): mount for mount in (random_mount() for _ in range(300))}
+    valid = by_refusal.pop(None, None)
+    for code, mount in by_refusal.items():
+        assert change("POST", "/mounts", mount, is_refused=True)["code"] == code, mount
+        seen[code] += 1
+    if valid:
+        add("/mounts", valid)
+        seen["three mounts at once"] += len(mounts) >= 3
+
+
+def run_shop(share_of_sizes):
+    for teeth in rng.sample(SIZES, len(SIZES)):
+        set_copies(teeth, rng.randint(1, 3) if rng.random() < share_of_sizes else 0)
+    makers = {"/cutters": random_cutter, "/machines": random_machine, "/orders": random_order}
+    for path in ["/cutters"] * 6 + ["/machines"] * 4 + ["/orders"] * 4:
+        add(path, makers[path]())
+
+    for _ in range(25):
+        step = rng.choice(["/mounts", "wheel", "correct", *makers] + ["mount"] * 3)
+        if step == "mount":
+            try_mounts()
+        elif step == "wheel":
+            set_copies(rng.choice([*SIZES, *in_use().elements()]), rng.randint(0, 3))
+        elif step == "correct":
+            correct_machine()
+        elif RECORDS[step]:
+            remove(step, rng.choice(list(RECORDS[step])))
+            if step in makers:
+                add(step, makers[step]())
+
+        check_shelf()
+        for order_id in orders:
+            check_setups(order_id)
+
+    for path in ["/mounts", *makers]:
+        for id in list(RECORDS[path]):
+            remove(path, id)
+
+
+with running_server():
+    for share_of_sizes in [0.2, 0.4, 0.6, 1] * 5:
+        run_shop(share_of_sizes)
+
+print(seen)
+for case in [
+    ("setups", None), ("no_cutter", None), ("no_machine", None),
+    ("missing_wheel", True), ("missing_wheel", False), ("no_wheels", True), ("no_wheels", False),
+    "a list cut at the default", "a list with several machines", "a newer cutter that's free",
+    "a list at 14.5 degrees", "three mounts at once", "machine_in_use", "cutter_in_use",
+    "wrong_cutter", "gear_too_large", "wrong_ratio", "no_clearance", "wheels_not_free",
+]:
+    assert seen[case], f"the run never reached {case}"

@@ -136,7 +136,8 @@ def check_setups(order_id):
     if ready:
         shown = [each for id in usable for each in [r for r in ready if r[0] == id][: limit or 10]]
         assert (answer["outcome"], answer["total"]) == ("setups", len(ready)), answer
-        assert [(s["machine_id"], choice_of(train_of(s))) for s in answer["setups"]] == shown, answer
+        listed = [(setup["machine_id"], choice_of(train_of(setup))) for setup in answer["setups"]]
+        assert listed == shown, answer
         assert all(lacked_by(setup) == [] for setup in answer["setups"]), answer
         seen["a list cut at the default"] += not limit and len(shown) < len(ready)
         seen["a list with several machines"] += shown[0][0] != shown[-1][0]
@@ -144,7 +145,8 @@ def check_setups(order_id):
         seen["a list at 14.5 degrees"] += order["angle_degrees"] == 14.5
     elif would_do:
         teeth = answer["teeth"]
-        assert answer["outcome"] == "missing_wheel" and lacked_by(answer["setup"]) == [teeth], answer
+        assert answer["outcome"] == "missing_wheel", answer
+        assert lacked_by(answer["setup"]) == [teeth], answer
         assert teeth in ((would_do & set(busy)) or would_do), answer
         assert (answer["owned"], answer["in_use"]) == (owned[teeth], busy[teeth]), answer
         assert answer["waiting_would_do"] == can_wait, answer
@@ -233,7 +235,7 @@ def random_mount():
 
 def try_mounts():
     """Sends a mount that's valid, if it finds one, after one of each kind that isn't."""
-    by_refusal = {refusal(mount): mount for mount in (random_mount() for _ in range(300))}
+    by_refusal = {refusal(mount): mount for mount in (random_mount() for _ in range(800))}
     valid = by_refusal.pop(None, None)
     for code, mount in by_refusal.items():
         assert change("POST", "/mounts", mount, is_refused=True)["code"] == code, mount
@@ -251,7 +253,7 @@ def run_shop(share_of_sizes):
         add(path, makers[path]())
 
     for _ in range(25):
-        step = rng.choice(["/mounts", "wheel", "correct", *makers] + ["mount"] * 3)
+        step = rng.choice(["/mounts", "wheel", "correct", *makers] + ["mount"] * 4)
         if step == "mount":
             try_mounts()
         elif step == "wheel":
@@ -273,7 +275,7 @@ def run_shop(share_of_sizes):
 
 
 with running_server():
-    for share_of_sizes in [0.2, 0.4, 0.6, 1] * 5:
+    for share_of_sizes in [0.3, 0.5, 0.7, 1] * 5:
         run_shop(share_of_sizes)
 
 print(seen)

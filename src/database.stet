@@ -110,5 +110,30 @@ pub Migrations is db.Schema {
       "not exists (select 1 from mount where machine_id = new.id)",
       message: "Take the setup off that machine before you change its record.",
     ),
+
+    // No request can break this today. It's for a later route that writes or edits one of these
+    // rows without asking planning.fault.
+    db_rules.always(
+      "mount_suits_its_order",
+      "mount",
+      """
+        exists (select 1 from gear_order, machine, cutter
+          where gear_order.id = mount.order_id
+            and machine.id = mount.machine_id
+            and cutter.id = mount.cutter_id
+            and cutter.module_mm = gear_order.module_mm
+            and cutter.angle_degrees = gear_order.angle_degrees
+            and gear_order.diameter_mm <= machine.max_diameter_mm
+            and gear_order.module_mm <= machine.max_module_mm
+            and mount.a::bigint * mount.c * machine.constant_denominator * gear_order.teeth
+              = mount.b::bigint * mount.d * machine.constant_numerator
+            and least(mount.a, mount.b, mount.c, mount.d) >= machine.min_wheel
+            and greatest(mount.a, mount.b, mount.c, mount.d) <= machine.max_wheel
+            and mount.a + mount.b between machine.min_first_pair and machine.max_first_pair
+            and mount.c + mount.d between machine.min_second_pair and machine.max_second_pair
+            and mount.a + mount.b >= mount.c + machine.shaft_margin
+            and mount.c + mount.d >= mount.b + machine.shaft_margin)
+        """,
+    ),
   ]
 }

@@ -83,3 +83,67 @@ test "the database keeps a mounted machine's record as it is" {
       == "Take the setup off that machine before you change its record."
   })
 }
+
+fn is_unsuitable(reason: Str) -> Bool { reason.contains("mount_suits_its_order") }
+
+// A machine's column, a value that for_37 just meets, and one that it doesn't.
+const limits: List<(Literal, Text, Text)> = [
+  ("min_wheel", "24", "25"),
+  ("max_wheel", "80", "79"),
+  ("min_first_pair", "98", "99"),
+  ("max_first_pair", "98", "97"),
+  ("min_second_pair", "120", "121"),
+  ("max_second_pair", "120", "119"),
+  ("shaft_margin", "18", "19"),
+  ("max_diameter_mm", "100", "99.9999"),
+  ("max_module_mm", "2", "1.9999"),
+  ("constant_numerator", "24", "25"),
+  ("constant_denominator", "1", "2"),
+]
+
+test "the database mounts a setup at each of a machine's limits, and none past it" {
+  (column, at_limit, past_it) = each(limits)
+  with_server(() => {
+    open_shop()
+    for (id, value) in [(1, at_limit), (2, past_it)] {
+      expect verdict("update machine set {Sql.name(column)} = {value}::numeric where id = {id}")
+        == "saved"
+    }
+
+    expect insert_mount(1, 1, for_37) == "saved"
+    expect is_unsuitable(insert_mount(2, 2, for_37))
+  })
+}
+
+// The last test's margin is the one between c and a's shaft.
+test "the database keeps b clear of d's shaft" {
+  with_server(() => {
+    open_shop()
+    expect verdict("update machine set shaft_margin = 58 where id = 1") == "saved"
+    expect verdict("update machine set shaft_margin = 59 where id = 2") == "saved"
+    expect insert_mount(1, 1, [80, 40, 24, 74]) == "saved"
+    expect is_unsuitable(insert_mount(2, 2, [80, 40, 24, 74]))
+  })
+}
+
+test "the database lets nothing make a mounted setup wrong for its order" {
+  with_server(() => {
+    open_shop()
+    expect insert_mount(1, 1, for_37) == "saved"
+    expect is_unsuitable(verdict("update gear_order set teeth = 38"))
+    expect is_unsuitable(verdict("update gear_order set diameter_mm = 400.0001"))
+    expect is_unsuitable(verdict("update gear_order set angle_degrees = 14.5"))
+    expect is_unsuitable(verdict("update cutter set module_mm = 2.0001 where id = 1"))
+    expect is_unsuitable(verdict("update mount set a = b, b = a"))
+    expect verdict("update mount set a = c, c = a, b = d, d = b") == "saved"
+  })
+}
+
+test "a constant with large terms doesn't overflow the database's arithmetic" {
+  with_server(() => {
+    open_shop()
+    expect verdict("update machine set constant_numerator = 960000, constant_denominator = 40000")
+      == "saved"
+    expect insert_mount(1, 1, for_37) == "saved"
+  })
+}

@@ -190,3 +190,23 @@ test "an estimator can't mount a setup, take one off or remove a wheel" {
     expect eva.delete("/mounts/{put_on(tom, 1, 1).int_at("id")}").status() == 403
   })
 }
+
+test "an answer shows the shop before a change to the mounts or after it, and never a mix" {
+  is_taken_off = each(false, true)
+  with_server(() => {
+    (tom, eva) = (open_shop(), hire("eva", "estimator"))
+    stock_up(tom, [24, 24, 37, 37, 40, 40, 40])
+    idle = eva.get("/orders/1/setups").body
+    id = put_on(tom, 1, 1).int_at("id")
+    busy = eva.get("/orders/1/setups").body
+    if not is_taken_off { _ = tom.delete("/mounts/{id}") }
+
+    replies = simulate(only: [], () => tasks.map_index(4, i => match i {
+      0 => if is_taken_off { tom.delete("/mounts/{id}") } else { put_on(tom, 1, 1) }
+      else => eva.get("/orders/1/setups")
+    }))
+
+    expect replies[0].status() == if is_taken_off { 204 } else { 201 }
+    for reply in replies[1..] { expect reply.body == idle or reply.body == busy }
+  })
+}

@@ -83,6 +83,16 @@ pub fn plan(order: Order, shop: Shop, limit: PerMachine) -> Plan {
     }
   }
 
+  // An estimator turns the order down on these, so each is given exactly when it's true.
+  claim (result is :no_cutter) == not rules.has_cutter(order, shop)
+  claim (result is :no_machine)
+    == (rules.has_cutter(order, shop) and not rules.has_machine(order, shop))
+  claim (result is :no_wheels)
+    == (rules.has_cutter(order, shop)
+      and rules.has_machine(order, shop)
+      and not rules.can_cut(order, shop)
+      and not rules.one_wheel_would_do(order, shop))
+
   cutter = shop.cutters.first_where(each => matches(each, order)) else return :no_cutter
   usable = shop.machines.filter(machine => takes(machine, order))
   if usable.is_empty() { return :no_machine }
@@ -95,6 +105,8 @@ pub fn plan(order: Order, shop: Shop, limit: PerMachine) -> Plan {
 
 // Says whether some machine would have the wheels for this order if every setup were taken off.
 pub fn owns_wheels_for(order: Order, shop: Shop) -> Bool {
+  claim result == rules.owns_wheels(order, shop)
+
   all_free = Shelf(shop.shelf.owned, [])
   shop.machines.any(machine => {
     takes(machine, order) and not free_trains(order, machine, all_free).is_empty()

@@ -1,5 +1,6 @@
 // The rules of NOTES.md, in the terms that the claims use. None of this runs, and it calls none of
 // the code that it judges, so that one slip can't change both.
+import ./cutters { Cutter }
 import ./machines { Machine }
 import ./orders { Order }
 import ./planning { Setup, Shop }
@@ -69,12 +70,18 @@ pub spec fn can_run(train: Train, order: Order, machine: Machine, shelf: Shelf) 
   works(train, order.teeth, machine.constant, machine.clearance) and is_on_shelf(train, shelf)
 }
 
+pub spec fn is_cutter_for(cutter: Cutter, order: Order) -> Bool {
+  cutter.module_mm == order.module_mm and cutter.angle_degrees == order.angle_degrees
+}
+
+pub spec fn is_machine_for(machine: Machine, order: Order) -> Bool {
+  machine.max_diameter_mm >= order.diameter_mm and machine.max_module_mm >= order.module_mm
+}
+
 // All that an order asks of a setup, apart from having its wheels.
 pub spec fn is_right(setup: Setup, order: Order) -> Bool {
-  setup.cutter.module_mm == order.module_mm
-    and setup.cutter.angle_degrees == order.angle_degrees
-    and setup.machine.max_diameter_mm >= order.diameter_mm
-    and setup.machine.max_module_mm >= order.module_mm
+  is_cutter_for(setup.cutter, order)
+    and is_machine_for(setup.machine, order)
     and works(setup.train, order.teeth, setup.machine.constant, setup.machine.clearance)
 }
 
@@ -100,4 +107,41 @@ pub spec fn is_mounted(wheel: Wheel, shelf: Shelf) -> Bool {
 // A wheel that's on a machine only has to be waited for, and any other has to be bought.
 pub spec fn is_as_handy(named: Wheel, other: Wheel, shelf: Shelf) -> Bool {
   is_mounted(named, shelf) or not is_mounted(other, shelf)
+}
+
+// ## Outcomes
+
+pub spec fn has_cutter(order: Order, shop: Shop) -> Bool {
+  any cutter in shop.cutters { is_cutter_for(cutter, order) }
+}
+
+pub spec fn has_machine(order: Order, shop: Shop) -> Bool {
+  any machine in shop.machines { is_machine_for(machine, order) }
+}
+
+pub spec fn can_cut(order: Order, shop: Shop) -> Bool {
+  any setup: Setup {
+    suits(setup, order, shop) and is_on_shelf(setup.train, shop.shelf)
+  }
+}
+
+pub spec fn one_wheel_would_do(order: Order, shop: Shop) -> Bool {
+  any wheel: Wheel, setup: Setup {
+    suits(setup, order, shop) and lacks_only(wheel, setup.train, shop.shelf)
+  }
+}
+
+pub spec fn is_owned(train: Train, shelf: Shelf) -> Bool {
+  every wheel in [train.a, train.b, train.c, train.d] {
+    copies_used(wheel, train) <= (shelf.owned.get(wheel) else 0)
+  }
+}
+
+// The shop would have the wheels for some machine if nothing were mounted.
+pub spec fn owns_wheels(order: Order, shop: Shop) -> Bool {
+  any machine in shop.machines, train: Train {
+    is_machine_for(machine, order)
+      and works(train, order.teeth, machine.constant, machine.clearance)
+      and is_owned(train, shop.shelf)
+  }
 }

@@ -145,3 +145,19 @@ pub spec fn owns_wheels(order: Order, shop: Shop) -> Bool {
       and is_owned(train, shop.shelf)
   }
 }
+
+// ## Lists
+
+// A train's place in a machine's list. It has three digits for each wheel: the smaller driver, the
+// larger, and then the same for the driven wheels. So 40/37 × 24/40 is 024_040_037_040, and two
+// trains have the same rank only if one is the other rearranged.
+pub spec fn rank(train: Train) -> Int {
+  min(train.a, train.c) * 1_000_000_000
+    + max(train.a, train.c) * 1_000_000
+    + min(train.b, train.d) * 1000
+    + max(train.b, train.d)
+}
+
+pub spec fn is_in_order(list: [Train]) -> Bool {
+  every later in 0..list.size, earlier in 0..later { rank(list[earlier]) < rank(list[later]) }
+}

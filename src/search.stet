@@ -13,6 +13,18 @@ spec fn driven_of(train: Train) -> Pair {
   Pair { small: min(train.b, train.d), large: max(train.b, train.d) }
 }
 
+spec fn is_before(pair: Pair, small: Int, large: Int) -> Bool {
+  pair.small < small or (pair.small == small and pair.large < large)
+}
+
+// Each pair has its smaller wheel first, and that grows from each pair to the next.
+spec fn is_rising(pairs: [Pair]) -> Bool {
+  (every pair in pairs { pair.small <= pair.large })
+    and every later in 0..pairs.size, earlier in 0..later {
+      pairs[earlier].small < pairs[later].small
+    }
+}
+
 // Returns one train for each choice of drivers and driven wheels that gives the ratio and fits.
 // The smallest drivers come first.
 pub fn exact_trains(teeth: ToothCount, constant: Constant, room: Clearance) -> List<Train> {
@@ -21,14 +33,19 @@ pub fn exact_trains(teeth: ToothCount, constant: Constant, room: Clearance) -> L
     if rules.works(train, teeth, constant, room) { rules.is_listed(train, result) }
   }
 
+  claim rules.is_in_order(result)
+
   var found = List<Train>()
   for small in room.min_wheel..room.max_wheel + 1 {
     invariant every train in found { rules.works(train, teeth, constant, room) }
+    invariant rules.is_in_order(found)
+    invariant every train in found { drivers_of(train).small < small }
 
     for large in small..room.max_wheel + 1 {
+      invariant rules.is_in_order(found)
+      invariant every train in found { is_before(drivers_of(train), small, large) }
       invariant every train: Train {
-        drivers = drivers_of(train)
-        is_done = drivers.small < small or (drivers.small == small and drivers.large < large)
+        is_done = is_before(drivers_of(train), small, large)
         if rules.works(train, teeth, constant, room) and is_done { rules.is_listed(train, found) }
       }
 
@@ -45,6 +62,9 @@ fn trains_driven_by(
   constant: Constant,
   room: Clearance,
 ) -> List<Train> {
+  proved require drivers.small <= drivers.large
+  claim rules.is_in_order(result)
+  claim every train in result { drivers_of(train) == drivers }
   claim every train in result { rules.works(train, teeth, constant, room) }
   claim every train: Train {
     if rules.works(train, teeth, constant, room) and drivers_of(train) == drivers {
@@ -73,6 +93,7 @@ fn driven_pairs(
   constant: Constant,
   largest: Wheel,
 ) -> List<Pair> {
+  claim is_rising(result)
   claim every pair in result { gives_ratio(drivers, pair, teeth, constant) }
   claim every pair: Pair {
     if pair.small <= pair.large <= largest and gives_ratio(drivers, pair, teeth, constant) {
@@ -87,6 +108,7 @@ fn driven_pairs(
 
 fn pairs_with_product(product: Int, largest: Wheel) -> List<Pair> {
   require product > 0
+  claim is_rising(result)
   claim every pair in result { pair.small * pair.large == product }
   claim every pair: Pair {
     if pair.small <= pair.large <= largest and pair.small * pair.large == product {
@@ -96,6 +118,8 @@ fn pairs_with_product(product: Int, largest: Wheel) -> List<Pair> {
 
   var pairs = List<Pair>()
   for small in product.ceil_div(largest)..largest + 1 {
+    invariant is_rising(pairs)
+    invariant every pair in pairs { pair.small < small }
     invariant every pair: Pair {
       if pair.small < small and pair.large <= largest and pair.small * pair.large == product {
         pairs.has(pair)
@@ -115,6 +139,12 @@ fn arrange(drivers: Pair, driven: Pair, room: Clearance) -> Train? {
     rules.has_room(train, room)
       and train.a * train.c == drivers.small * drivers.large
       and train.b * train.d == driven.small * driven.large
+  }
+
+  claim if result is some(train)
+      and drivers.small <= drivers.large
+      and driven.small <= driven.large {
+    drivers_of(train) == drivers and driven_of(train) == driven
   }
 
   claim every train: Train {

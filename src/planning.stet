@@ -62,6 +62,18 @@ pub fn plan(order: Order, shop: Shop, limit: PerMachine) -> Plan {
     }
   }
 
+  // Which setups are listed, in what order, and how many there are in all.
+  claim if result is :setups(listing) {
+    usable = rules.machines_for(order, shop)
+    listing.setups.map(rules.line_of) == rules.lines(order, usable, shop.shelf, limit)
+      and listing.total == rules.total(order, usable, shop.shelf)
+  }
+
+  // An estimator is never shown one setup as if it were two.
+  claim if result is :setups(listing) and rules.has_distinct_ids(shop.machines) {
+    rules.has_no_repeats(listing.setups)
+  }
+
   // No order is turned down that could be cut, and no machine that could cut it is left out.
   claim every setup: Setup {
     if rules.suits(setup, order, shop) and rules.is_on_shelf(setup.train, shop.shelf) {
@@ -132,8 +144,16 @@ fn list_setups(
     }
   }
 
+  claim result.setups.map(rules.line_of) == rules.lines(order, usable, stock, limit)
+  claim result.total == rules.total(order, usable, stock)
+  claim if rules.has_distinct_ids(usable) { rules.has_no_repeats(result.setups) }
+
   var listing = Listing {}
   for at, machine in usable {
+    invariant listing.setups.map(rules.line_of) == rules.lines(order, usable[..at], stock, limit)
+    invariant if rules.has_distinct_ids(usable) { rules.has_no_repeats(listing.setups) }
+    invariant every setup in listing.setups { usable[..at].has(setup.machine) }
+    invariant listing.total == rules.total(order, usable[..at], stock)
     invariant every done in usable[..at], train: Train {
       if rules.can_run(train, order, done, stock) {
         any listed in listing.setups { listed.machine == done }
@@ -142,7 +162,16 @@ fn list_setups(
 
     found = free_trains(order, machine, stock)
     listing.total += found.size
+    spec earlier = listing.setups
     listing.setups.append(found.first_items(limit).map(train => Setup { machine, cutter, train }))
+
+    // The prover takes a minute to find these by itself.
+    prove every listed in earlier { listing.setups.has(listed) }
+    prove every train: Train {
+      if rules.can_run(train, order, machine, stock) {
+        earlier.size < listing.setups.size and listing.setups[earlier.size].machine == machine
+      }
+    }
   }
 
   listing
@@ -154,8 +183,51 @@ fn free_trains(order: Order, machine: Machine, stock: Shelf) -> List<Train> {
     if rules.can_run(train, order, machine, stock) { rules.is_listed(train, result) }
   }
 
-  search.exact_trains(order.teeth, machine.constant, machine.clearance)
+  claim rules.is_in_order(result)
+  claim result.map(rules.rank) == rules.choices(order, machine, stock)
+
+  found = search.exact_trains(order.teeth, machine.constant, machine.clearance)
     .filter(train => stock.shortage(train) is :nothing)
+  prove rules.is_in_order(found)
+  proof are_the_choices(found, order, machine, stock)
+  found
+}
+
+// Only one list has every choice, and nothing else, in order.
+proof fn are_the_choices(found: [Train], order: Order, machine: Machine, stock: Shelf) {
+  require rules.is_in_order(found)
+  require every train in found { rules.can_run(train, order, machine, stock) }
+  require every train: Train {
+    if rules.can_run(train, order, machine, stock) { rules.is_listed(train, found) }
+  }
+
+  claim found.map(rules.rank) == rules.choices(order, machine, stock)
+
+  ranks = found.map(rules.rank)
+  all = rules.choices(order, machine, stock)
+  filter_is(
+    range_list(0, rules.rank_limit),
+    number => rules.can_run_rank(number, order, machine, stock),
+  )
+  prove every train in found { all.has(rules.rank(train)) } by {
+    prove 0 <= rules.rank(train) < rules.rank_limit
+    prove rules.can_run_rank(rules.rank(train), order, machine, stock)
+    prove range_list(0, rules.rank_limit)[rules.rank(train)] == rules.rank(train)
+  }
+
+  prove every number in ranks { all.has(number) }
+  prove every train: Train {
+    if rules.can_run(train, order, machine, stock) { ranks.has(rules.rank(train)) }
+  } by {
+    if found.find_where(listed => rules.is_rearranged(listed, train)) is some(at) {
+      prove ranks[at] == rules.rank(train)
+    }
+  }
+
+  prove every number in all { rules.can_run_rank(number, order, machine, stock) }
+  prove every number in all { ranks.has(number) }
+  prove all.strictly_sorted((one, other) => one < other)
+  same_members_sorted(ranks, all, (one, other) => one < other)
 }
 
 // Prefers a wheel that will come off a machine to one that has to be bought.

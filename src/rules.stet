@@ -1,5 +1,7 @@
 // The rules of NOTES.md, in the terms that the claims use. None of this runs, and it calls none of
 // the code that it judges, so that one slip can't change both.
+import server/row_ids { Id }
+import ./access { Machines }
 import ./cutters { Cutter }
 import ./machines { Machine }
 import ./orders { Order }
@@ -158,6 +160,61 @@ pub spec fn rank(train: Train) -> Int {
     + max(train.b, train.d)
 }
 
+pub proof fn ranks_tell_choices_apart(one: Train, other: Train) {
+  claim (rank(one) == rank(other)) == is_rearranged(one, other)
+}
+
 pub spec fn is_in_order(list: [Train]) -> Bool {
   every later in 0..list.size, earlier in 0..later { rank(list[earlier]) < rank(list[later]) }
+}
+
+pub const rank_limit = 1_000_000_000_000
+
+pub spec fn can_run_rank(number: Int, order: Order, machine: Machine, shelf: Shelf) -> Bool {
+  any train: Train {
+    rank(train) == number and can_run(train, order, machine, shelf)
+  }
+}
+
+// The rank of each choice of free wheels that works on this machine, once, and lowest first.
+pub spec fn choices(order: Order, machine: Machine, shelf: Shelf) -> List<Int> {
+  range_list(0, rank_limit).filter(number => can_run_rank(number, order, machine, shelf))
+}
+
+pub spec fn machines_for(order: Order, shop: Shop) -> List<Machine> {
+  shop.machines.filter(machine => is_machine_for(machine, order))
+}
+
+// A line of an estimator's list.
+pub spec data Line { machine_id: Id<Machines>, rank: Int }
+
+// Each machine in turn, with as many of its first choices as the limit allows.
+pub spec fn lines(order: Order, usable: [Machine], shelf: Shelf, limit: Size) -> List<Line> {
+  usable.flat_map(machine => {
+    choices(order, machine, shelf)
+      .first_items(limit)
+      .map(rank => Line { machine_id: machine.id, rank })
+  })
+}
+
+pub spec fn line_of(setup: Setup) -> Line {
+  Line { machine_id: setup.machine.id, rank: rank(setup.train) }
+}
+
+pub spec fn total(order: Order, usable: [Machine], shelf: Shelf) -> Int {
+  usable.sum(machine => choices(order, machine, shelf).size)
+}
+
+pub spec fn has_distinct_ids(machines: [Machine]) -> Bool {
+  every later in 0..machines.size, earlier in 0..later {
+    machines[earlier].id != machines[later].id
+  }
+}
+
+// No machine is offered the same drivers and driven wheels twice, even in other places.
+pub spec fn has_no_repeats(setups: [Setup]) -> Bool {
+  every later in 0..setups.size, earlier in 0..later {
+    setups[earlier].machine.id != setups[later].machine.id
+      or not is_rearranged(setups[earlier].train, setups[later].train)
+  }
 }

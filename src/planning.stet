@@ -95,24 +95,30 @@ pub fn plan(order: Order, shop: Shop, limit: PerMachine) -> Plan {
     }
   }
 
-  // An estimator turns the order down on these, so each is given exactly when it's true.
+  // An estimator takes the order or turns it down by the outcome, so each is given exactly when
+  // it's true.
+  claim (result is :setups(_)) == rules.can_cut(order, shop)
+  claim (result is :missing_wheel(_))
+    == (not rules.can_cut(order, shop) and rules.one_wheel_would_do(order, shop))
   claim (result is :no_cutter) == not rules.has_cutter(order, shop)
   claim (result is :no_machine)
     == (rules.has_cutter(order, shop) and not rules.has_machine(order, shop))
-  claim (result is :no_wheels)
-    == (rules.has_cutter(order, shop)
-      and rules.has_machine(order, shop)
-      and not rules.can_cut(order, shop)
-      and not rules.one_wheel_would_do(order, shop))
+  claim (result is :no_wheels) == rules.lacks_wheels(order, shop)
 
   cutter = shop.cutters.first_where(each => matches(each, order)) else return :no_cutter
   usable = shop.machines.filter(machine => takes(machine, order))
   if usable.is_empty() { return :no_machine }
 
   listing = list_setups(order, cutter, usable, shop.shelf, limit)
-  if not listing.setups.is_empty() { return :setups(listing) }
+  if not listing.setups.is_empty() {
+    // This step and the next each save the prover a long search.
+    prove rules.suits(listing.setups[0], order, shop) and rules.can_cut(order, shop)
+    return :setups(listing)
+  }
 
-  :missing_wheel(find_near_miss(order, cutter, usable, shop.shelf) else return :no_wheels)
+  miss = find_near_miss(order, cutter, usable, shop.shelf) else return :no_wheels
+  prove rules.suits(miss.setup, order, shop) and rules.one_wheel_would_do(order, shop)
+  :missing_wheel(miss)
 }
 
 // Says whether some machine would have the wheels for this order if every setup were taken off.

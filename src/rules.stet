@@ -133,6 +133,14 @@ pub spec fn one_wheel_would_do(order: Order, shop: Shop) -> Bool {
   }
 }
 
+// Only wheels are lacking, and no one wheel would be enough.
+pub spec fn lacks_wheels(order: Order, shop: Shop) -> Bool {
+  has_cutter(order, shop)
+    and has_machine(order, shop)
+    and not can_cut(order, shop)
+    and not one_wheel_would_do(order, shop)
+}
+
 pub spec fn is_owned(train: Train, shelf: Shelf) -> Bool {
   every wheel in [train.a, train.b, train.c, train.d] {
     copies_used(wheel, train) <= (shelf.owned.get(wheel) else 0)
@@ -145,6 +153,36 @@ pub spec fn owns_wheels(order: Order, shop: Shop) -> Bool {
     is_machine_for(machine, order)
       and works(train, order.teeth, machine.constant, machine.clearance)
       and is_owned(train, shop.shelf)
+  }
+}
+
+pub proof fn a_busy_wheel_comes_back(wheel: Wheel, setup: Setup, order: Order, shop: Shop) {
+  require suits(setup, order, shop), lacks_only(wheel, setup.train, shop.shelf)
+  claim if is_mounted(wheel, shop.shelf) { owns_wheels(order, shop) }
+
+  prove every other: Wheel {
+    shop.shelf.mounted.sum(train => copies_used(other, train)) >= 0
+  }
+
+  prove if is_mounted(wheel, shop.shelf) { is_owned(setup.train, shop.shelf) }
+}
+
+pub proof fn an_idle_shop_cuts_with_what_it_owns(order: Order, shop: Shop) {
+  claim if shop.shelf.mounted.is_empty() and has_cutter(order, shop) and owns_wheels(order, shop) {
+    can_cut(order, shop)
+  }
+
+  if shop.shelf.mounted.is_empty()
+      and shop.cutters.first_where(each => is_cutter_for(each, order)) is some(cutter) {
+    prove every machine in shop.machines, train: Train {
+      if is_machine_for(machine, order)
+          and works(train, order.teeth, machine.constant, machine.clearance)
+          and is_owned(train, shop.shelf) {
+        suits(Setup { machine, cutter, train }, order, shop)
+          and is_on_shelf(train, shop.shelf)
+          and can_cut(order, shop)
+      }
+    }
   }
 }
 

@@ -11,6 +11,7 @@ import ./machines { Machine }
 import ./mounts { Mount }
 import ./orders { Order }
 import ./planning { PerMachine, Setup, Shop }
+import ./rules
 import ./trains { Train, Wheel }
 import ./wheels
 
@@ -46,6 +47,15 @@ Answer is Json { tag = :member("outcome") }
 // The search runs after the snapshot has ended, so that it holds up neither a connection to the
 // database nor other requests.
 fn find_setups(_: Employee, request: http.Request, id: Id<Orders>, wanted: Wanted) -> Answer {
+  // The reply is the proved answer, for this order and this limit.
+  claim before answer(order, shop, mounted, limit) {
+    limit == wanted.per_machine and any load(_, asked) returned loaded {
+      asked == id and identical(loaded, (order, shop, mounted))
+    }
+  }
+
+  claim if succeeds { answer returned result }
+
   (order, shop, mounted) = db.snapshot(tx => load(edit tx, id))
   request.compute(() => answer(order, shop, mounted, wanted.per_machine))
 }
@@ -68,19 +78,77 @@ fn load(edit tx: Tx, id: Id<Orders>) -> (Order, Shop, List<Mount>) {
   (order, shop, mounts.load_all(edit tx))
 }
 
+// These claims carry those of planning.plan through to the fields that an estimator reads.
 fn answer(order: Order, shop: Shop, mounted: [Mount], limit: PerMachine) -> Answer {
+  claim (result is :setups(_)) == rules.can_cut(order, shop)
+  claim (result is :missing_wheel(_))
+    == (not rules.can_cut(order, shop) and rules.one_wheel_would_do(order, shop))
+  claim (result is :no_wheels(_)) == rules.lacks_wheels(order, shop)
+  claim (result is :no_cutter) == not rules.has_cutter(order, shop)
+  claim (result is :no_machine)
+    == (rules.has_cutter(order, shop) and not rules.has_machine(order, shop))
+
+  claim if result is :setups(found) {
+    every shown in found.setups {
+      any setup: Setup {
+        shows(shown, setup, mounted)
+          and rules.suits(setup, order, shop)
+          and rules.is_on_shelf(setup.train, shop.shelf)
+      }
+    }
+  }
+
+  claim if result is :setups(found) {
+    usable = rules.machines_for(order, shop)
+    found.setups.map(line_of) == rules.lines(order, usable, shop.shelf, limit)
+      and found.total == rules.total(order, usable, shop.shelf)
+  }
+
+  claim if result is :missing_wheel(missing) {
+    any setup: Setup {
+      shows(missing.setup, setup, mounted)
+        and rules.suits(setup, order, shop)
+        and rules.lacks_only(missing.teeth, setup.train, shop.shelf)
+    }
+  }
+
+  claim if result is :missing_wheel(missing) {
+    missing.owned == (shop.shelf.owned.get(missing.teeth) else 0)
+      and missing.in_use == shop.shelf.mounted.sum(train => rules.copies_used(missing.teeth, train))
+  }
+
+  claim if result is :missing_wheel(_) | :no_wheels(_) {
+    says_to_wait(result) == rules.owns_wheels(order, shop)
+  }
+
+  // Nobody is sent to buy a wheel if waiting for one would do, or told to wait in an idle shop.
+  claim every wheel: Wheel, setup: Setup {
+    if result is :missing_wheel(missing)
+        and rules.suits(setup, order, shop)
+        and rules.lacks_only(wheel, setup.train, shop.shelf) {
+      rules.is_as_handy(missing.teeth, wheel, shop.shelf)
+    }
+  }
+
+  claim if result is :missing_wheel(missing) and missing.in_use > 0 { missing.waiting_would_do }
+  claim if shop.shelf.mounted.is_empty() { not says_to_wait(result) }
+
+  proof rules.an_idle_shop_cuts_with_what_it_owns(order, shop)
   match planning.plan(order, shop, limit) {
     :setups(listing) => :setups(Found {
       total: listing.total,
       setups: listing.setups.map(setup => view(setup, mounted)),
     })
-    :missing_wheel(miss) => :missing_wheel(Missing {
-      teeth: miss.wheel,
-      owned: shop.shelf.owned.get(miss.wheel) else 0,
-      in_use: shop.shelf.in_use(miss.wheel),
-      waiting_would_do: planning.owns_wheels_for(order, shop),
-      setup: view(miss.setup, mounted),
-    })
+    :missing_wheel(miss) => {
+      proof rules.a_busy_wheel_comes_back(miss.wheel, miss.setup, order, shop)
+      :missing_wheel(Missing {
+        teeth: miss.wheel,
+        owned: shop.shelf.owned.get(miss.wheel) else 0,
+        in_use: shop.shelf.in_use(miss.wheel),
+        waiting_would_do: planning.owns_wheels_for(order, shop),
+        setup: view(miss.setup, mounted),
+      })
+    }
     :no_cutter => :no_cutter
     :no_machine => :no_machine
     :no_wheels => :no_wheels(Lacking { waiting_would_do: planning.owns_wheels_for(order, shop) })
@@ -88,6 +156,8 @@ fn answer(order: Order, shop: Shop, mounted: [Mount], limit: PerMachine) -> Answ
 }
 
 fn view(setup: Setup, mounted: [Mount]) -> SetupView {
+  claim shows(result, setup, mounted)
+
   SetupView {
     machine_id: setup.machine.id,
     machine: setup.machine.name,
@@ -96,5 +166,25 @@ fn view(setup: Setup, mounted: [Mount]) -> SetupView {
     cutter: setup.cutter.name,
     cutter_is_free: mounted.all(mount => mount.cutter_id != setup.cutter.id),
     wheels: setup.train,
+  }
+}
+
+spec fn shows(shown: SetupView, setup: Setup, mounted: [Mount]) -> Bool {
+  (shown.machine_id, shown.machine) == (setup.machine.id, setup.machine.name)
+    and (shown.cutter_id, shown.cutter) == (setup.cutter.id, setup.cutter.name)
+    and shown.wheels == setup.train
+    and shown.machine_is_free != (any mount in mounted { mount.machine_id == shown.machine_id })
+    and shown.cutter_is_free != (any mount in mounted { mount.cutter_id == shown.cutter_id })
+}
+
+spec fn line_of(shown: SetupView) -> rules.Line {
+  rules.Line { machine_id: shown.machine_id, rank: rules.rank(shown.wheels) }
+}
+
+spec fn says_to_wait(reply: Answer) -> Bool {
+  match reply {
+    :missing_wheel(missing) => missing.waiting_would_do
+    :no_wheels(lacking) => lacking.waiting_would_do
+    :setups(_) | :no_cutter | :no_machine => false
   }
 }

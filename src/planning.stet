@@ -111,13 +111,12 @@ pub fn plan(order: Order, shop: Shop, limit: PerMachine) -> Plan {
 
   listing = list_setups(order, cutter, usable, shop.shelf, limit)
   if not listing.setups.is_empty() {
-    // This step and the next each save the prover a long search.
+    // This saves the prover a long search.
     prove rules.suits(listing.setups[0], order, shop) and rules.can_cut(order, shop)
     return :setups(listing)
   }
 
   miss = find_near_miss(order, cutter, usable, shop.shelf) else return :no_wheels
-  prove rules.suits(miss.setup, order, shop) and rules.one_wheel_would_do(order, shop)
   :missing_wheel(miss)
 }
 
@@ -160,6 +159,8 @@ fn list_setups(
     invariant if rules.has_distinct_ids(usable) { rules.has_no_repeats(listing.setups) }
     invariant every setup in listing.setups { usable[..at].has(setup.machine) }
     invariant listing.total == rules.total(order, usable[..at], stock)
+
+    // No machine so far has been left out.
     invariant every done in usable[..at], train: Train {
       if rules.can_run(train, order, done, stock) {
         any listed in listing.setups { listed.machine == done }
@@ -211,28 +212,17 @@ proof fn are_the_choices(found: [Train], order: Order, machine: Machine, stock: 
 
   ranks = found.map(rules.rank)
   all = rules.choices(order, machine, stock)
-  filter_is(
-    range_list(0, rules.rank_limit),
-    number => rules.can_run_rank(number, order, machine, stock),
-  )
   prove every train in found { all.has(rules.rank(train)) } by {
-    prove 0 <= rules.rank(train) < rules.rank_limit
-    prove rules.can_run_rank(rules.rank(train), order, machine, stock)
     prove range_list(0, rules.rank_limit)[rules.rank(train)] == rules.rank(train)
   }
 
-  prove every number in ranks { all.has(number) }
   prove every train: Train {
     if rules.can_run(train, order, machine, stock) { ranks.has(rules.rank(train)) }
-  } by {
-    if found.find_where(listed => rules.is_rearranged(listed, train)) is some(at) {
-      prove ranks[at] == rules.rank(train)
-    }
   }
 
-  prove every number in all { rules.can_run_rank(number, order, machine, stock) }
+  // So each list has all that the other has, and both are in rising order.
+  prove every number in ranks { all.has(number) }
   prove every number in all { ranks.has(number) }
-  prove all.strictly_sorted((one, other) => one < other)
   same_members_sorted(ranks, all, (one, other) => one < other)
 }
 

@@ -39,10 +39,8 @@ pub fn exact_trains(teeth: ToothCount, constant: Constant, room: Clearance) -> L
   for small in room.min_wheel..room.max_wheel + 1 {
     invariant every train in found { rules.works(train, teeth, constant, room) }
     invariant rules.is_in_order(found)
-    invariant every train in found { drivers_of(train).small < small }
 
     for large in small..room.max_wheel + 1 {
-      invariant rules.is_in_order(found)
       invariant every train in found { is_before(drivers_of(train), small, large) }
       invariant every train: Train {
         is_done = is_before(drivers_of(train), small, large)
@@ -118,7 +116,6 @@ fn pairs_with_product(product: Int, largest: Wheel) -> List<Pair> {
 
   var pairs = List<Pair>()
   for small in product.ceil_div(largest)..largest + 1 {
-    invariant is_rising(pairs)
     invariant every pair in pairs { pair.small < small }
     invariant every pair: Pair {
       if pair.small < small and pair.large <= largest and pair.small * pair.large == product {

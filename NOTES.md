@@ -14,6 +14,8 @@
 5. We never turn down an order that we could cut: if there's a setup, one is listed.
 6. The wheel that's named as missing is all that's missing, and if one wheel would do, one is named.
 7. Only the toolroom changes what's recorded of wheels, cutters and machines, or of what's mounted.
+8. The reason that's given for having no setup is true, and an estimator is told that waiting would do exactly when the shop owns the wheels.
+9. A list has no setup twice, and leaves one out only because of `per_machine`. `total` counts them all.
 
 ## Other rules
 - Tooth size is the metric module. Sizes, angles and diameters have up to four decimal places, and more are refused, not rounded.
@@ -21,7 +23,8 @@
 - A wheel has 1 to 300 teeth and up to 1,000 copies, and a gear 1 to 10,000 teeth. A module is at most 100 mm, a diameter 20,000 mm, and each term of a constant 1,000,000. The shop has at most 100 machines.
 - Any wheel goes on any machine whose limits allow it. Bores aren't recorded.
 - Trains that only swap the two drivers, or the two driven wheels, are listed once. Any arrangement that fits may be mounted, listed or not.
-- Setups are listed by machine, oldest first, and then smallest drivers first.
+- Setups are listed by machine, oldest first, then by the smaller driver, the larger driver and the smaller driven wheel. `per_machine` keeps each machine's first ones.
+- If both a cutter and a machine are lacking, the outcome is `no_cutter`.
 - All the setups in a list have the same cutter: the oldest free one that matches, or else the oldest that matches.
 - A busy machine or cutter is still listed, with `machine_is_free` or `cutter_is_free` false, but can't be mounted. An order may be on several machines.
 - While a setup is mounted, removing its order, machine, cutter or wheels gets 409.

@@ -63,13 +63,27 @@ Wheel a drives b, c is on b's stud, and c drives d. Counting in teeth:
 - a + b ≥ c + `shaft_margin`, and c + d ≥ b + `shaft_margin`.
 
 ## What's proved, and what's tested
-**Proved,** of any search that finishes, for the order and the records that it's given (src/rules.stet has the terms):
+**Proved** of the reply to `GET /orders/:id/setups`, whenever the search finishes. The claims are on `answer` in src/setups.stet and `plan` in src/planning.stet, and src/rules.stet has their terms.
 
 - Every listed setup has the exact ratio, wheels that fit, a machine that takes the blank and the tooth size, and a cutter of the ordered size and angle. It uses no more copies of a wheel than are owned and not mounted.
-- Every machine that has such a setup has at least one listed.
-- A wheel is named only if there's no setup, and one more copy of it completes the setup that comes with it. If there's no setup and one wheel would do, one is named. It's a mounted one if any one mounted wheel would do.
-- The check before a mount accepts exactly the setups that meet the first point, and the mount route saves no other.
+- The outcome is `setups` exactly when there's such a setup. Each machine in turn lists its first `per_machine` choices of drivers and driven wheels, or all of them if it has fewer, with the smallest drivers first. None is listed twice, and `total` counts every choice on every machine.
+- It's `missing_wheel` exactly when there's no setup and one wheel would do. One more copy of the named wheel completes the setup that comes with it, and `owned` and `in_use` are that wheel's. It's a mounted wheel if any one mounted wheel would do.
+- It's `no_cutter` exactly when no cutter matches, `no_machine` exactly when a cutter does but no machine takes the gear, and `no_wheels` in every case that's left.
+- `waiting_would_do` is true exactly when the shop owns the wheels for a setup, counting those that are mounted. So it's true whenever the named wheel is in use, and never while nothing is mounted.
+- `machine_is_free` and `cutter_is_free` are true exactly when no mount has that machine or cutter.
 
-**Checked by the database on every write:** no more copies of a wheel are mounted than are owned, a machine or a cutter is in one mount at a time, and a mounted machine's record doesn't change.
+It's also proved that the check before a mount accepts exactly the setups that meet the first point, and that the mount route passes no other to its `insert`.
 
-**Only tested:** reading and saving the records, the JSON replies, `total`, `waiting_would_do`, which of the three `no_…` outcomes is given, the choice of a free cutter, the roles, retries, and requests that race. test/shop.py compares the built server with a brute-force search, and runs the largest shop allowed, where the slowest search takes about 3 s.
+**Where the proofs stop.** They start from the records that were read, and end at the reply's fields. They don't show that the SQL reads or writes the right rows, that those come in the right order, or that the JSON is written correctly. So "oldest machine first" and "a free cutter first" are only tested.
+
+**Checked by the database at every commit,** whichever route wrote:
+
+- No more copies of a wheel are mounted than are owned.
+- A mounted setup has the exact ratio, wheels that fit, a machine that takes the gear, and the right cutter.
+- A machine or a cutter is in one mount at a time, and a mounted machine's record doesn't change.
+
+**Only tested:** reading and saving the records, the JSON, `GET /wheels`, which cutter is offered if several match, which reason a refused mount is given, the roles, retries, and requests that race.
+
+- test/model.py makes random changes to shops with several machines, cutters and mounts. After each, it compares the built server's shelf and answers with a model that tries every train.
+- src/database.tests tries to break each of the database's rules above with plain SQL.
+- test/shop.py compares one machine with brute force over a range of tooth counts, and runs the largest shop allowed. There, the slowest search took about 3 s when it found setups, and 8 s when it found none.

@@ -25,3 +25,11 @@ test "the admin looks up someone who has left, and ends their token" {
     expect eva.get("/orders").status() == 401
   })
 }
+
+test "the admin is never told that ADMIN_TOKEN was ended or replaced" {
+  with_server(() => {
+    expect admin().delete("/accounts/1/token").status() == 409
+    expect admin().post("/accounts/1/token", "").text_at("code") == "token_is_a_setting"
+    expect admin().get("/accounts").status() == 200
+  })
+}

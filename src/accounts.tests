@@ -1,6 +1,6 @@
 import keys { KeyChecks }
 import server/scenarios { anonymous }
-import ./scenes { admin, hire, with_server }
+import ./scenes { admin, hire, with_server, with_token }
 
 with scenarios, Keys, KeyChecks = scenes.test_keys()
 
@@ -31,5 +31,43 @@ test "the admin is never told that ADMIN_TOKEN was ended or replaced" {
     expect admin().delete("/accounts/1/token").status() == 409
     expect admin().post("/accounts/1/token", "").text_at("code") == "token_is_a_setting"
     expect admin().get("/accounts").status() == 200
+  })
+}
+
+type Holder = first_admin | second_admin | toolroom | estimator
+type TokenStep = replace | revoke
+type TokenSteps = List<(Holder, TokenStep)> where it.size <= 8
+
+test "a token works until the admin is told that it was ended or replaced" (steps: TokenSteps) {
+  with_server(() => {
+    // Each holder's tokens, oldest first. Their accounts are 1 to 4.
+    var held: List<List<scenarios.TestClient>> = [
+      [admin()],
+      [hire("ada", "admin")],
+      [hire("tom", "toolroom")],
+      [hire("eva", "estimator")],
+    ]
+
+    var ended = [0; 4]
+    boss = hire("boss", "admin")
+    for (holder, step) in steps {
+      at = Int(holder)
+      path = "/accounts/{at + 1}/token"
+      reply = if step == :replace { boss.post(path, "") } else { boss.delete(path) }
+      if reply.status() < 300 {
+        ended[at] = held[at].size
+        if step == :replace {
+          held[at].push(with_token(holder.name, reply.text_at("token")))
+        }
+      } else {
+        expect holder == :first_admin and reply.status() == 409
+      }
+
+      for account, tokens in held {
+        for age, client in tokens {
+          expect client.get("/orders").status() == if age < ended[account] { 401 } else { 200 }
+        }
+      }
+    }
   })
 }

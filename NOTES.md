@@ -16,6 +16,7 @@
 7. Only the toolroom changes what's recorded of wheels, cutters and machines, or of what's mounted.
 8. The reason that's given for having no setup is true, and an estimator is told that waiting would do exactly when the shop owns the wheels.
 9. A list has no setup twice, and leaves one out only because of `per_machine`. `total` counts them all.
+10. Once the admin is told that an account's token was ended or replaced, none of its earlier tokens works.
 
 ## Other rules
 - Tooth size is the metric module. Sizes, angles and diameters have up to four decimal places, and more are refused, not rounded.

@@ -40,6 +40,8 @@ Each takes a bearer token, apart from `GET /healthz`. The roles are `estimator`,
 | toolroom | `PUT` and `DELETE /wheels/:teeth`; `POST /cutters`, `/machines` and `/mounts`; `PUT /machines/:id`; `DELETE /cutters/:id`, `/machines/:id` and `/mounts/:id` |
 | admin | `GET` and `POST /accounts`; `POST` and `DELETE /accounts/:id/token` |
 
+A new token ends the account's last one. Account 1 is the exception: its only token is `ADMIN_TOKEN`, so both token routes give it 409. To end that token, restart the server with another. Other accounts keep theirs, so if it has leaked, look through `GET /accounts` and replace those too.
+
 An order may also have a `customer` and an `angle_degrees`, and a constant a `denominator`. If a list has a `next`, pass that as `?after=` for the rest. A write that's sent again with the same `Idempotency-Key` header is done once.
 
 `GET /orders/:id/setups` answers with an `outcome`:

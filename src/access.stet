@@ -25,8 +25,8 @@ pub type Admin = verbs.HasRole<Text, admin_rank>
 const admin_rank = 2
 expect admin_rank == Int(Role.admin)
 
-// The first migration adds this account.
-const admin_id: Str = "1"
+// The first migration adds this account, and its only token is ADMIN_TOKEN.
+pub const first_admin_id = 1
 
 data TokenOwner is Row { id: Int, role: Role }
 
@@ -37,7 +37,7 @@ pub fn sign_in(request: http.SignInRequest, admin_token: keys.Key) -> auth.SignI
   }
 
   if proof is not none {
-    return auth.by_proof_lookup(proof, _ => :found(copy admin_id, admin_rank))
+    return auth.by_proof_lookup(proof, _ => :found("{first_admin_id}", admin_rank))
   }
 
   auth.by_hash(request.bearer(), hash => {

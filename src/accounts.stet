@@ -1,4 +1,5 @@
 // The admin adds accounts, and hands out their tokens.
+import error
 import json { Json }
 import sql { Row }
 import server/auth
@@ -36,6 +37,7 @@ fn add_account(admin: Admin, edit tx: Tx, new: NewAccount) -> Created<Added> {
 
 // The account's last token stops working. `must_change` fails with 404 if no row matches.
 fn replace_token(admin: Admin, edit tx: Tx, id: Int) -> http.Response {
+  refuse_first_admin(id)
   token = auth.new_token()
   tx.must_change(
     "update {access.accounts_for_admin(admin)} set token_hash = {token.hash} where id = {id}"
@@ -44,5 +46,16 @@ fn replace_token(admin: Admin, edit tx: Tx, id: Int) -> http.Response {
 }
 
 fn revoke_token(admin: Admin, edit tx: Tx, id: Int) {
+  refuse_first_admin(id)
   tx.must_change("update {access.accounts_for_admin(admin)} set token_hash = null where id = {id}")
+}
+
+// No request can end ADMIN_TOKEN, so none may seem to.
+fn refuse_first_admin(id: Int) {
+  if id == access.first_admin_id {
+    fail error.conflict(
+      "That account's token is ADMIN_TOKEN. To end it, restart the server with another.",
+      code: "token_is_a_setting",
+    )
+  }
 }

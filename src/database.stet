@@ -135,5 +135,15 @@ pub Migrations is db.Schema {
             and mount.c + mount.d >= mount.b + machine.shaft_margin)
         """,
     ),
+
+    // A stored token for that account would go on working after ADMIN_TOKEN was changed.
+    db.step(
+      "first_admin_has_no_stored_token",
+      """
+        update account set token_hash = null where id = 1;
+        alter table account add constraint first_admin_has_no_stored_token
+          check (id <> 1 or token_hash is null)
+        """,
+    ).ignorable(),
   ]
 }

@@ -25,3 +25,11 @@ test "a size or an angle is refused rather than rounded" {
     }
   })
 }
+
+test "a cutter isn't recorded again because its umlaut was typed another way" {
+  with_server(() => {
+    tom = hire("tom", "toolroom")
+    expect scenes.add_cutter(tom, `Fr\u00e4ser`).status() == 201
+    expect scenes.add_cutter(tom, `Fra\u0308ser`).status() == 409
+  })
+}

@@ -30,4 +30,4 @@
 - A busy machine or cutter is still listed, with `machine_is_free` or `cutter_is_free` false, but can't be mounted. An order may be on several machines.
 - While a setup is mounted, removing its order, machine, cutter or wheels gets 409.
 - An order or a cutter can't be edited. Remove it and enter it again.
-- No two machines have the same name, and no two cutters.
+- No two machines have the same name, and no two cutters. Case, spaces around a name and the way that an umlaut was typed don't make it another. That's checked when a name is given or changed, and a name is kept as it was typed.

@@ -4,6 +4,7 @@ import json { Json }
 import sql { Row }
 import server/db { Page, Tx }
 import server/http { Created }
+import server/row
 import server/row_ids { Id }
 import server/verbs { Verbs }
 import ./access { Cutters, Employee, Toolroom }
@@ -29,13 +30,14 @@ fn list_cutters(_: Employee, paging: Paging) -> Page<Cutter> {
 data NewCutter is Json { name: Name, module_mm: Module, angle_degrees: Angle }
 
 fn add_cutter(toolroom: Toolroom, edit tx: Tx, new: NewCutter) -> Created<Cutter> {
-  added = tx.execute_one<Cutter>("""
-    insert into {access.cutters_for_toolroom(toolroom)} (name, module_mm, angle_degrees)
-    values ({new.name}, {new.module_mm}, {new.angle_degrees})
-    on conflict (name) do nothing returning *
-    """)
+  if fields.is_among(new.name, tx.all<Text>("select name from {access.cutters()}")) {
+    fail error.conflict("Another cutter has that name.", code: "name_taken")
+  }
 
-  Created(added else fail error.conflict("Another cutter has that name.", code: "name_taken"))
+  Created(row.required(tx.execute_one<Cutter>("""
+    insert into {access.cutters_for_toolroom(toolroom)} (name, module_mm, angle_degrees)
+    values ({new.name}, {new.module_mm}, {new.angle_degrees}) returning *
+    """)))
 }
 
 fn remove_cutter(toolroom: Toolroom, edit tx: Tx, id: Id<Cutters>) {

@@ -147,3 +147,11 @@ test "a constant with large terms doesn't overflow the database's arithmetic" {
     expect insert_mount(1, 1, for_37) == "saved"
   })
 }
+
+test "a machine that already shares its name can still be corrected" {
+  with_server(() => {
+    open_shop()
+    expect verdict("update machine set name = 'ONE' where id = 2") == "saved"
+    expect hire("tim", "toolroom").put("/machines/2", machine_json("ONE", 48)).status() == 200
+  })
+}

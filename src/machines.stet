@@ -42,27 +42,30 @@ fn list_machines(_: Employee, paging: Paging) -> Page<Machine> {
   db.page<Machine>(access.machines(), "id", paging.page())
 }
 
-fn find_named(edit tx: Tx, name: Str) -> Machine? {
-  tx.one<Machine>("select * from {access.machines()} where name = {name}")
-}
-
-fn name_taken() -> error.Error {
-  error.conflict("Another machine has that name.", code: "name_taken")
+fn check_name(name: Name, others: [Text]) {
+  if fields.is_among(name, others) {
+    fail error.conflict("Another machine has that name.", code: "name_taken")
+  }
 }
 
 fn add_machine(toolroom: Toolroom, edit tx: Tx, new: NewMachine) -> Created<Machine> {
-  if find_named(edit tx, new.name) is not none { fail name_taken() }
-  if row.required(tx.one<Int>("select count(*) from {access.machines()}")) >= max_machines {
+  names = tx.all<Text>("select name from {access.machines()}")
+  check_name(new.name, names)
+  if names.size >= max_machines {
     fail error.conflict("The shop has as many machines as it may.", code: "too_many_machines")
   }
 
   tx.insert(access.machines_for_toolroom(toolroom), new)
-  Created(row.required(find_named(edit tx, new.name)))
+  Created(
+    row.required(tx.one<Machine>("select * from {access.machines()} where name = {new.name}"))
+  )
 }
 
 fn replace_machine(toolroom: Toolroom, edit tx: Tx, id: Id<Machines>, new: NewMachine) -> Machine {
   before = error.found(tx.find<Machine>(access.machines(), id))
-  if find_named(edit tx, new.name) is some(other) and other.id != id { fail name_taken() }
+  if new.name != before.name {
+    check_name(new.name, tx.all<Text>("select name from {access.machines()} where id <> {id}"))
+  }
 
   NewMachine { name, constant, clearance, max_diameter_mm, max_module_mm } = new
   after = Machine { id, name, constant, clearance, max_diameter_mm, max_module_mm }

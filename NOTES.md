@@ -5,6 +5,7 @@
 - **What makes a wheel not free?** Here it's being mounted on a machine. The toolroom records when it mounts a setup and when it takes it off. An order reserves nothing, so the setups in one list are alternatives, and may share wheels. A busy machine's own wheels aren't free for its next order either.
 - **What are a machine's clearance limits?** Here they're the sizes of wheel that it takes, the sum of teeth in each meshing pair, the room between a pair and the other pair's shaft, and the largest blank and tooth size. README.md has the formulas. The toolroom should compare them with the machines' manuals.
 - **Which way up is the ratio?** Here it's drivers over driven: a/b × c/d, where a drives b, and c, on b's stud, drives d. Cutters have one start, since the spec's ratio has no term for more.
+- **Should a diameter that's too small for the teeth be refused?** Here it isn't, so a mistyped one can get a setup on a machine that the real blank wouldn't fit. REVIEWS.md has a case of this and of each question above, with the alternatives.
 
 ## Rules that must always hold
 1. A setup cuts exactly the number of teeth that was ordered: its ratio is the machine's constant over the tooth count, as an exact fraction.

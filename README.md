@@ -42,7 +42,7 @@ Each takes a bearer token, apart from `GET /healthz`. The roles are `estimator`,
 
 A new token ends the account's last one. Account 1 is the exception: its only token is `ADMIN_TOKEN`, so both token routes give it 409. To end that token, restart the server with another. Other accounts keep theirs, so if it has leaked, look through `GET /accounts` and replace those too.
 
-An order may also have a `customer` and an `angle_degrees`, and a constant a `denominator`. If a list has a `next`, pass that as `?after=` for the rest. A write that's sent again with the same `Idempotency-Key` header is done once.
+An order may also have a `customer` and an `angle_degrees`, and a constant a `denominator`. If a list has a `next`, pass that as `?after=` for the rest. A write that's sent again within a day with the same `Idempotency-Key` header is done once, except that `POST /accounts/:id/token` makes a new token each time.
 
 `GET /orders/:id/setups` answers with an `outcome`:
 
@@ -69,14 +69,14 @@ Wheel a drives b, c is on b's stud, and c drives d. Counting in teeth:
 
 - Every listed setup has the exact ratio, wheels that fit, a machine that takes the blank and the tooth size, and a cutter of the ordered size and angle. It uses no more copies of a wheel than are owned and not mounted.
 - The outcome is `setups` exactly when there's such a setup. Each machine in turn lists its first `per_machine` choices of drivers and driven wheels, or all of them if it has fewer, with the smallest drivers first. None is listed twice, and `total` counts every choice on every machine.
-- It's `missing_wheel` exactly when there's no setup and one wheel would do. One more copy of the named wheel completes the setup that comes with it, and `owned` and `in_use` are that wheel's. It's a mounted wheel if any one mounted wheel would do.
+- It's `missing_wheel` exactly when there's no setup and one wheel would do. One more copy of the named wheel completes the setup that comes with it, and `owned` and `in_use` are that wheel's. It's a mounted wheel if any one mounted wheel would do. Beyond that it may be any wheel that would do, even one for a busy machine.
 - It's `no_cutter` exactly when no cutter matches, `no_machine` exactly when a cutter does but no machine takes the gear, and `no_wheels` in every case that's left.
 - `waiting_would_do` is true exactly when the shop owns the wheels for a setup, counting those that are mounted. So it's true whenever the named wheel is in use, and never while nothing is mounted.
 - `machine_is_free` and `cutter_is_free` are true exactly when no mount has that machine or cutter.
 
 It's also proved that the check before a mount accepts exactly the setups that meet the first point, and that the mount route passes no other to its `insert`.
 
-**Where the proofs stop.** They start from the records that were read, and end at the reply's fields. They don't show that the SQL reads or writes the right rows, that those come in the right order, or that the JSON is written correctly. So "oldest machine first" and "a free cutter first" are only tested.
+**Where the proofs stop.** They start from the order, cutters, machines, wheels and mounts as the program has loaded them, and end at the reply's fields. They don't show that the right records are loaded or saved, that those come in the right order, or that the JSON is written correctly. So "oldest machine first" and "a free cutter first" are only tested. The diameter is taken as it was entered, even if it's too small for the teeth.
 
 **Checked by the database at every commit,** whichever route wrote:
 
@@ -84,7 +84,7 @@ It's also proved that the check before a mount accepts exactly the setups that m
 - A mounted setup has the exact ratio, wheels that fit, a machine that takes the gear, and the right cutter.
 - A machine or a cutter is in one mount at a time, and a mounted machine's record doesn't change.
 
-**Only tested:** reading and saving the records, the JSON, `GET /wheels`, which cutter is offered if several match, which reason a refused mount is given, the roles, retries, and requests that race.
+**Only tested:** reading and saving the records, the JSON, `GET /wheels`, which cutter is offered if several match, which reason a refused mount is given, the roles, tokens, names that are taken, retries, and requests that race.
 
 - test/model.py makes random changes to shops with several machines, cutters and mounts. After each, it compares the built server's shelf and answers with a model that tries every train.
 - src/database.tests tries to break each of the database's rules above with plain SQL.

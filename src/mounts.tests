@@ -210,3 +210,30 @@ test "an answer shows the shop before a change to the mounts or after it, and ne
     for reply in replies[1..] { expect reply.body == idle or reply.body == busy }
   })
 }
+
+test "a stored order with too small a diameter stays mounted, but only a large machine takes it" {
+  scenes.with_mistyped_order(() => {
+    tom = hire("tom", "toolroom")
+    for_100 = Train { a: 24, b: 40, c: 40, d: 100 }
+    expect tom.get("/orders/1").json_at("diameter_mm") == "51.0000"
+    expect tom.get("/orders").json_at("items.0.diameter_mm") == "51.0000"
+    expect tom.get("/orders/1/setups").body == `{"outcome":"no_machine"}`
+    expect tom.get("/mounts").json_at("items.0.wheels") == json.encode(for_100)
+
+    stock_up(tom, [24, 24, 60])
+    expect tom.delete("/orders/1").status() == 409
+    expect tom.delete("/mounts/1").status() == 204
+    refused = put_on(tom, 1, 2, for_100)
+    expect (refused.status(), refused.text_at("code")) == (409, "gear_too_large")
+
+    // With a 31, B has the wheels too.
+    stock_up(tom, [31])
+    expect tom.put("/machines/1", machine_json("A").replace("400", "500")).status() == 200
+    found = tom.get("/orders/1/setups")
+    expect found.text_at("outcome") == "setups"
+    for at in 0..found.int_at("total") { expect found.text_at("setups.{at}.machine") == "A" }
+
+    expect tom.delete("/mounts/{put_on(tom, 1, 2, for_100).int_at("id")}").status() == 204
+    expect tom.delete("/orders/1").status() == 204
+  })
+}

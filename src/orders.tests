@@ -1,6 +1,6 @@
 import keys { KeyChecks }
 import server/scenarios
-import ./scenes { hire, with_server }
+import ./scenes { enter_order, hire, open_shop_a_and_b, with_server }
 
 with scenarios, Keys, KeyChecks = scenes.test_keys()
 
@@ -33,5 +33,33 @@ test "a retry doesn't enter an order twice, even if a reply is lost" {
     _ = simulate(only: [:lost_reply], () => eva.post("/orders", plain_order))
     expect eva.post("/orders", plain_order).status() == 201
     expect eva.get("/orders").int_at("items.size") == 1
+  })
+}
+
+test "a diameter that's too small for the teeth is refused, and the least one is given" {
+  with_server(() => {
+    tom = open_shop_a_and_b()
+    for diameter in ["51", "499.9999"] {
+      refused = enter_order(tom, 100, "5", diameter)
+      expect refused.status() == 400
+      expect refused.text_at("field") == "diameter_mm"
+      expect refused.text_at("error").contains("500")
+    }
+
+    expect tom.get("/orders").int_at("items.size") == 0
+
+    entered = enter_order(tom, 100, "5", "500")
+    expect entered.status() == 201
+    expect tom.get("/orders/{entered.int_at("id")}/setups").body == `{"outcome":"no_machine"}`
+  })
+}
+
+test "the least diameter isn't rounded, and a blank may be far larger" {
+  with_server(() => {
+    eva = hire("eva", "estimator")
+    expect enter_order(eva, 37, "2.1167", "78.3178").status() == 400
+    expect enter_order(eva, 37, "2.1167", "78.3179").status() == 201
+    expect enter_order(eva, 37, "2.1167", "20000").status() == 201
+    expect enter_order(eva, 10_000, "100", "20000").status() == 400
   })
 }

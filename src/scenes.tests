@@ -1,6 +1,7 @@
 // Helpers for tests that run the real server beside an empty database.
 import json
 import keys { FakeKeys }
+import sql
 import server/db { Schema }
 import server/scenarios { Reply, TestClient, as_user }
 import server/test_db
@@ -52,4 +53,43 @@ pub fn stock_up(client: TestClient, wheels: [Int]) {
 pub fn add_order(client: TestClient, teeth: Int) -> Int {
   body = json.object().put("teeth", teeth).put("module_mm", 2).put("diameter_mm", 100).finish()
   client.post("/orders", body).int_at("id")
+}
+
+pub fn enter_order(client: TestClient, teeth: Int, size: Str, diameter: Str) -> Reply {
+  client.post("/orders", "\{\"teeth\":{teeth},\"module_mm\":{size},\"diameter_mm\":{diameter}}")
+}
+
+// For 37 teeth, machine A lacks only a 24, and machine B only a 31. Cutter 1 is of module 2, and
+// cutter 2 of module 5.
+pub fn open_shop_a_and_b() -> TestClient {
+  tom = hire("tom", "toolroom")
+  _ = tom.post("/machines", machine_json("A", 24))
+  _ = tom.post("/machines", machine_json("B", 31))
+  _ = add_cutter(tom, "Hob m2", "2")
+  _ = add_cutter(tom, "Hob m5", "5")
+  stock_up(tom, [37, 40, 40, 53, 53, 53, 53])
+  tom
+}
+
+// How many migrations the program had while it took any diameter.
+const steps_before_least_diameter = 12
+
+// Starts the server on what that program could store: the shop above, with a 24 and a 100, and
+// order 1 mounted on A. That gear is at least 500 mm across, but was entered as 51.
+pub fn with_mistyped_order(scene: fn()) {
+  stored: Sql = """
+    insert into machine (name, constant_numerator, constant_denominator, max_diameter_mm,
+        max_module_mm, min_wheel, max_wheel, min_first_pair, max_first_pair, min_second_pair,
+        max_second_pair, shaft_margin)
+      values ('A', 24, 1, 400, 5, 20, 127, 50, 180, 60, 200, 15),
+        ('B', 31, 1, 400, 5, 20, 127, 50, 180, 60, 200, 15);
+    insert into cutter (name, module_mm, angle_degrees) values ('Hob m2', 2, 20), ('Hob m5', 5, 20);
+    insert into wheel (teeth, copies) values (24, 1), (37, 1), (40, 2), (53, 4), (100, 1);
+    insert into gear_order (teeth, module_mm, angle_degrees, diameter_mm) values (100, 5, 20, 51);
+    insert into mount (order_id, machine_id, cutter_id, a, b, c, d)
+      values (1, 1, 2, 24, 40, 40, 100)
+    """
+
+  earlier_steps = database.Migrations.steps[..steps_before_least_diameter]
+  test_db.run(main.main, earlier_steps, inserts: [stored], scene)
 }

@@ -139,6 +139,50 @@ test "the database lets nothing make a mounted setup wrong for its order" {
   })
 }
 
+fn insert_order(teeth: Int, size: Str, diameter: Str) -> Text {
+  verdict("""
+    insert into gear_order (teeth, module_mm, angle_degrees, diameter_mm)
+    values ({teeth}, {size}::numeric, 20, {diameter}::numeric)
+    """)
+}
+
+fn is_impossible(reason: Str) -> Bool { reason.contains("diameter_holds_the_teeth") }
+
+test "the database lets no order be given a diameter that's too small for its teeth" {
+  with_server(() => {
+    expect is_impossible(insert_order(37, "2.1167", "78.3178"))
+    expect is_impossible(insert_order(10_000, "100", "20000"))
+    expect insert_order(37, "2.1167", "78.3179") == "saved"
+    expect is_impossible(verdict("update gear_order set module_mm = 2.1168"))
+  })
+}
+
+test "the database mounts an order with a mistyped diameter only where its teeth fit" {
+  scenes.with_mistyped_order(() => {
+    expect verdict("delete from mount") == "saved"
+    expect verdict("update machine set max_diameter_mm = 500 where id = 1") == "saved"
+    expect verdict("""
+      update machine set max_diameter_mm = 499.9999, constant_numerator = 24 where id = 2
+      """)
+      == "saved"
+
+    expect insert_mount(2, 2, [24, 40, 40, 100]).contains("new_mount_takes_the_teeth")
+    expect insert_mount(1, 2, [24, 40, 40, 100]) == "saved"
+    expect verdict("update mount set machine_id = 2").contains("moved_mount_takes_the_teeth")
+  })
+}
+
+test "a mount with a mistyped diameter can be corrected, but no other can be given its order" {
+  scenes.with_mistyped_order(() => {
+    expect verdict("update mount set a = c, c = a") == "saved"
+
+    expect insert_order(100, "2", "204") == "saved"
+    expect verdict("update mount set order_id = 2, cutter_id = 1") == "saved"
+    expect verdict("update mount set order_id = 1, cutter_id = 2")
+      .contains("moved_mount_takes_the_teeth")
+  })
+}
+
 test "a constant with large terms doesn't overflow the database's arithmetic" {
   with_server(() => {
     open_shop()

@@ -45,6 +45,8 @@ data NewOrder is Json {
 }
 
 fn add_order(employee: Employee, edit tx: Tx, new: NewOrder) -> Created<Order> {
+  claim if succeeds { new.diameter_mm.units >= new.teeth * new.module_mm.units }
+
   Created(row.required(tx.execute_one<Order>("""
     insert into {access.orders_for_employee(employee)}
       (customer, teeth, module_mm, angle_degrees, diameter_mm)

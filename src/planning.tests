@@ -104,3 +104,23 @@ test "waiting helps only if the shop owns the wheels, for a machine that takes t
   expect not owns_wheels_for(order(41), busy)
   expect not owns_wheels_for(order(37, diameter_mm: 401), busy)
 }
+
+test "a machine has to take teeth × module in every outcome, whatever diameter was entered" {
+  train = Train { a: 24, b: 40, c: 40, d: 100 }
+  var shop = each(
+    shop_with([24, 40, 40, 100]),
+    shop_with([24, 40, 40, 100], [train]),
+    shop_with([24, 40, 40]),
+  )
+
+  shop.cutters = [cutter(1, 5)]
+  shop.machines = [machine(1, max_diameter_mm: 499.9999)]
+  (mistyped, exact) = (order(100, 5, 51), order(100, 5, 500))
+  expect plan(mistyped, shop, 10) is :no_machine
+  expect not owns_wheels_for(mistyped, shop)
+
+  shop.machines.push(machine(2, each(24, 31), 500))
+  expect plan(mistyped, shop, 10) is not :no_machine
+  expect plan(mistyped, shop, 10) == plan(exact, shop, 10)
+  expect owns_wheels_for(mistyped, shop) == owns_wheels_for(exact, shop)
+}

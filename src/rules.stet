@@ -76,8 +76,11 @@ pub spec fn is_cutter_for(cutter: Cutter, order: Order) -> Bool {
   cutter.module_mm == order.module_mm and cutter.angle_degrees == order.angle_degrees
 }
 
+// No gear is smaller than teeth × module, whatever diameter was entered for it.
 pub spec fn is_machine_for(machine: Machine, order: Order) -> Bool {
-  machine.max_diameter_mm >= order.diameter_mm and machine.max_module_mm >= order.module_mm
+  machine.max_diameter_mm >= order.diameter_mm
+    and machine.max_diameter_mm.units >= order.teeth * order.module_mm.units
+    and machine.max_module_mm >= order.module_mm
 }
 
 // All that an order asks of a setup, apart from having its wheels.

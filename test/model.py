@@ -7,6 +7,7 @@ import json
 import random
 import urllib.error
 from collections import Counter, defaultdict
+from decimal import Decimal
 from fractions import Fraction
 
 from client import call, running_server
@@ -54,8 +55,18 @@ def matches(cutter, order):
     return all(cutter[field] == order[field] for field in ["module_mm", "angle_degrees"])
 
 
+def exact(number):
+    return Decimal(str(number))
+
+
+def least_diameter(order):
+    return order["teeth"] * exact(order["module_mm"])
+
+
 def takes(machine, order):
-    return all(order[field] <= machine[f"max_{field}"] for field in ["diameter_mm", "module_mm"])
+    return least_diameter(order) <= exact(machine["max_diameter_mm"]) and all(
+        order[field] <= machine[f"max_{field}"] for field in ["diameter_mm", "module_mm"]
+    )
 
 
 def exact_trains(machine, order):
@@ -245,6 +256,24 @@ def try_mounts():
         seen["three mounts at once"] += len(mounts) >= 3
 
 
+def try_order_near_least_diameter():
+    order = {"teeth": rng.randint(2, 199), "module_mm": rng.randint(1, 10**6) / 10**4}
+    least = least_diameter(order)
+    diameter = least + rng.choice([-1, 0, 1]) * Decimal("0.0001")
+    try:
+        id = call("POST", "/orders", {**order, "diameter_mm": float(diameter)})["id"]
+    except urllib.error.HTTPError as error:
+        reply = json.load(error)
+        assert diameter < least and error.code == 400, (order, diameter, reply)
+        assert reply["field"] == "diameter_mm" and f" {least:.4f} " in reply["error"], reply
+        seen["a diameter that's too small"] += 1
+    else:
+        assert diameter >= least, (order, diameter)
+        call("DELETE", f"/orders/{id}")
+        seen["the least diameter"] += diameter == least
+    assert call("GET", "/orders")["items"] == []
+
+
 def run_shop(share_of_sizes):
     for teeth in rng.sample(SIZES, len(SIZES)):
         set_copies(teeth, rng.randint(1, 3) if rng.random() < share_of_sizes else 0)
@@ -277,6 +306,8 @@ def run_shop(share_of_sizes):
 with running_server():
     for share_of_sizes in [0.3, 0.5, 0.7, 1] * 5:
         run_shop(share_of_sizes)
+    for _ in range(100):
+        try_order_near_least_diameter()
 
 print(seen)
 for case in [
@@ -285,5 +316,6 @@ for case in [
     "a list cut at the default", "a list with several machines", "a newer cutter that's free",
     "a list at 14.5 degrees", "three mounts at once", "machine_in_use", "cutter_in_use",
     "wrong_cutter", "gear_too_large", "wrong_ratio", "no_clearance", "wheels_not_free",
+    "a diameter that's too small", "the least diameter",
 ]:
     assert seen[case], f"the run never reached {case}"

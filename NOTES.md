@@ -5,13 +5,12 @@
 - **What makes a wheel not free?** Here it's being mounted on a machine. The toolroom records when it mounts a setup and when it takes it off. An order reserves nothing, so the setups in one list are alternatives, and may share wheels. A busy machine's own wheels aren't free for its next order either.
 - **What are a machine's clearance limits?** Here they're the sizes of wheel that it takes, the sum of teeth in each meshing pair, the room between a pair and the other pair's shaft, and the largest blank and tooth size. README.md has the formulas. The toolroom should compare them with the machines' manuals.
 - **Which way up is the ratio?** Here it's drivers over driven: a/b × c/d, where a drives b, and c, on b's stud, drives d. Cutters have one start, since the spec's ratio has no term for more.
-- **Should a diameter that's too small for the teeth be refused?** Here it isn't, so a mistyped one can get a setup on a machine that the real blank wouldn't fit. REVIEWS.md has a case of this and of each question above, with the alternatives.
 
 ## Rules that must always hold
 1. A setup cuts exactly the number of teeth that was ordered: its ratio is the machine's constant over the tooth count, as an exact fraction.
 2. A setup never needs more copies of a wheel than are free, and no wheel is on two machines at once.
 3. The cutter has both the tooth size and the tooth angle that were ordered.
-4. The wheels and the blank fit the machine.
+4. The wheels and the blank fit the machine. No setup is offered or newly mounted on a machine that takes less than the gear's teeth × module, whenever the order was entered.
 5. We never turn down an order that we could cut: if there's a setup, one is listed.
 6. The wheel that's named as missing is all that's missing, and if one wheel would do, one is named.
 7. Only the toolroom changes what's recorded of wheels, cutters and machines, or of what's mounted.
@@ -21,7 +20,9 @@
 
 ## Other rules
 - Tooth size is the metric module. Sizes, angles and diameters have up to four decimal places, and more are refused, not rounded.
-- The diameter is the blank's outside diameter. It's only compared with the machine's maximum, and not with the tooth count and size.
+- The diameter is the blank's outside diameter. It may be far above teeth × module, since a blank may have a flange.
+- A stored order whose diameter is under teeth × module stays as it was entered, and can be read and removed. A machine takes it only if it takes teeth × module, in every outcome, in `waiting_would_do` and for a new mount.
+- A mount that's already recorded for such an order stays until it's taken off, and stops no more than any other mount does.
 - A wheel has 1 to 300 teeth and up to 1,000 copies, and a gear 1 to 10,000 teeth. A module is at most 100 mm, a diameter 20,000 mm, and each term of a constant 1,000,000. The shop has at most 100 machines.
 - Any wheel goes on any machine whose limits allow it. Bores aren't recorded.
 - Trains that only swap the two drivers, or the two driven wheels, are listed once. Any arrangement that fits may be mounted, listed or not.

@@ -42,6 +42,8 @@ Each takes a bearer token, apart from `GET /healthz`. The roles are `estimator`,
 
 A new token ends the account's last one. Account 1 is the exception: its only token is `ADMIN_TOKEN`, so both token routes give it 409. To end that token, restart the server with another. Other accounts keep theirs, so if it has leaked, look through `GET /accounts` and replace those too.
 
+An order's `diameter_mm` has to be at least `teeth` × `module_mm`. A smaller one gets 400, with `field` `diameter_mm` and the least diameter in the message. A wrong diameter that's at or above this bound isn't noticed.
+
 An order may also have a `customer` and an `angle_degrees`, and a constant a `denominator`. If a list has a `next`, pass that as `?after=` for the rest. A write that's sent again within a day with the same `Idempotency-Key` header is done once, except that `POST /accounts/:id/token` makes a new token each time.
 
 `GET /orders/:id/setups` answers with an `outcome`:
@@ -52,7 +54,7 @@ An order may also have a `customer` and an `angle_degrees`, and a constant a `de
 | `missing_wheel` | One more free wheel with this many `teeth` would complete this `setup`. `owned` and `in_use` count the shop's copies. |
 | `no_wheels` | No one wheel would be enough. |
 | `no_cutter` | No cutter has the tooth size and angle. |
-| `no_machine` | No machine takes the blank and the tooth size. |
+| `no_machine` | No machine takes the gear: its diameter as entered, its teeth × module, and its tooth size. |
 
 With `missing_wheel` and `no_wheels`, `waiting_would_do` is true if the shop will have the wheels once its mounts are taken off.
 
@@ -67,21 +69,22 @@ Wheel a drives b, c is on b's stud, and c drives d. Counting in teeth:
 ## What's proved, and what's tested
 **Proved** of the reply to `GET /orders/:id/setups`, whenever the search finishes. The claims are on `answer` in src/setups.stet and `plan` in src/planning.stet, and src/rules.stet has their terms.
 
-- Every listed setup has the exact ratio, wheels that fit, a machine that takes the blank and the tooth size, and a cutter of the ordered size and angle. It uses no more copies of a wheel than are owned and not mounted.
+- Every listed setup has the exact ratio, wheels that fit, a machine that takes the entered diameter, teeth × module and the tooth size, and a cutter of the ordered size and angle. It uses no more copies of a wheel than are owned and not mounted.
 - The outcome is `setups` exactly when there's such a setup. Each machine in turn lists its first `per_machine` choices of drivers and driven wheels, or all of them if it has fewer, with the smallest drivers first. None is listed twice, and `total` counts every choice on every machine.
 - It's `missing_wheel` exactly when there's no setup and one wheel would do. One more copy of the named wheel completes the setup that comes with it, and `owned` and `in_use` are that wheel's. It's a mounted wheel if any one mounted wheel would do. Beyond that it may be any wheel that would do, even one for a busy machine.
 - It's `no_cutter` exactly when no cutter matches, `no_machine` exactly when a cutter does but no machine takes the gear, and `no_wheels` in every case that's left.
 - `waiting_would_do` is true exactly when the shop owns the wheels for a setup, counting those that are mounted. So it's true whenever the named wheel is in use, and never while nothing is mounted.
 - `machine_is_free` and `cutter_is_free` are true exactly when no mount has that machine or cutter.
 
-It's also proved that the check before a mount accepts exactly the setups that meet the first point, and that the mount route passes no other to its `insert`.
+It's also proved that the check before a mount accepts exactly the setups that meet the first point, and that the mount route passes no other to its `insert`. And the handler of `POST /orders` never succeeds for a diameter under teeth × module. That it accepts the others, and what its refusal says, are only tested.
 
-**Where the proofs stop.** They start from the order, cutters, machines, wheels and mounts as the program has loaded them, and end at the reply's fields. They don't show that the right records are loaded or saved, that those come in the right order, or that the JSON is written correctly. So "oldest machine first" and "a free cutter first" are only tested. The diameter is taken as it was entered, even if it's too small for the teeth.
+**Where the proofs stop.** They start from the order, cutters, machines, wheels and mounts as the program has loaded them, and end at the reply's fields. They don't show that the right records are loaded or saved, that those come in the right order, or that the JSON is written correctly. So "oldest machine first" and "a free cutter first" are only tested.
 
 **Checked by the database at every commit,** whichever route wrote:
 
 - No more copies of a wheel are mounted than are owned.
-- A mounted setup has the exact ratio, wheels that fit, a machine that takes the gear, and the right cutter.
+- A mounted setup has the exact ratio, wheels that fit, a machine that takes the entered diameter and the tooth size, and the right cutter.
+- A new or changed order's diameter is at least teeth × module. A mount that's new, or is given another order or machine, is on a machine that takes teeth × module. Orders and mounts from before these checks may break them.
 - A machine or a cutter is in one mount at a time, and a mounted machine's record doesn't change.
 
 **Only tested:** reading and saving the records, the JSON, `GET /wheels`, which cutter is offered if several match, which reason a refused mount is given, the roles, tokens, names that are taken, retries, and requests that race.

@@ -145,5 +145,32 @@ pub Migrations is db.Schema {
           check (id <> 1 or token_hash is null)
         """,
     ).ignorable(),
+
+    // Orders and mounts that were stored before these three steps may break them, and have to stay.
+    // So each judges only what's written from now on, and the constraint must never be validated.
+    db.step(
+      "diameter_holds_the_teeth",
+      """
+        alter table gear_order add constraint diameter_holds_the_teeth
+          check (diameter_mm >= teeth * module_mm) not valid
+        """,
+    ),
+    db_rules.on_insert(
+      "new_mount_takes_the_teeth",
+      "mount",
+      """
+        (select teeth * module_mm from gear_order where id = new.order_id)
+          <= (select max_diameter_mm from machine where id = new.machine_id)
+        """,
+    ),
+    db_rules.on_update(
+      "moved_mount_takes_the_teeth",
+      "mount",
+      """
+        (new.order_id = old.order_id and new.machine_id = old.machine_id)
+          or (select teeth * module_mm from gear_order where id = new.order_id)
+            <= (select max_diameter_mm from machine where id = new.machine_id)
+        """,
+    ),
   ]
 }

@@ -18,8 +18,10 @@ pub type Module = Decimal(4) where 0 < it <= 100
 // A tooth's pressure angle, in degrees.
 pub type Angle = Decimal(4) where 0 < it < 90
 
-// A blank's outside diameter, in millimeters.
-pub type Diameter = Decimal(4) where 0 < it <= 20_000
+pub type Millimeters = Decimal(4)
+
+// A blank's outside diameter.
+pub type Diameter = Millimeters where 0 < it <= 20_000
 
 // Reads a list's `after` and `limit` from the query string.
 pub type Paging = owned.Wanted<300>

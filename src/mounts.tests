@@ -88,7 +88,7 @@ test "a wheel is held whichever place it's in, and whichever order it's mounted 
     expect put_on(tom, 1, 1, Train { a: 24, b: 40, c: 40, d: 37 }).status() == 201
 
     for_160 = Train { a: 24, b: 80, c: 37, d: 74 }
-    expect put_on(tom, 2, 2, for_160, add_order(tom, 160)).status() == 201
+    expect put_on(tom, 2, 2, for_160, add_order(tom, 160, "324")).status() == 201
     expect free_copies(tom, 5) == [0, 0, 1, 0, 0]
     expect tom.get("/orders/1/setups").body == `{"outcome":"no_wheels","waiting_would_do":true}`
   })

@@ -9,7 +9,7 @@ import server/row
 import server/row_ids { Id }
 import server/verbs { Verbs }
 import ./access { Employee, Orders }
-import ./fields { Angle, Diameter, Module, Name, Paging }
+import ./fields { Angle, Diameter, Millimeters, Module, Name, Paging }
 import ./trains { ToothCount }
 
 pub fn add_routes(edit router: http.Router<Text>) {
@@ -25,7 +25,14 @@ pub data Order is Json, Row {
   teeth: ToothCount,
   module_mm: Module,
   angle_degrees: Angle,
+
+  // As it was entered. A new order's is at least the pitch diameter, but an old one's may be less.
   diameter_mm: Diameter,
+}
+
+// No blank for these teeth can be smaller.
+pub fn pitch_diameter(teeth: ToothCount, module_mm: Module) -> Millimeters {
+  Millimeters.units(module_mm.units) * teeth
 }
 
 fn list_orders(_: Employee, paging: Paging) -> Page<Order> {
@@ -46,6 +53,12 @@ data NewOrder is Json {
 
 fn add_order(employee: Employee, edit tx: Tx, new: NewOrder) -> Created<Order> {
   claim if succeeds { new.diameter_mm.units >= new.teeth * new.module_mm.units }
+
+  least = pitch_diameter(new.teeth, new.module_mm)
+  if new.diameter_mm < least {
+    too_small = error.bad_request("must be at least {least} mm, the tooth count times the module")
+    fail error.with_field(too_small, "diameter_mm")
+  }
 
   Created(row.required(tx.execute_one<Order>("""
     insert into {access.orders_for_employee(employee)}

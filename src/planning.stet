@@ -31,7 +31,9 @@ fn matches(cutter: Cutter, order: Order) -> Bool {
 }
 
 fn takes(machine: Machine, order: Order) -> Bool {
-  order.diameter_mm <= machine.max_diameter_mm and order.module_mm <= machine.max_module_mm
+  order.diameter_mm <= machine.max_diameter_mm
+    and orders.pitch_diameter(order.teeth, order.module_mm) <= machine.max_diameter_mm
+    and order.module_mm <= machine.max_module_mm
 }
 
 pub table Fault   | code: Sentence    | message: Sentence {
@@ -125,6 +127,10 @@ pub fn owns_wheels_for(order: Order, shop: Shop) -> Bool {
   claim result == rules.owns_wheels(order, shop)
 
   all_free = Shelf(shop.shelf.owned, [])
+  prove every train: Train {
+    rules.is_on_shelf(train, all_free) == rules.is_owned(train, shop.shelf)
+  }
+
   shop.machines.any(machine => {
     takes(machine, order) and not free_trains(order, machine, all_free).is_empty()
   })

@@ -50,9 +50,8 @@ pub fn stock_up(client: TestClient, wheels: [Int]) {
   }
 }
 
-pub fn add_order(client: TestClient, teeth: Int) -> Int {
-  body = json.object().put("teeth", teeth).put("module_mm", 2).put("diameter_mm", 100).finish()
-  client.post("/orders", body).int_at("id")
+pub fn add_order(client: TestClient, teeth: Int, diameter: Str = "100") -> Int {
+  enter_order(client, teeth, "2", diameter).int_at("id")
 }
 
 pub fn enter_order(client: TestClient, teeth: Int, size: Str, diameter: Str) -> Reply {

@@ -26,7 +26,7 @@ def machine(name, constant, wheels, pairs, margin):
 
 
 def add_order(teeth):
-    return call("POST", "/orders", {"teeth": teeth, "module_mm": 2, "diameter_mm": 100})["id"]
+    return call("POST", "/orders", {"teeth": teeth, "module_mm": 2, "diameter_mm": 2 * teeth})["id"]
 
 
 def add_cutter(name):

@@ -2,13 +2,14 @@
 import error { Sentence }
 import ./cutters { Cutter }
 import ./machines { Machine }
+import ./mounts { Mount }
 import ./orders { Order }
 import ./rules
 import ./search
 import ./shelf { Shelf }
 import ./trains { Train, Wheel }
 
-pub data Shop { cutters: List<Cutter>, machines: List<Machine>, shelf: Shelf }
+pub data Shop { cutters: List<Cutter>, machines: List<Machine>, shelf: Shelf, mounts: List<Mount> }
 pub data Setup { machine: Machine, cutter: Cutter, train: Train }
 
 // `total` also counts the setups that the limit left out.

@@ -34,7 +34,7 @@ fn order(teeth: ToothCount, module_mm: Module = 2, diameter_mm: Diameter = 100) 
 fn shop_with(wheels: [Wheel], mounted: List<Train> = []) -> Shop {
   var owned = Map<Wheel, Copies>()
   for wheel in wheels { owned[wheel] = wheels.count(each => each == wheel) }
-  Shop { cutters: [cutter(1)], machines: [machine(1)], shelf: Shelf(owned, mounted) }
+  Shop { cutters: [cutter(1)], machines: [machine(1)], shelf: Shelf(owned, mounted), mounts: [] }
 }
 
 fn listed(found: Plan) -> List<Setup> {

@@ -48,19 +48,18 @@ Answer is Json { tag = :member("outcome") }
 // database nor other requests.
 fn find_setups(_: Employee, request: http.Request, id: Id<Orders>, wanted: Wanted) -> Answer {
   // The reply is the proved answer, for this order and this limit.
-  claim before answer(order, shop, mounted, limit) {
-    limit == wanted.per_machine and any load(_, asked) returned loaded {
-      asked == id and identical(loaded, (order, shop, mounted))
-    }
+  claim before answer(order, shop, limit) {
+    limit == wanted.per_machine
+      and any load(_, asked) returned loaded { asked == id and identical(loaded, (order, shop)) }
   }
 
   claim if succeeds { answer returned result }
 
-  (order, shop, mounted) = db.snapshot(tx => load(edit tx, id))
-  request.compute(() => answer(order, shop, mounted, wanted.per_machine))
+  (order, shop) = db.snapshot(tx => load(edit tx, id))
+  request.compute(() => answer(order, shop, wanted.per_machine))
 }
 
-fn load(edit tx: Tx, id: Id<Orders>) -> (Order, Shop, List<Mount>) {
+fn load(edit tx: Tx, id: Id<Orders>) -> (Order, Shop) {
   order = error.found(tx.find<Order>(access.orders(), id))
 
   // The plan has the first cutter that matches, so the free ones go first.
@@ -73,13 +72,14 @@ fn load(edit tx: Tx, id: Id<Orders>) -> (Order, Shop, List<Mount>) {
     cutters: of_its_size,
     machines: tx.all<Machine>("select * from {access.machines()} order by id"),
     shelf: wheels.load_shelf(edit tx),
+    mounts: mounts.load_all(edit tx),
   }
 
-  (order, shop, mounts.load_all(edit tx))
+  (order, shop)
 }
 
 // These claims carry those of planning.plan through to the fields that an estimator reads.
-fn answer(order: Order, shop: Shop, mounted: [Mount], limit: PerMachine) -> Answer {
+fn answer(order: Order, shop: Shop, limit: PerMachine) -> Answer {
   claim (result is :setups(_)) == rules.can_cut(order, shop)
   claim (result is :missing_wheel(_))
     == (not rules.can_cut(order, shop) and rules.one_wheel_would_do(order, shop))
@@ -91,7 +91,7 @@ fn answer(order: Order, shop: Shop, mounted: [Mount], limit: PerMachine) -> Answ
   claim if result is :setups(found) {
     every shown in found.setups {
       any setup: Setup {
-        shows(shown, setup, mounted)
+        shows(shown, setup, shop.mounts)
           and rules.suits(setup, order, shop)
           and rules.is_on_shelf(setup.train, shop.shelf)
       }
@@ -106,7 +106,7 @@ fn answer(order: Order, shop: Shop, mounted: [Mount], limit: PerMachine) -> Answ
 
   claim if result is :missing_wheel(missing) {
     any setup: Setup {
-      shows(missing.setup, setup, mounted)
+      shows(missing.setup, setup, shop.mounts)
         and rules.suits(setup, order, shop)
         and rules.lacks_only(missing.teeth, setup.train, shop.shelf)
     }
@@ -137,7 +137,7 @@ fn answer(order: Order, shop: Shop, mounted: [Mount], limit: PerMachine) -> Answ
   match planning.plan(order, shop, limit) {
     :setups(listing) => :setups(Found {
       total: listing.total,
-      setups: listing.setups.map(setup => view(setup, mounted)),
+      setups: listing.setups.map(setup => view(setup, shop.mounts)),
     })
     :missing_wheel(miss) => {
       proof rules.a_busy_wheel_comes_back(miss.wheel, miss.setup, order, shop)
@@ -146,7 +146,7 @@ fn answer(order: Order, shop: Shop, mounted: [Mount], limit: PerMachine) -> Answ
         owned: shop.shelf.owned.get(miss.wheel) else 0,
         in_use: shop.shelf.in_use(miss.wheel),
         waiting_would_do: planning.owns_wheels_for(order, shop),
-        setup: view(miss.setup, mounted),
+        setup: view(miss.setup, shop.mounts),
       })
     }
     :no_cutter => :no_cutter

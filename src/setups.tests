@@ -1,6 +1,6 @@
 import keys { KeyChecks }
-import server/scenarios
-import ./scenes { add_cutter, add_order, hire, machine_json, stock_up, with_server }
+import server/scenarios { Reply, TestClient }
+import ./scenes { add_cutter, add_order, enter_order, hire, machine_json, stock_up, with_server }
 
 with scenarios, Keys, KeyChecks = scenes.test_keys()
 
@@ -81,5 +81,66 @@ test "an order that isn't for 20 degrees gets the cutter of its own angle and si
 
     listed = found.int_at("setups.0.cutter_id")
     expect tom.post("/mounts", mount.put("cutter_id", listed).finish()).status() == 201
+  })
+}
+
+// Enters an order of module 5, and mounts it.
+fn mount_on_a(client: TestClient, teeth: Int, diameter: Str, train: Train) {
+  mount = json.object()
+    .put("order_id", enter_order(client, teeth, "5", diameter).int_at("id"))
+    .put("machine_id", 1)
+    .put("cutter_id", 2)
+    .put("wheels", train)
+  expect client.post("/mounts", mount.finish()).status() == 201
+}
+
+fn missing_for_37(client: TestClient) -> Reply {
+  reply = client.get("/orders/{add_order(client, 37, "78")}/setups")
+  expect reply.text_at("outcome") == "missing_wheel"
+  reply
+}
+
+test "in an idle shop, the missing wheel is for the oldest machine's first setup" {
+  with_server(() => {
+    missing = missing_for_37(scenes.open_shop_a_and_b())
+    expect (missing.int_at("teeth"), missing.text_at("setup.machine")) == (24, "A")
+    expect missing.json_at("setup.wheels") == `{"a":24,"b":37,"c":40,"d":40}`
+  })
+}
+
+test "a wheel to buy is for a free machine before a busy one" {
+  with_server(() => {
+    tom = scenes.open_shop_a_and_b()
+    mount_on_a(tom, 24, "130", Train { a: 53, b: 53, c: 53, d: 53 })
+
+    missing = missing_for_37(tom)
+    expect (missing.int_at("teeth"), missing.text_at("setup.machine")) == (31, "B")
+    expect missing.json_at("setup.wheels") == `{"a":31,"b":37,"c":40,"d":40}`
+    expect missing.json_at("setup.machine_is_free") == "true"
+    expect (missing.int_at("owned"), missing.json_at("waiting_would_do")) == (0, "false")
+  })
+}
+
+test "a wheel that's in use, for a busy machine, comes before one to buy for a free machine" {
+  with_server(() => {
+    tom = scenes.open_shop_a_and_b()
+    stock_up(tom, [24, 24])
+    mount_on_a(tom, 24, "130", Train { a: 24, b: 53, c: 53, d: 24 })
+
+    missing = missing_for_37(tom)
+    expect (missing.int_at("teeth"), missing.text_at("setup.machine")) == (24, "A")
+    expect (missing.int_at("in_use"), missing.json_at("waiting_would_do")) == (2, "true")
+  })
+}
+
+test "of two wheels that are in use, the one for a free machine is named" {
+  with_server(() => {
+    tom = scenes.open_shop_a_and_b()
+    stock_up(tom, [24, 31])
+    mount_on_a(tom, 31, "165", Train { a: 53, b: 31, c: 24, d: 53 })
+
+    missing = missing_for_37(tom)
+    expect (missing.int_at("teeth"), missing.text_at("setup.machine")) == (31, "B")
+    expect (missing.int_at("in_use"), missing.json_at("waiting_would_do")) == (1, "true")
   })
 }

@@ -98,6 +98,17 @@ pub fn plan(order: Order, shop: Shop, limit: PerMachine) -> Plan {
     }
   }
 
+  // Which wheel is named, and with which setup, where several would do.
+  claim every wheel: Wheel, setup: Setup {
+    if result is :missing_wheel(miss)
+        and rules.has_distinct_ids(shop.machines)
+        and rules.suits(setup, order, shop)
+        and rules.lacks_only(wheel, setup.train, shop.shelf) {
+      rules.precedence(miss.wheel, miss.setup.machine.id, miss.setup.train, shop)
+        <= rules.precedence(wheel, setup.machine.id, setup.train, shop)
+    }
+  }
+
   // An estimator takes the order or turns it down by the outcome, so each is given exactly when
   // it's true.
   claim (result is :setups(_)) == rules.can_cut(order, shop)

@@ -114,6 +114,21 @@ pub spec fn is_as_handy(named: Wheel, other: Wheel, shelf: Shelf) -> Bool {
   is_mounted(named, shelf) or not is_mounted(other, shelf)
 }
 
+pub spec fn is_busy(machine_id: Id<Machines>, shop: Shop) -> Bool {
+  any mount in shop.mounts { mount.machine_id == machine_id }
+}
+
+// Of the wheels that would each complete a setup, the one with the least of these is named. False
+// is less than true, and an older machine has a lower id.
+pub spec fn precedence(
+  wheel: Wheel,
+  machine_id: Id<Machines>,
+  train: Train,
+  shop: Shop,
+) -> (Bool, Bool, Int, Int) {
+  (not is_mounted(wheel, shop.shelf), is_busy(machine_id, shop), machine_id.value, rank(train))
+}
+
 // ## Outcomes
 
 pub spec fn has_cutter(order: Order, shop: Shop) -> Bool {

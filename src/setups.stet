@@ -133,6 +133,27 @@ fn answer(order: Order, shop: Shop, limit: PerMachine) -> Answer {
   claim if result is :missing_wheel(missing) and missing.in_use > 0 { missing.waiting_would_do }
   claim if shop.shelf.mounted.is_empty() { not says_to_wait(result) }
 
+  // Which wheel is named, and with which setup, where several would do.
+  claim every wheel: Wheel, setup: Setup {
+    if result is :missing_wheel(missing)
+        and rules.has_distinct_ids(shop.machines)
+        and rules.suits(setup, order, shop)
+        and rules.lacks_only(wheel, setup.train, shop.shelf) {
+      rules.precedence(missing.teeth, missing.setup.machine_id, missing.setup.wheels, shop)
+        <= rules.precedence(wheel, setup.machine.id, setup.train, shop)
+    }
+  }
+
+  // Nobody is told to buy a wheel for a busy machine when one wheel would do on a free one.
+  claim every wheel: Wheel, setup: Setup {
+    if result is :missing_wheel(missing)
+        and rules.suits(setup, order, shop)
+        and rules.lacks_only(wheel, setup.train, shop.shelf)
+        and not rules.is_busy(setup.machine.id, shop) {
+      missing.in_use > 0 or missing.setup.machine_is_free
+    }
+  }
+
   proof rules.an_idle_shop_cuts_with_what_it_owns(order, shop)
   match planning.plan(order, shop, limit) {
     :setups(listing) => :setups(Found {

@@ -6,7 +6,7 @@ import itertools
 import json
 import random
 import urllib.error
-from collections import Counter, defaultdict
+from collections import Counter, defaultdict, namedtuple
 from decimal import Decimal
 from fractions import Fraction
 
@@ -30,6 +30,10 @@ RECORDS = {"/cutters": cutters, "/machines": machines, "/orders": orders, "/moun
 
 
 # ## The model
+
+# A setup that lacks one wheel. The least is the one that's named.
+Miss = namedtuple("Miss", "is_to_buy is_busy machine_id choice")
+
 
 def train_of(setup):
     return tuple(setup["wheels"][place] for place in "abcd")
@@ -142,7 +146,11 @@ def check_setups(order_id):
         return lacking[id, train_of(setup)]
 
     ready = sorted({(id, choice_of(train)) for (id, train), short in lacking.items() if not short})
-    would_do = {short[0] for short in lacking.values() if len(short) == 1}
+    would_do = {
+        Miss(short[0] not in busy, is_held("machine_id", id), id, choice_of(train))
+        for (id, train), short in lacking.items()
+        if len(short) == 1
+    }
     can_wait = any(not lacks(train, owned) for _, train in lacking)
     if ready:
         shown = [each for id in usable for each in [r for r in ready if r[0] == id][: limit or 10]]
@@ -155,12 +163,17 @@ def check_setups(order_id):
         seen["a newer cutter that's free"] += cutter_id != matching[0]
         seen["a list at 14.5 degrees"] += order["angle_degrees"] == 14.5
     elif would_do:
-        teeth = answer["teeth"]
+        teeth, setup, first = answer["teeth"], answer["setup"], min(would_do)
         assert answer["outcome"] == "missing_wheel", answer
-        assert lacked_by(answer["setup"]) == [teeth], answer
-        assert teeth in ((would_do & set(busy)) or would_do), answer
+        assert lacked_by(setup) == [teeth], answer
+        assert setup["machine_id"] == first.machine_id, answer
+        assert choice_of(train_of(setup)) == first.choice, answer
         assert (answer["owned"], answer["in_use"]) == (owned[teeth], busy[teeth]), answer
         assert answer["waiting_would_do"] == can_wait, answer
+        for other in would_do:
+            if other.is_to_buy == first.is_to_buy and other.machine_id < first.machine_id:
+                seen["a free machine before an older one", first.is_to_buy] += 1
+            seen["a wheel in use before a free machine"] += first.is_busy and not other.is_busy
     else:
         assert answer == {"outcome": "no_wheels", "waiting_would_do": can_wait}, answer
 
@@ -316,6 +329,7 @@ for case in [
     "a list cut at the default", "a list with several machines", "a newer cutter that's free",
     "a list at 14.5 degrees", "three mounts at once", "machine_in_use", "cutter_in_use",
     "wrong_cutter", "gear_too_large", "wrong_ratio", "no_clearance", "wheels_not_free",
-    "a diameter that's too small", "the least diameter",
+    "a diameter that's too small", "the least diameter", "a wheel in use before a free machine",
+    ("a free machine before an older one", False), ("a free machine before an older one", True),
 ]:
     assert seen[case], f"the run never reached {case}"

@@ -59,7 +59,7 @@ def agrees_with_brute_force():
         free, order_id = owned - in_use, add_order(teeth)
         lacks = {t: list((Counter(t) - free).elements()) for t in trains_by_teeth.get(teeth, [])}
         ready = [train for train in lacks if not lacks[train]]
-        would_do = {short[0] for short in lacks.values() if len(short) == 1}
+        would_do = [train for train in lacks if len(lacks[train]) == 1]
         owns = any(not Counter(train) - owned for train in lacks)
 
         answer = call("GET", f"/orders/{order_id}/setups?per_machine=200")
@@ -75,7 +75,9 @@ def agrees_with_brute_force():
             in_use = Counter(listed[0])
         elif would_do:
             assert lacks[train_of(answer["setup"])] == [answer["teeth"]], answer
-            assert answer["teeth"] in ((would_do & set(in_use)) or would_do), answer
+            to_wait_for = [train for train in would_do if lacks[train][0] in in_use]
+            first = min(map(choice_of, to_wait_for or would_do))
+            assert choice_of(train_of(answer["setup"])) == first, answer
             assert answer["waiting_would_do"] == owns, answer
         else:
             assert answer == {"outcome": "no_wheels", "waiting_would_do": owns}, answer

@@ -17,6 +17,8 @@
 8. The reason that's given for having no setup is true, and an estimator is told that waiting would do exactly when the shop owns the wheels.
 9. A list has no setup twice, and leaves one out only because of `per_machine`. `total` counts them all.
 10. Once the admin is told that an account's token was ended or replaced, none of its earlier tokens works.
+11. Nobody is told to buy a wheel for a busy machine when one wheel would do on a free one.
+12. Where several wheels would do, one that's in use is named before one that has to be bought. Then a free machine comes before a busy one, then the oldest machine, and then its first setup in the order in which setups are listed.
 
 ## Other rules
 - Tooth size is the metric module. Sizes, angles and diameters have up to four decimal places, and more are refused, not rounded.

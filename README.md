@@ -56,6 +56,13 @@ An order may also have a `customer` and an `angle_degrees`, and a constant a `de
 | `no_cutter` | No cutter has the tooth size and angle. |
 | `no_machine` | No machine takes the gear: its diameter as entered, its teeth × module, and its tooth size. |
 
+Where several wheels would do, the wheel and its setup are chosen by these, in turn:
+
+1. A wheel that's in use comes before one that has to be bought.
+2. A free machine comes before a busy one.
+3. The oldest machine comes first.
+4. On one machine, it's the first in the order in which setups are listed.
+
 With `missing_wheel` and `no_wheels`, `waiting_would_do` is true if the shop will have the wheels once its mounts are taken off.
 
 ## When wheels fit
@@ -71,14 +78,15 @@ Wheel a drives b, c is on b's stud, and c drives d. Counting in teeth:
 
 - Every listed setup has the exact ratio, wheels that fit, a machine that takes the entered diameter, teeth × module and the tooth size, and a cutter of the ordered size and angle. It uses no more copies of a wheel than are owned and not mounted.
 - The outcome is `setups` exactly when there's such a setup. Each machine in turn lists its first `per_machine` choices of drivers and driven wheels, or all of them if it has fewer, with the smallest drivers first. None is listed twice, and `total` counts every choice on every machine.
-- It's `missing_wheel` exactly when there's no setup and one wheel would do. One more copy of the named wheel completes the setup that comes with it, and `owned` and `in_use` are that wheel's. It's a mounted wheel if any one mounted wheel would do. Beyond that it may be any wheel that would do, even one for a busy machine.
+- It's `missing_wheel` exactly when there's no setup and one wheel would do. One more copy of the named wheel completes the setup that comes with it, and `owned` and `in_use` are that wheel's.
+- Of all the wheels and setups that would do, the named ones come first by the four steps above, where the oldest machine is the one with the lowest id. Nobody is told to buy a wheel for a busy machine when one wheel would do on a free one.
 - It's `no_cutter` exactly when no cutter matches, `no_machine` exactly when a cutter does but no machine takes the gear, and `no_wheels` in every case that's left.
 - `waiting_would_do` is true exactly when the shop owns the wheels for a setup, counting those that are mounted. So it's true whenever the named wheel is in use, and never while nothing is mounted.
 - `machine_is_free` and `cutter_is_free` are true exactly when no mount has that machine or cutter.
 
 It's also proved that the check before a mount accepts exactly the setups that meet the first point, and that the mount route passes no other to its `insert`. And the handler of `POST /orders` never succeeds for a diameter under teeth × module. That it accepts the others, and what its refusal says, are only tested.
 
-**Where the proofs stop.** They start from the order, cutters, machines, wheels and mounts as the program has loaded them, and end at the reply's fields. They don't show that the right records are loaded or saved, that those come in the right order, or that the JSON is written correctly. So "oldest machine first" and "a free cutter first" are only tested.
+**Where the proofs stop.** They start from the order, cutters, machines, wheels and mounts as the program has loaded them, and end at the reply's fields. They don't show that the right records are loaded or saved, that those come in the right order, or that the JSON is written correctly. So "oldest machine first" in a list of setups, and "a free cutter first", are only tested. That no two machines share an id is left to the database.
 
 **Checked by the database at every commit,** whichever route wrote:
 

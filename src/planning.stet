@@ -10,6 +10,11 @@ import ./shelf { Shelf }
 import ./trains { Train, Wheel }
 
 pub data Shop { cutters: List<Cutter>, machines: List<Machine>, shelf: Shelf, mounts: List<Mount> }
+
+pub fn Shop.is_busy(self, machine: Machine) -> Bool {
+  @mounts.any(mount => mount.machine_id == machine.id)
+}
+
 pub data Setup { machine: Machine, cutter: Cutter, train: Train }
 
 // `total` also counts the setups that the limit left out.
@@ -109,6 +114,16 @@ pub fn plan(order: Order, shop: Shop, limit: PerMachine) -> Plan {
     }
   }
 
+  // Nobody is told to buy a wheel for a busy machine when one wheel would do on a free one.
+  claim every wheel: Wheel, setup: Setup {
+    if result is :missing_wheel(miss)
+        and rules.suits(setup, order, shop)
+        and rules.lacks_only(wheel, setup.train, shop.shelf)
+        and not rules.is_busy(setup.machine.id, shop) {
+      rules.is_mounted(miss.wheel, shop.shelf) or not rules.is_busy(miss.setup.machine.id, shop)
+    }
+  }
+
   // An estimator takes the order or turns it down by the outcome, so each is given exactly when
   // it's true.
   claim (result is :setups(_)) == rules.can_cut(order, shop)
@@ -130,7 +145,7 @@ pub fn plan(order: Order, shop: Shop, limit: PerMachine) -> Plan {
     return :setups(listing)
   }
 
-  miss = find_near_miss(order, cutter, usable, shop.shelf) else return :no_wheels
+  miss = find_near_miss(order, cutter, usable, shop) else return :no_wheels
   :missing_wheel(miss)
 }
 
@@ -244,31 +259,54 @@ proof fn are_the_choices(found: [Train], order: Order, machine: Machine, stock: 
   same_members_sorted(ranks, all, (one, other) => one < other)
 }
 
-// Prefers a wheel that will come off a machine to one that has to be bought.
-fn find_near_miss(order: Order, cutter: Cutter, usable: [Machine], stock: Shelf) -> NearMiss? {
-  claim if result is some(miss) { is_near_miss(miss, order, cutter, usable, stock) }
+// Prefers a wheel that will come off a machine to one that has to be bought, then a free machine to
+// a busy one, and then the oldest.
+fn find_near_miss(order: Order, cutter: Cutter, usable: [Machine], shop: Shop) -> NearMiss? {
+  claim if result is some(miss) { is_near_miss(miss, order, cutter, usable, shop.shelf) }
   claim every machine in usable, wheel: Wheel, train: Train {
-    if rules.could_run_with(wheel, train, order, machine, stock) {
-      result is some(miss) and rules.is_as_handy(miss.wheel, wheel, stock)
+    if rules.could_run_with(wheel, train, order, machine, shop.shelf) {
+      result is some(miss)
+        and rules.is_as_handy(miss.wheel, wheel, shop.shelf)
+        and is_as_good(miss, wheel, machine, train, shop)
     }
   }
 
+  best_first = usable.sorted_by(machine => (shop.is_busy(machine), machine.id.value))
   var to_buy: NearMiss? = none
-  for at, machine in usable {
-    invariant if to_buy is some(miss) { is_near_miss(miss, order, cutter, usable, stock) }
-    invariant every done in usable[..at], wheel: Wheel, train: Train {
-      if rules.could_run_with(wheel, train, order, done, stock) {
-        to_buy is not none and not rules.is_mounted(wheel, stock)
+  for at, machine in best_first {
+    invariant if to_buy is some(miss) {
+      is_near_miss(miss, order, cutter, best_first[..at], shop.shelf)
+    }
+
+    invariant every done in best_first[..at], wheel: Wheel, train: Train {
+      if rules.could_run_with(wheel, train, order, done, shop.shelf) {
+        not rules.is_mounted(wheel, shop.shelf)
+          and to_buy is some(miss)
+          and is_as_good(miss, wheel, done, train, shop)
       }
     }
 
-    (wheel, train) = lacking_one(order, machine, stock) else continue
+    (wheel, train) = lacking_one(order, machine, shop.shelf) else continue
     miss = NearMiss { wheel, setup: Setup { machine, cutter, train } }
-    if stock.in_use(wheel) > 0 { return miss }
+    if shop.shelf.in_use(wheel) > 0 { return miss }
     if to_buy is none { to_buy = miss }
   }
 
   to_buy
+}
+
+// This is rules.precedence's order, except that it compares trains only on one and the same
+// machine. So it holds even if two machines share an id.
+spec fn is_as_good(
+  miss: NearMiss,
+  wheel: Wheel,
+  machine: Machine,
+  train: Train,
+  shop: Shop,
+) -> Bool {
+  rival = if machine == miss.setup.machine { train } else { miss.setup.train }
+  rules.precedence(miss.wheel, miss.setup.machine.id, miss.setup.train, shop)
+    <= rules.precedence(wheel, machine.id, rival, shop)
 }
 
 spec fn is_near_miss(
@@ -283,7 +321,8 @@ spec fn is_near_miss(
     and rules.could_run_with(miss.wheel, miss.setup.train, order, miss.setup.machine, stock)
 }
 
-// Returns a train that lacks one wheel, and that wheel, which is one that's in use if it can be.
+// Returns the first train that lacks only a wheel that's in use, or else the first that lacks any
+// one wheel, and that wheel.
 fn lacking_one(order: Order, machine: Machine, stock: Shelf) -> (Wheel, Train)? {
   claim if result is some((wheel, train)) {
     rules.could_run_with(wheel, train, order, machine, stock)
@@ -291,7 +330,9 @@ fn lacking_one(order: Order, machine: Machine, stock: Shelf) -> (Wheel, Train)? 
 
   claim every wheel: Wheel, train: Train {
     if rules.could_run_with(wheel, train, order, machine, stock) {
-      result is some((named, _)) and rules.is_as_handy(named, wheel, stock)
+      result is some((named, chosen))
+        and (not rules.is_mounted(named, stock), rules.rank(chosen))
+          <= (not rules.is_mounted(wheel, stock), rules.rank(train))
     }
   }
 
@@ -301,6 +342,16 @@ fn lacking_one(order: Order, machine: Machine, stock: Shelf) -> (Wheel, Train)? 
     } else {
       none
     })
+
+  prove every later in 0..misses.size, earlier in 0..later {
+    rules.rank(misses[earlier].1) < rules.rank(misses[later].1)
+  }
+
+  prove every wheel: Wheel, train: Train {
+    if rules.could_run_with(wheel, train, order, machine, stock) {
+      any miss in misses { miss.0 == wheel and rules.rank(miss.1) == rules.rank(train) }
+    }
+  }
 
   misses.first_where(((wheel, _)) => stock.in_use(wheel) > 0) else misses.first()
 }

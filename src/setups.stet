@@ -8,7 +8,7 @@ import server/verbs { Verbs }
 import ./access { Cutters, Employee, Machines, Orders }
 import ./cutters { Cutter }
 import ./machines { Machine }
-import ./mounts { Mount }
+import ./mounts
 import ./orders { Order }
 import ./planning { PerMachine, Setup, Shop }
 import ./rules
@@ -91,7 +91,7 @@ fn answer(order: Order, shop: Shop, limit: PerMachine) -> Answer {
   claim if result is :setups(found) {
     every shown in found.setups {
       any setup: Setup {
-        shows(shown, setup, shop.mounts)
+        shows(shown, setup, shop)
           and rules.suits(setup, order, shop)
           and rules.is_on_shelf(setup.train, shop.shelf)
       }
@@ -106,7 +106,7 @@ fn answer(order: Order, shop: Shop, limit: PerMachine) -> Answer {
 
   claim if result is :missing_wheel(missing) {
     any setup: Setup {
-      shows(missing.setup, setup, shop.mounts)
+      shows(missing.setup, setup, shop)
         and rules.suits(setup, order, shop)
         and rules.lacks_only(missing.teeth, setup.train, shop.shelf)
     }
@@ -158,7 +158,7 @@ fn answer(order: Order, shop: Shop, limit: PerMachine) -> Answer {
   match planning.plan(order, shop, limit) {
     :setups(listing) => :setups(Found {
       total: listing.total,
-      setups: listing.setups.map(setup => view(setup, shop.mounts)),
+      setups: listing.setups.map(setup => view(setup, shop)),
     })
     :missing_wheel(miss) => {
       proof rules.a_busy_wheel_comes_back(miss.wheel, miss.setup, order, shop)
@@ -167,7 +167,7 @@ fn answer(order: Order, shop: Shop, limit: PerMachine) -> Answer {
         owned: shop.shelf.owned.get(miss.wheel) else 0,
         in_use: shop.shelf.in_use(miss.wheel),
         waiting_would_do: planning.owns_wheels_for(order, shop),
-        setup: view(miss.setup, shop.mounts),
+        setup: view(miss.setup, shop),
       })
     }
     :no_cutter => :no_cutter
@@ -176,26 +176,26 @@ fn answer(order: Order, shop: Shop, limit: PerMachine) -> Answer {
   }
 }
 
-fn view(setup: Setup, mounted: [Mount]) -> SetupView {
-  claim shows(result, setup, mounted)
+fn view(setup: Setup, shop: Shop) -> SetupView {
+  claim shows(result, setup, shop)
 
   SetupView {
     machine_id: setup.machine.id,
     machine: setup.machine.name,
-    machine_is_free: mounted.all(mount => mount.machine_id != setup.machine.id),
+    machine_is_free: not shop.is_busy(setup.machine),
     cutter_id: setup.cutter.id,
     cutter: setup.cutter.name,
-    cutter_is_free: mounted.all(mount => mount.cutter_id != setup.cutter.id),
+    cutter_is_free: shop.mounts.all(mount => mount.cutter_id != setup.cutter.id),
     wheels: setup.train,
   }
 }
 
-spec fn shows(shown: SetupView, setup: Setup, mounted: [Mount]) -> Bool {
+spec fn shows(shown: SetupView, setup: Setup, shop: Shop) -> Bool {
   (shown.machine_id, shown.machine) == (setup.machine.id, setup.machine.name)
     and (shown.cutter_id, shown.cutter) == (setup.cutter.id, setup.cutter.name)
     and shown.wheels == setup.train
-    and shown.machine_is_free != (any mount in mounted { mount.machine_id == shown.machine_id })
-    and shown.cutter_is_free != (any mount in mounted { mount.cutter_id == shown.cutter_id })
+    and shown.machine_is_free != rules.is_busy(shown.machine_id, shop)
+    and shown.cutter_is_free != (any mount in shop.mounts { mount.cutter_id == shown.cutter_id })
 }
 
 spec fn line_of(shown: SetupView) -> rules.Line {

@@ -317,7 +317,8 @@ def run_shop(share_of_sizes):
 
 
 with running_server():
-    for share_of_sizes in [0.3, 0.5, 0.7, 1] * 5:
+    # A half-stocked shop is the likeliest both to have mounts and to lack one wheel.
+    for share_of_sizes in [0.3, 0.5, 0.7, 1] * 5 + [0.5] * 15:
         run_shop(share_of_sizes)
     for _ in range(100):
         try_order_near_least_diameter()

@@ -1,10 +1,7 @@
 # Notes
 
 ## Open questions about the spec
-- **Who gives the tooth angle?** The estimator enters only count, size and diameter, but the cutter has to match the angle "ordered". An order may give one, and otherwise it's 20°, as in DIN 867. The reply shows it.
-- **What makes a wheel not free?** Here it's being mounted on a machine. The toolroom records when it mounts a setup and when it takes it off. An order reserves nothing, so the setups in one list are alternatives, and may share wheels. A busy machine's own wheels aren't free for its next order either.
-- **What are a machine's clearance limits?** Here they're the sizes of wheel that it takes, the sum of teeth in each meshing pair, the room between a pair and the other pair's shaft, and the largest blank and tooth size. README.md has the formulas. The toolroom should compare them with the machines' manuals.
-- **Which way up is the ratio?** Here it's drivers over driven: a/b × c/d, where a drives b, and c, on b's stud, drives d. Cutters have one start, since the spec's ratio has no term for more.
+None.
 
 ## Rules that must always hold
 1. A setup cuts exactly the number of teeth that was ordered: its ratio is the machine's constant over the tooth count, as an exact fraction.
@@ -21,7 +18,12 @@
 12. Where several wheels would do, one that's in use is named before one that has to be bought. Then a free machine comes before a busy one, then the oldest machine, and then its first setup in the order in which setups are listed.
 
 ## Other rules
-- Tooth size is the metric module. Sizes, angles and diameters have up to four decimal places, and more are refused, not rounded.
+- An order with no angle is 20°, and the reply shows it.
+- A wheel is free if it isn't mounted. A busy machine's own wheels aren't free, even for its next order.
+- An order reserves nothing, so the setups in one list are alternatives, and may share wheels.
+- The ratio is drivers over driven, and clearance follows README.md's formulas.
+- Every hob has one start.
+- Sizes are metric only, and tooth size is the module. Sizes, angles and diameters have up to four decimal places, and more are refused, not rounded.
 - The diameter is the blank's outside diameter. It may be far above teeth × module, since a blank may have a flange.
 - A stored order whose diameter is under teeth × module stays as it was entered, and can be read and removed. A machine takes it only if it takes teeth × module, in every outcome, in `waiting_would_do` and for a new mount.
 - A mount that's already recorded for such an order stays until it's taken off, and stops no more than any other mount does.

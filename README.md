@@ -73,6 +73,12 @@ Wheel a drives b, c is on b's stud, and c drives d. Counting in teeth:
 - a + b is from `min_first_pair` to `max_first_pair`, and c + d is from `min_second_pair` to `max_second_pair`.
 - a + b ≥ c + `shaft_margin`, and c + d ≥ b + `shaft_margin`.
 
+## For the toolroom
+- **Check one known setup on each machine that you record.** Enter an order that you've cut on it before, and see that the service lets you mount the wheels that you used. The ratio is drivers over driven, and the formulas above haven't been compared with your machines' manuals.
+- **Record only hobs with one start.** One with more would cut the wrong number of teeth.
+- **Bores aren't recorded,** so a wheel may be offered for a shaft that it doesn't fit.
+- **Sizes are metric only.** A tooth size is a module in millimeters, and has to equal the cutter's to four decimal places.
+
 ## What's proved, and what's tested
 **Proved** of the reply to `GET /orders/:id/setups`, whenever the search finishes. The claims are on `answer` in src/setups.stet and `plan` in src/planning.stet, and src/rules.stet has their terms.
 

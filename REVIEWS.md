@@ -9,6 +9,8 @@ No wrong setup was found. Two other bugs were, and both are fixed.
 ### For the owner to decide
 Each was tried on the built server, and left as it is because the spec doesn't settle it. The costliest come first.
 
+The owner has since settled them all. A diameter under teeth × module is now refused, a missing wheel is named for a free machine before a busy one, and the rest stay as they are. NOTES.md has the rules.
+
 | What happens | The alternative |
 |-|-|
 | A gear of 100 teeth and module 5 is 510 mm across. Entered as 51, it's listed and mounted on a machine that takes 400. | Refuse a diameter under teeth × module, or under a bound that the toolroom gives. |

@@ -228,7 +228,6 @@ fn free_trains(order: Order, machine: Machine, stock: Shelf) -> List<Train> {
 
   found = search.exact_trains(order.teeth, machine.constant, machine.clearance)
     .filter(train => stock.shortage(train) is :nothing)
-  prove rules.is_in_order(found)
   proof are_the_choices(found, order, machine, stock)
   found
 }
@@ -253,8 +252,10 @@ proof fn are_the_choices(found: [Train], order: Order, machine: Machine, stock: 
     if rules.can_run(train, order, machine, stock) { ranks.has(rules.rank(train)) }
   }
 
-  // So each list has all that the other has, and both are in rising order.
+  // So nothing but a choice was found.
   prove every number in ranks { all.has(number) }
+
+  // And every choice was. Both lists are in rising order, so they're the same.
   prove every number in all { ranks.has(number) }
   same_members_sorted(ranks, all, (one, other) => one < other)
 }

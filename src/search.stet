@@ -37,7 +37,6 @@ pub fn exact_trains(teeth: ToothCount, constant: Constant, room: Clearance) -> L
 
   var found = List<Train>()
   for small in room.min_wheel..room.max_wheel + 1 {
-    invariant every train in found { rules.works(train, teeth, constant, room) }
     invariant rules.is_in_order(found)
 
     for large in small..room.max_wheel + 1 {

@@ -5,21 +5,23 @@ None.
 
 ## Rules that must always hold
 1. A setup cuts exactly the number of teeth that was ordered: its ratio is the machine's constant over the tooth count, as an exact fraction.
-2. A setup never needs more copies of a wheel than are free, and no wheel is on two machines at once.
+2. A setup never needs more copies of a wheel than are free, counting its index and differential wheels together, and no wheel is on two machines at once.
 3. The cutter has both the tooth size and the tooth angle that were ordered.
-4. The wheels and the blank fit the machine. No setup is offered or newly mounted on a machine that takes less than the gear's teeth × module, whenever the order was entered.
-5. We never turn down an order that we could cut: if there's a setup, one is listed.
+4. The wheels and the blank fit the machine, and differential wheels fit its differential. No setup is offered or newly mounted on a machine that takes less than the gear's teeth × module, whenever the order was entered.
+5. We never turn down an order that we could cut: if there's a setup, one is listed. For a helical order, that's any choice of index wheels that leaves differential wheels.
 6. The wheel that's named as missing is all that's missing, and if one wheel would do, one is named.
 7. Only the toolroom changes what's recorded of wheels, cutters and machines, or of what's mounted.
-8. The reason that's given for having no setup is true, and an estimator is told that waiting would do exactly when the shop owns the wheels.
+8. The reason that's given for having no setup is true, and an estimator is told that waiting would do exactly when the shop owns the wheels, which for a helical order are all eight.
 9. A list has no setup twice, and leaves one out only because of `per_machine`. `total` counts them all.
 10. Once the admin is told that an account's token was ended or replaced, none of its earlier tokens works.
 11. Nobody is told to buy a wheel for a busy machine when one wheel would do on a free one.
-12. Where several wheels would do, one that's in use is named before one that has to be bought. Then a free machine comes before a busy one, then the oldest machine, and then its first setup in the order in which setups are listed.
+12. Where several wheels would do, one that's in use is named before one that has to be bought. Then a free machine comes before a busy one, then the oldest machine, and then its first setup in the order in which setups are listed. The differential wheels are chosen last.
+13. A helical setup that's offered or mounted is on a machine with a differential, and cuts an angle that, rounded to six places of a degree, is within the order's tolerance. No other setup has differential wheels.
+14. A helical setup is offered with the differential wheels whose rounded angle is nearest the order's, of those that its index wheels leave. Ties go by the order in which index wheels are listed.
 
 ## Other rules
 - An order with no angle is 20°, and the reply shows it.
-- A wheel is free if it isn't mounted. A busy machine's own wheels aren't free, even for its next order.
+- A wheel is free if it isn't mounted, in either train. A busy machine's own wheels aren't free, even for its next order.
 - An order reserves nothing, so the setups in one list are alternatives, and may share wheels.
 - The ratio is drivers over driven, and clearance follows README.md's formulas.
 - Every hob has one start.
@@ -34,6 +36,9 @@ None.
 - If both a cutter and a machine are lacking, the outcome is `no_cutter`.
 - All the setups in a list have the same cutter: the oldest free one that matches, or else the oldest that matches.
 - A busy machine or cutter is still listed, with `machine_is_free` or `cutter_is_free` false, but can't be mounted. An order may be on several machines.
+- A differential wheel that's in use is named before one to buy, even if that would cut a nearer angle.
+- A mount with several faults is given the first of: 404, 400 for `differential_wheels`, `machine_in_use`, `cutter_in_use`, `wrong_cutter`, `gear_too_large`, `no_differential`, `wrong_ratio`, `wrong_helix`, `no_clearance` and `wheels_not_free`. Wheels whose sine is above 1 get `wrong_helix`.
+- A `helix`, `differential` or `differential_wheels` that's null counts as left out.
 - While a setup is mounted, removing its order, machine, cutter or wheels gets 409.
 - An order or a cutter can't be edited. Remove it and enter it again.
 - No two machines have the same name, and no two cutters. Case, spaces around a name and the way that an umlaut was typed don't make it another. That's checked when a name is given or changed, and a name is kept as it was typed.

@@ -172,5 +172,30 @@ pub Migrations is db.Schema {
             <= (select max_diameter_mm from machine where id = new.machine_id)
         """,
     ),
+    db.step(
+      "add_machine_differential",
+      """
+        alter table machine
+          add differential_numerator integer check (differential_numerator > 0),
+          add differential_denominator integer check (differential_denominator > 0),
+          add differential_min_wheel integer,
+          add differential_max_wheel integer,
+          add differential_min_first_pair integer,
+          add differential_max_first_pair integer,
+          add differential_min_second_pair integer,
+          add differential_max_second_pair integer,
+          add differential_shaft_margin integer,
+          add constraint differential_limits_are_in_order check (
+            differential_max_wheel >= differential_min_wheel
+              and differential_max_first_pair >= differential_min_first_pair
+              and differential_max_second_pair >= differential_min_second_pair),
+          add constraint differential_is_whole check (
+            num_nulls(differential_numerator, differential_denominator,
+              differential_min_wheel, differential_max_wheel,
+              differential_min_first_pair, differential_max_first_pair,
+              differential_min_second_pair, differential_max_second_pair,
+              differential_shaft_margin) in (0, 9))
+        """,
+    ),
   ]
 }

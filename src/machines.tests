@@ -51,3 +51,42 @@ test "the shop has at most 100 machines" {
     expect statuses.sorted() == [201, 409]
   })
 }
+
+// No two of its numbers are the same, so that a mix-up of columns would show.
+const odd_differential: Text = `{"constant":{"numerator":15,"denominator":2},"clearance":`
+  + `{"min_wheel":21,"max_wheel":120,"min_first_pair":51,"max_first_pair":181,`
+  + `"min_second_pair":61,"max_second_pair":201,"shaft_margin":16}}`
+
+test "a differential reads back, and a PUT without it removes it" {
+  with_server(() => {
+    tom = hire("tom", "toolroom")
+    added = tom.post("/machines", machine_json("B", differential: odd_differential))
+    expect added.json_at("differential") == odd_differential
+    expect tom.get("/machines").json_at("items.0") == added.body
+
+    expect not tom.put("/machines/1", machine_json("B")).contains("differential")
+    expect not tom.get("/machines").contains("differential")
+
+    _ = tom.put("/machines/1", machine_json("B", differential: scenes.usual_differential))
+    expect tom.get("/machines").json_at("items.0.differential.constant")
+      == `{"numerator":6,"denominator":1}`
+  })
+}
+
+test "a differential has the same limits as its machine" {
+  with_server(() => {
+    tom = hire("tom", "toolroom")
+    for (good, bad) in [
+      (":20,", ":128,"),
+      (":127,", ":301,"),
+      (":6}", ":0}"),
+      (":6}", ":1000001}"),
+    ] {
+      differential = scenes.usual_differential.replace(good, bad)
+      expect tom.post("/machines", machine_json("B", 24, differential)).status() == 400
+    }
+
+    expect tom.post("/machines", machine_json("B", 24, `{"constant":{"numerator":6}}`)).status()
+      == 400
+  })
+}

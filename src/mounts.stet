@@ -11,7 +11,7 @@ import server/verbs { Verbs }
 import ./access { Cutters, Employee, Machines, Mounts, Orders, Toolroom }
 import ./cutters { Cutter }
 import ./fields { Paging }
-import ./machines { Machine }
+import ./machines { MachineRow }
 import ./orders { Order }
 import ./planning { Setup }
 import ./rules
@@ -51,7 +51,7 @@ data NewMount is Json {
 fn mount(toolroom: Toolroom, edit tx: Tx, new: NewMount) -> Created<Mount> {
   order = error.found(tx.find<Order>(access.orders(), new.order_id))
   setup = Setup {
-    machine: error.found(tx.find<Machine>(access.machines(), new.machine_id)),
+    machine: error.found(tx.find<MachineRow>(access.machines(), new.machine_id)).machine(),
     cutter: error.found(tx.find<Cutter>(access.cutters(), new.cutter_id)),
     train: new.wheels,
   }

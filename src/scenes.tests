@@ -34,11 +34,17 @@ pub fn add_cutter(client: TestClient, name: Str, size: Str = "2", angle: Str = "
   client.post("/cutters", "\{\"name\":\"{name}\",\"module_mm\":{size},\"angle_degrees\":{angle}}")
 }
 
-pub fn machine_json(name: Str, constant: Int = 24) -> Text {
+pub const usual_clearance: Text = `{"min_wheel":20,"max_wheel":127,"min_first_pair":50,`
+  + `"max_first_pair":180,"min_second_pair":60,"max_second_pair":200,"shaft_margin":15}`
+
+pub const usual_differential: Text =
+  `{"constant":{"numerator":6},"clearance":` + usual_clearance + "}"
+
+pub fn machine_json(name: Str, constant: Int = 24, differential: Str? = none) -> Text {
+  more = if differential is some(fields) { ",\"differential\":{fields}" } else { "" }
   """
     \{"name":"{name}","constant":\{"numerator":{constant}},"max_diameter_mm":400,"max_module_mm":5,
-    "clearance":\{"min_wheel":20,"max_wheel":127,"min_first_pair":50,"max_first_pair":180,
-    "min_second_pair":60,"max_second_pair":200,"shaft_margin":15}}
+    "clearance":{usual_clearance}{more}}
     """
 }
 

@@ -7,7 +7,7 @@ import server/row_ids { Id }
 import server/verbs { Verbs }
 import ./access { Cutters, Employee, Machines, Orders }
 import ./cutters { Cutter }
-import ./machines { Machine }
+import ./machines { MachineRow }
 import ./mounts
 import ./orders { Order }
 import ./planning { PerMachine, Setup, Shop }
@@ -70,7 +70,8 @@ fn load(edit tx: Tx, id: Id<Orders>) -> (Order, Shop) {
 
   shop = Shop {
     cutters: of_its_size,
-    machines: tx.all<Machine>("select * from {access.machines()} order by id"),
+    machines: tx.all<MachineRow>("select * from {access.machines()} order by id")
+      .map(MachineRow.machine),
     shelf: wheels.load_shelf(edit tx),
     mounts: mounts.load_all(edit tx),
   }

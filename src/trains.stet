@@ -24,8 +24,8 @@ pub Constant is Row {
   denominator as "constant_denominator"
 }
 
-type PairTeeth = Int where 2 <= it <= 2 * largest_wheel
-type Margin = Int where 0 <= it <= largest_wheel
+pub type PairTeeth = Int where 2 <= it <= 2 * largest_wheel
+pub type Margin = Int where 0 <= it <= largest_wheel
 
 // The room for a machine's wheels. They all have one tooth size, so it's measured in teeth.
 pub data Clearance is Json, Row {
@@ -44,6 +44,9 @@ pub data Clearance is Json, Row {
   where min_wheel <= max_wheel
       and min_first_pair <= max_first_pair
       and min_second_pair <= max_second_pair, "has a minimum that's above its maximum"
+
+// A second train, which turns the blank a little further as the hob is fed, and so cuts a helix.
+pub data Differential is Json { constant: Constant, clearance: Clearance }
 
 pub fn Train.cuts(self, teeth: ToothCount, constant: Constant) -> Bool {
   claim result == rules.is_exact(self, constant, teeth)

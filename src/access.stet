@@ -94,7 +94,10 @@ pub type Orders {}
 
 Orders is tables.Shared {
   name = "gear_order"
-  fixed = ["teeth", "module_mm", "angle_degrees", "diameter_mm"]
+  fixed = [
+    "teeth", "module_mm", "angle_degrees", "diameter_mm", "helix_degrees", "helix_hand",
+    "helix_tolerance_degrees",
+  ]
 }
 
 pub Orders is row_ids.Table {

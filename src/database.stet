@@ -197,5 +197,22 @@ pub Migrations is db.Schema {
               differential_shaft_margin) in (0, 9))
         """,
     ),
+
+    // An older build would offer a helical order as a spur. The least diameter is rounded, and the
+    // check allows a hair more than that, so that its floats never refuse what the program accepts.
+    db.step(
+      "add_order_helix",
+      """
+        alter table gear_order
+          add helix_degrees numeric(6, 4) check (helix_degrees between 1 and 60),
+          add helix_hand text check (helix_hand in ('left', 'right')),
+          add helix_tolerance_degrees numeric(5, 4)
+            check (helix_tolerance_degrees between 0.0001 and 0.05),
+          add constraint helix_is_whole
+            check (num_nulls(helix_degrees, helix_hand, helix_tolerance_degrees) in (0, 3)),
+          add constraint diameter_holds_the_helix
+            check (diameter_mm + 0.00005001 >= teeth * module_mm / cosd(helix_degrees))
+        """,
+    ).block_rollback(),
   ]
 }

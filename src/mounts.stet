@@ -49,7 +49,7 @@ data NewMount is Json {
 
 // The shop may have changed since the setup was listed, so it's judged afresh.
 fn mount(toolroom: Toolroom, edit tx: Tx, new: NewMount) -> Created<Mount> {
-  order = error.found(tx.find<Order>(access.orders(), new.order_id))
+  order = orders.load(edit tx, new.order_id)
   setup = Setup {
     machine: error.found(tx.find<MachineRow>(access.machines(), new.machine_id)).machine(),
     cutter: error.found(tx.find<Cutter>(access.cutters(), new.cutter_id)),

@@ -9,7 +9,9 @@ import server/row
 import server/row_ids { Id }
 import server/verbs { Verbs }
 import ./access { Employee, Orders }
+import ./angles
 import ./fields { Angle, Diameter, Millimeters, Module, Name, Paging }
+import ./helices { Degrees, Hand, Helix, Tolerance }
 import ./trains { ToothCount }
 
 pub fn add_routes(edit router: http.Router<Text>) {
@@ -19,7 +21,7 @@ pub fn add_routes(edit router: http.Router<Text>) {
   router.change("DELETE /orders/:id", remove_order)
 }
 
-pub data Order is Json, Row {
+pub data Order is Json {
   id: Id<Orders>,
   customer: Name?,
   teeth: ToothCount,
@@ -28,6 +30,38 @@ pub data Order is Json, Row {
 
   // As it was entered. A new order's is at least the pitch diameter, but an old one's may be less.
   diameter_mm: Diameter,
+  helix: Helix? = none,
+}
+
+// A row can't hold an optional record, so a helix is stored as columns that are all null, or none
+// of them.
+data OrderRow is Row {
+  id: Id<Orders>,
+  customer: Name?,
+  teeth: ToothCount,
+  module_mm: Module,
+  angle_degrees: Angle,
+  diameter_mm: Diameter,
+  helix_degrees: Degrees?,
+  helix_hand: Hand?,
+  helix_tolerance_degrees: Tolerance?,
+}
+
+fn OrderRow.helix(self) -> Helix? {
+  Helix {
+    degrees: try @helix_degrees,
+    hand: try @helix_hand,
+    tolerance_degrees: try @helix_tolerance_degrees,
+  }
+}
+
+fn OrderRow.order(self) -> Order {
+  OrderRow { id, customer, teeth, module_mm, angle_degrees, diameter_mm, .. } = self
+  Order { id, customer, teeth, module_mm, angle_degrees, diameter_mm, helix: @helix() }
+}
+
+pub fn load(edit tx: Tx, id: Id<Orders>) -> Order {
+  error.found(tx.find<OrderRow>(access.orders(), id)).order()
 }
 
 // No blank for these teeth can be smaller.
@@ -35,13 +69,19 @@ pub fn pitch_diameter(teeth: ToothCount, module_mm: Module) -> Millimeters {
   Millimeters.units(module_mm.units) * teeth
 }
 
-fn list_orders(_: Employee, paging: Paging) -> Page<Order> {
-  db.page<Order>(access.orders(), "id", paging.page())
+// A helix spreads the teeth by 1 / cos. The result is rounded to the nearest.
+fn least_diameter(teeth: ToothCount, module_mm: Module, helix: Helix?) -> Millimeters {
+  straight = pitch_diameter(teeth, module_mm)
+  cosine = i128(angles.cosine((helix else return straight).angle()))
+  Millimeters.units(Size((i128(straight.units) * angles.one + cosine / 2) / cosine))
 }
 
-fn show_order(_: Employee, edit tx: Tx, id: Id<Orders>) -> Order {
-  error.found(tx.find<Order>(access.orders(), id))
+fn list_orders(_: Employee, paging: Paging) -> Page<Order> {
+  page = db.page<OrderRow>(access.orders(), "id", paging.page())
+  Page { items: page.items.map(OrderRow.order), next: page.next }
 }
+
+fn show_order(_: Employee, edit tx: Tx, id: Id<Orders>) -> Order { load(edit tx, id) }
 
 data NewOrder is Json {
   customer: Name? = none,
@@ -49,23 +89,33 @@ data NewOrder is Json {
   module_mm: Module,
   angle_degrees: Angle = 20,  // The standard tooth, in DIN 867.
   diameter_mm: Diameter,
+  helix: Helix? = none,
 }
 
 fn add_order(employee: Employee, edit tx: Tx, new: NewOrder) -> Created<Order> {
   claim if succeeds { new.diameter_mm.units >= new.teeth * new.module_mm.units }
 
-  least = pitch_diameter(new.teeth, new.module_mm)
+  least = least_diameter(new.teeth, new.module_mm, new.helix)
   if new.diameter_mm < least {
-    too_small = error.bad_request("must be at least {least} mm, the tooth count times the module")
+    too_small = if new.helix is none {
+      error.bad_request("must be at least {least} mm, the tooth count times the module")
+    } else {
+      error.bad_request("must be at least {least} mm, teeth times module over the helix's cosine")
+    }
+
     fail error.with_field(too_small, "diameter_mm")
   }
 
-  Created(row.required(tx.execute_one<Order>("""
+  added = tx.execute_one<OrderRow>("""
     insert into {access.orders_for_employee(employee)}
-      (customer, teeth, module_mm, angle_degrees, diameter_mm)
-    values ({new.customer}, {new.teeth}, {new.module_mm}, {new.angle_degrees}, {new.diameter_mm})
+      (customer, teeth, module_mm, angle_degrees, diameter_mm,
+        helix_degrees, helix_hand, helix_tolerance_degrees)
+    values ({new.customer}, {new.teeth}, {new.module_mm}, {new.angle_degrees}, {new.diameter_mm},
+      {new.helix?.degrees}, {new.helix?.hand}, {new.helix?.tolerance_degrees})
     returning *
-    """)))
+    """)
+
+  Created(row.required(added).order())
 }
 
 fn remove_order(employee: Employee, edit tx: Tx, id: Id<Orders>) {

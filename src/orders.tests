@@ -1,6 +1,6 @@
 import keys { KeyChecks }
 import server/scenarios
-import ./scenes { enter_order, hire, open_shop_a_and_b, with_server }
+import ./scenes { enter_helical, enter_order, hire, open_shop_a_and_b, with_server }
 
 with scenarios, Keys, KeyChecks = scenes.test_keys()
 
@@ -61,5 +61,60 @@ test "the least diameter isn't rounded, and a blank may be far larger" {
     expect enter_order(eva, 37, "2.1167", "78.3179").status() == 201
     expect enter_order(eva, 37, "2.1167", "20000").status() == 201
     expect enter_order(eva, 10_000, "100", "20000").status() == 400
+  })
+}
+
+test "a helix reads back, with the usual tolerance unless it's given one" {
+  with_server(() => {
+    eva = hire("eva", "estimator")
+    entered = enter_helical(eva)
+    expect entered.json_at("helix")
+      == `{"degrees":15.0000,"hand":"right","tolerance_degrees":0.0020}`
+    expect eva.get("/orders/1").body == entered.body
+
+    for helix in [
+      `{"degrees":1.0000,"hand":"left","tolerance_degrees":0.0500}`,
+      `{"degrees":60.0000,"hand":"right","tolerance_degrees":0.0001}`,
+    ] {
+      id = enter_helical(eva, helix, "300").int_at("id")
+      expect eva.get("/orders").json_at("items.{id - 1}.helix") == helix
+    }
+  })
+}
+
+test "a helical gear's least diameter is over the cosine, and rounded" {
+  with_server(() => {
+    eva = hire("eva", "estimator")
+    refused = enter_helical(eva, diameter: "99.3864")
+    expect (refused.status(), refused.text_at("field")) == (400, "diameter_mm")
+    expect refused.text_at("error").contains("99.3865")
+    expect enter_helical(eva, diameter: "99.3865").status() == 201
+
+    // At 15 degrees it was rounded down, and at 20 it's rounded up.
+    for (degrees, least, too_small) in [("60", "192", "191.9999"), ("20", "102.1611", "102.161")] {
+      helix = scenes.usual_helix.replace("15", degrees)
+      expect enter_helical(eva, helix, least).status() == 201
+      expect enter_helical(eva, helix, too_small).status() == 400
+    }
+  })
+}
+
+test "a helix that's outside its limits is refused" {
+  with_server(() => {
+    eva = hire("eva", "estimator")
+    for helix in [
+      `{"degrees":0.9999,"hand":"right"}`,
+      `{"degrees":60.0001,"hand":"right"}`,
+      `{"degrees":15.00001,"hand":"right"}`,
+      `{"degrees":15}`,
+      `{"hand":"right"}`,
+      `{"degrees":15,"hand":"up"}`,
+      `{"degrees":15,"hand":"right","tolerance_degrees":0}`,
+      `{"degrees":15,"hand":"right","tolerance_degrees":0.0501}`,
+      `{"degrees":15,"hand":"right","tolerance_degrees":0.00015}`,
+      `{"degrees":15,"hand":"right","tolerance":0.001}`,
+    ] {
+      expect enter_helical(eva, helix, "300").status() == 400
+    }
   })
 }

@@ -40,6 +40,7 @@ fn takes(machine: Machine, order: Order) -> Bool {
   order.diameter_mm <= machine.max_diameter_mm
     and orders.pitch_diameter(order.teeth, order.module_mm) <= machine.max_diameter_mm
     and order.module_mm <= machine.max_module_mm
+    and order.helix is none  // A setup has no differential wheels yet.
 }
 
 pub table Fault   | code: Sentence    | message: Sentence {

@@ -81,6 +81,7 @@ pub spec fn is_machine_for(machine: Machine, order: Order) -> Bool {
   machine.max_diameter_mm >= order.diameter_mm
     and machine.max_diameter_mm.units >= order.teeth * order.module_mm.units
     and machine.max_module_mm >= order.module_mm
+    and order.helix is none
 }
 
 // All that an order asks of a setup, apart from having its wheels.

@@ -98,3 +98,13 @@ pub fn with_mistyped_order(scene: fn()) {
   earlier_steps = database.Migrations.steps[..steps_before_least_diameter]
   test_db.run(main.main, earlier_steps, inserts: [stored], scene)
 }
+
+pub const usual_helix: Str = `{"degrees":15,"hand":"right"}`
+
+// The gear has 48 teeth of module 2.
+pub fn enter_helical(client: TestClient, helix: Str = usual_helix, diameter: Str = "104") -> Reply {
+  client.post(
+    "/orders",
+    "\{\"teeth\":48,\"module_mm\":2,\"diameter_mm\":{diameter},\"helix\":{helix}}",
+  )
+}

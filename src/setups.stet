@@ -1,5 +1,4 @@
 // The route that answers an estimator: how could we cut this order?
-import error
 import json { Json }
 import server/db { Tx }
 import server/http
@@ -60,7 +59,7 @@ fn find_setups(_: Employee, request: http.Request, id: Id<Orders>, wanted: Wante
 }
 
 fn load(edit tx: Tx, id: Id<Orders>) -> (Order, Shop) {
-  order = error.found(tx.find<Order>(access.orders(), id))
+  order = orders.load(edit tx, id)
 
   // The plan has the first cutter that matches, so the free ones go first.
   of_its_size = tx.all<Cutter>("""

@@ -15,3 +15,69 @@ fn sine(microdegrees: F64) -> Sine {
 }
 
 pub fn cosine(angle: Microdegrees) -> Sine { sine(F64(right_angle - angle)) }
+
+// Half a millionth of a degree below an angle is where others start to round to it.
+fn edge(angle: Microdegrees) -> Sine { sine(F64(angle) - 0.5) }
+
+// The angle with this sine, rounded: the one between whose edge and the next it lies.
+pub spec fn angle_of(value: Int) -> Int { angle_between(value, 0, right_angle) }
+
+spec fn angle_between(value: Int, low: Microdegrees, high: Microdegrees) -> Int {
+  opaque
+
+  decreases high - low
+  claim if low <= high { low <= result <= high }
+
+  if low >= high { return low }
+  middle = (low + high + 1) / 2
+  if value < edge(middle) {
+    angle_between(value, low, middle - 1)
+  } else {
+    angle_between(value, middle, high)
+  }
+}
+
+// Unlike F64.asin, bisection can be proved never to give a larger sine a smaller angle, however the
+// floats round. A search relies on that to skip trains.
+pub fn arcsine(value: Int) -> Microdegrees {
+  claim result == angle_of(value)
+
+  var low: Microdegrees = 0, high: Microdegrees = right_angle
+  while low < high {
+    invariant angle_between(value, low, high) == angle_of(value)
+
+    middle = (low + high + 1) / 2
+    if value < edge(middle) { high = middle - 1 } else { low = middle }
+  }
+
+  low
+}
+
+// Returns the least sine whose angle rounds to this one.
+pub fn least_sine(angle: Microdegrees) -> Sine {
+  claim every value: Int { (value >= result) == (angle_of(value) >= angle) }
+
+  least = edge(angle)
+  if not (arcsine(least - 1) < angle <= arcsine(least)) { panic("the sine rises with the angle") }
+  prove every value: Int { (value >= least) == (angle_of(value) >= angle) } by {
+    if value >= least {
+      never_falls(least, value, 0, right_angle)
+    } else {
+      never_falls(value, least - 1, 0, right_angle)
+    }
+  }
+
+  least
+}
+
+proof fn never_falls(less: Int, more: Int, low: Microdegrees, high: Microdegrees) {
+  require less <= more
+  decreases high - low
+  claim angle_between(less, low, high) <= angle_between(more, low, high)
+
+  if low < high {
+    middle = (low + high + 1) / 2
+    never_falls(less, more, low, middle - 1)
+    never_falls(less, more, middle, high)
+  }
+}

@@ -1,8 +1,11 @@
 // The rules of NOTES.md, in the terms that the claims use. None of this runs, and it calls none of
-// the code that it judges, so that one slip can't change both.
+// the code that it judges, so that one slip can't change both. The one exception is the sine
+// behind angles.angle_of, which is only tested.
 import server/row_ids { Id }
 import ./access { Machines }
+import ./angles
 import ./cutters { Cutter }
+import ./helices { Goal }
 import ./machines { Machine }
 import ./orders { Order }
 import ./planning { Setup, Shop }
@@ -33,6 +36,28 @@ pub spec fn is_rearranged(one: Train, other: Train) -> Bool {
 
 pub spec fn works(train: Train, teeth: Int, constant: Constant, room: Clearance) -> Bool {
   is_exact(train, constant, teeth) and has_room(train, room)
+}
+
+// a/b × c/d × module ÷ the differential's constant, in angles.stet's scale.
+pub spec fn sine(train: Train, goal: Goal) -> Int {
+  constant = goal.differential.constant
+  ((train.a * train.c) * (goal.module_mm.units * constant.denominator * angles.one))
+    / ((train.b * train.d) * (constant.numerator * 10_000))
+}
+
+pub spec fn angle_cut(train: Train, goal: Goal) -> Int { angles.angle_of(sine(train, goal)) }
+
+// In millionths of a degree, where an order's angles are in ten-thousandths.
+pub spec fn deviation(train: Train, goal: Goal) -> Int {
+  (angle_cut(train, goal) - goal.helix.degrees.units * 100).abs()
+}
+
+pub spec fn is_within(reach: Int, train: Train, goal: Goal) -> Bool {
+  sine(train, goal) <= angles.one and deviation(train, goal) <= reach
+}
+
+pub spec fn cuts_helix(train: Train, goal: Goal) -> Bool {
+  is_within(goal.helix.tolerance_degrees.units * 100, train, goal)
 }
 
 pub spec fn is_listed(train: Train, list: [Train]) -> Bool {

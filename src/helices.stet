@@ -4,7 +4,7 @@ import sql { Row }
 import ./angles { Microdegrees }
 import ./fields { Module }
 import ./rules
-import ./trains { Differential, Train }
+import ./trains { Differential, Train, largest_wheel }
 
 pub type Degrees = Decimal(4) where 1 <= it <= 60
 pub type Tolerance = Decimal(4) where 0.0001 <= it <= 0.05
@@ -48,4 +48,38 @@ pub fn Goal.is_met_by(self, train: Train) -> Bool {
   claim result == rules.cuts_helix(train, self)
 
   @deviation(train) is some(deviation) and deviation <= @helix.tolerance()
+}
+
+// The sines from `least` up to but not including `limit`.
+pub data Band { least: Int, limit: Int } where 0 < least and 0 < limit
+
+// Returns the sines of the angles that are no further than this from the order's.
+pub fn Goal.band(self, reach: Int) -> Band {
+  require 0 <= reach <= @helix.tolerance()
+  claim rules.is_band(result, reach, self)
+
+  Band {
+    least: angles.least_sine(@helix.angle() - reach),
+    limit: angles.least_sine(@helix.angle() + reach + 1),
+  }
+}
+
+// The teeth of two wheels, multiplied.
+pub type Product = Int where 1 <= it <= largest_wheel * largest_wheel
+pub data Products { least: Product, most: Product }
+
+// Returns the values of b × d that put a train in the band, given its a × c.
+pub fn Goal.driven_products(self, drivers: Product, band: Band) -> Products? {
+  claim every train: Train {
+    if train.a * train.c == drivers {
+      (band.least <= rules.sine(train, self) < band.limit)
+        == (result is some(products) and products.least <= train.b * train.d <= products.most)
+    }
+  }
+
+  top = i128(drivers) * @top()
+  least = top / (i128(band.limit) * @bottom()) + 1
+  most = min(top / (i128(band.least) * @bottom()), largest_wheel * largest_wheel)
+  if least > most { return none }
+  Products { least: Int(least), most: Int(most) }
 }

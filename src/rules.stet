@@ -5,7 +5,7 @@ import server/row_ids { Id }
 import ./access { Machines }
 import ./angles
 import ./cutters { Cutter }
-import ./helices { Goal }
+import ./helices { Band, Goal }
 import ./machines { Machine }
 import ./orders { Order }
 import ./planning { Setup, Shop }
@@ -58,6 +58,17 @@ pub spec fn is_within(reach: Int, train: Train, goal: Goal) -> Bool {
 
 pub spec fn cuts_helix(train: Train, goal: Goal) -> Bool {
   is_within(goal.helix.tolerance_degrees.units * 100, train, goal)
+}
+
+pub spec fn is_band(band: Band, reach: Int, goal: Goal) -> Bool {
+  every train: Train {
+    (band.least <= sine(train, goal) < band.limit) == is_within(reach, train, goal)
+  }
+}
+
+// Of the differential wheels that would do, those with the least of these are offered.
+pub spec fn distance(train: Train, goal: Goal) -> (Int, Int) {
+  (deviation(train, goal), rank(train))
 }
 
 pub spec fn is_listed(train: Train, list: [Train]) -> Bool {

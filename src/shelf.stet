@@ -52,12 +52,21 @@ pub fn Shelf.shortage(self, train: Train) -> Shortage {
     }
   }
 
+  @shortage_beside(train, [])
+}
+
+// What's left of a wheel once another train has taken those that are `held`.
+pub fn Shelf.left(self, wheel: Wheel, held: [Wheel]) -> Int {
+  @free(wheel) - held.count(each => each == wheel)
+}
+
+fn Shelf.shortage_beside(self, train: Train, held: [Wheel]) -> Shortage {
   // Each place on the machine takes a copy, after the places before it have taken theirs.
   Train { a, b, c, d } = train
-  lacks_a = @free(a) < 1
-  lacks_b = @free(b) < 1 + Int(b == a)
-  lacks_c = @free(c) < 1 + Int(c == a) + Int(c == b)
-  lacks_d = @free(d) < 1 + Int(d == a) + Int(d == b) + Int(d == c)
+  lacks_a = @left(a, held) < 1
+  lacks_b = @left(b, held) < 1 + Int(b == a)
+  lacks_c = @left(c, held) < 1 + Int(c == a) + Int(c == b)
+  lacks_d = @left(d, held) < 1 + Int(d == a) + Int(d == b) + Int(d == c)
   match (lacks_a, lacks_b, lacks_c, lacks_d) {
     (false, false, false, false) => :nothing
     (true, false, false, false) => :one(a)
@@ -66,4 +75,29 @@ pub fn Shelf.shortage(self, train: Train) -> Shortage {
     (false, false, false, true) => :one(d)
     else => :several
   }
+}
+
+// What a search lets a setup lack.
+pub type Leeway = nothing | one_in_use | any_one
+
+pub fn Shelf.allows(self, shortage: Shortage, leeway: Leeway) -> Bool {
+  match shortage {
+    :nothing => true
+    :one(wheel) => leeway is :any_one or (leeway is :one_in_use and @in_use(wheel) > 0)
+    :several => false
+  }
+}
+
+// What a differential may use: the free wheels, less those that the index train holds, and perhaps
+// one more.
+pub data Supply { held: List<Wheel>, leeway: Leeway }
+
+pub fn Shelf.covers(self, train: Train, supply: Supply) -> Bool {
+  @allows(@shortage_beside(train, supply.held), supply.leeway)
+}
+
+// A train whose wheels cost more than 1 in all isn't covered, so a search can give up on it early.
+pub fn Shelf.cost(self, wheel: Wheel, supply: Supply) -> Int {
+  if @left(wheel, supply.held) >= 1 { return 0 }
+  if @allows(:one(wheel), supply.leeway) { 1 } else { 2 }
 }

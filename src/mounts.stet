@@ -16,7 +16,7 @@ import ./orders { Order }
 import ./planning { Setup }
 import ./rules
 import ./shelf { Shelf }
-import ./trains { Train }
+import ./trains { Gearing, Train }
 import ./wheels
 
 pub fn add_routes(edit router: http.Router<Text>) {
@@ -53,7 +53,7 @@ fn mount(toolroom: Toolroom, edit tx: Tx, new: NewMount) -> Created<Mount> {
   setup = Setup {
     machine: error.found(tx.find<MachineRow>(access.machines(), new.machine_id)).machine(),
     cutter: error.found(tx.find<Cutter>(access.cutters(), new.cutter_id)),
-    train: new.wheels,
+    gearing: Gearing { index: new.wheels },
   }
 
   current = load_all(edit tx)
@@ -74,9 +74,9 @@ fn mount(toolroom: Toolroom, edit tx: Tx, new: NewMount) -> Created<Mount> {
 }
 
 fn save(toolroom: Toolroom, edit tx: Tx, order: Order, setup: Setup, stock: Shelf) -> Mount {
-  proved require rules.is_right(setup, order) and rules.is_on_shelf(setup.train, stock)
+  proved require rules.is_right(setup, order) and rules.is_on_shelf(setup.gearing, stock)
 
-  Train { a, b, c, d } = setup.train
+  Train { a, b, c, d } = setup.gearing.index
   row.required(tx.execute_one<Mount>("""
     insert into {access.mounts_for_toolroom(toolroom)} (order_id, machine_id, cutter_id, a, b, c, d)
     values ({order.id}, {setup.machine.id}, {setup.cutter.id}, {a}, {b}, {c}, {d}) returning *

@@ -6,8 +6,8 @@ import ./mounts { Mount }
 import ./orders { Order }
 import ./rules
 import ./search
-import ./shelf { Shelf }
-import ./trains { Train, Wheel }
+import ./shelf { Leeway, Shelf }
+import ./trains { Gearing, Train, Wheel }
 
 pub data Shop { cutters: List<Cutter>, machines: List<Machine>, shelf: Shelf, mounts: List<Mount> }
 
@@ -15,7 +15,7 @@ pub fn Shop.is_busy(self, machine: Machine) -> Bool {
   @mounts.any(mount => mount.machine_id == machine.id)
 }
 
-pub data Setup { machine: Machine, cutter: Cutter, train: Train }
+pub data Setup { machine: Machine, cutter: Cutter, gearing: Gearing }
 
 // `total` also counts the setups that the limit left out.
 pub data Listing { setups: List<Setup> = [], total: Int = 0 }
@@ -53,13 +53,14 @@ pub table Fault   | code: Sentence    | message: Sentence {
 
 // Says what's wrong with a setup that someone proposes, if anything is.
 pub fn fault(setup: Setup, order: Order, stock: Shelf) -> Fault? {
-  claim (result is none) == (rules.is_right(setup, order) and rules.is_on_shelf(setup.train, stock))
+  claim (result is none)
+    == (rules.is_right(setup, order) and rules.is_on_shelf(setup.gearing, stock))
 
   if not matches(setup.cutter, order) { return :wrong_cutter }
   if not takes(setup.machine, order) { return :gear_too_large }
-  if not setup.train.cuts(order.teeth, setup.machine.constant) { return :wrong_ratio }
-  if not setup.train.fits(setup.machine.clearance) { return :no_clearance }
-  if stock.shortage(setup.train) is not :nothing { return :wheels_not_free }
+  if not setup.gearing.index.cuts(order.teeth, setup.machine.constant) { return :wrong_ratio }
+  if not setup.gearing.index.fits(setup.machine.clearance) { return :no_clearance }
+  if stock.shortage(setup.gearing) is not :nothing { return :wheels_not_free }
   none
 }
 
@@ -67,7 +68,7 @@ pub fn fault(setup: Setup, order: Order, stock: Shelf) -> Fault? {
 pub fn plan(order: Order, shop: Shop, limit: PerMachine) -> Plan {
   claim if result is :setups(listing) {
     not listing.setups.is_empty() and every setup in listing.setups {
-      rules.suits(setup, order, shop) and rules.is_on_shelf(setup.train, shop.shelf)
+      rules.suits(setup, order, shop) and rules.is_on_shelf(setup.gearing, shop.shelf)
     }
   }
 
@@ -85,7 +86,7 @@ pub fn plan(order: Order, shop: Shop, limit: PerMachine) -> Plan {
 
   // No order is turned down that could be cut, and no machine that could cut it is left out.
   claim every setup: Setup {
-    if rules.suits(setup, order, shop) and rules.is_on_shelf(setup.train, shop.shelf) {
+    if rules.suits(setup, order, shop) and rules.is_on_shelf(setup.gearing, shop.shelf) {
       result is :setups(listing)
         and any listed in listing.setups { listed.machine == setup.machine }
     }
@@ -93,12 +94,12 @@ pub fn plan(order: Order, shop: Shop, limit: PerMachine) -> Plan {
 
   claim if result is :missing_wheel(miss) {
     rules.suits(miss.setup, order, shop)
-      and rules.lacks_only(miss.wheel, miss.setup.train, shop.shelf)
+      and rules.lacks_only(miss.wheel, miss.setup.gearing, shop.shelf)
   }
 
   // If one wheel would do, one is named. Nobody is sent to buy one if waiting for another would do.
   claim every wheel: Wheel, setup: Setup {
-    if rules.suits(setup, order, shop) and rules.lacks_only(wheel, setup.train, shop.shelf) {
+    if rules.suits(setup, order, shop) and rules.lacks_only(wheel, setup.gearing, shop.shelf) {
       result is :setups(_)
         or (result is :missing_wheel(miss) and rules.is_as_handy(miss.wheel, wheel, shop.shelf))
     }
@@ -109,9 +110,9 @@ pub fn plan(order: Order, shop: Shop, limit: PerMachine) -> Plan {
     if result is :missing_wheel(miss)
         and rules.has_distinct_ids(shop.machines)
         and rules.suits(setup, order, shop)
-        and rules.lacks_only(wheel, setup.train, shop.shelf) {
-      rules.precedence(miss.wheel, miss.setup.machine.id, miss.setup.train, shop)
-        <= rules.precedence(wheel, setup.machine.id, setup.train, shop)
+        and rules.lacks_only(wheel, setup.gearing, shop.shelf) {
+      rules.precedence(miss.wheel, miss.setup.machine.id, miss.setup.gearing.index, shop)
+        <= rules.precedence(wheel, setup.machine.id, setup.gearing.index, shop)
     }
   }
 
@@ -119,7 +120,7 @@ pub fn plan(order: Order, shop: Shop, limit: PerMachine) -> Plan {
   claim every wheel: Wheel, setup: Setup {
     if result is :missing_wheel(miss)
         and rules.suits(setup, order, shop)
-        and rules.lacks_only(wheel, setup.train, shop.shelf)
+        and rules.lacks_only(wheel, setup.gearing, shop.shelf)
         and not rules.is_busy(setup.machine.id, shop) {
       rules.is_mounted(miss.wheel, shop.shelf) or not rules.is_busy(miss.setup.machine.id, shop)
     }
@@ -155,12 +156,12 @@ pub fn owns_wheels_for(order: Order, shop: Shop) -> Bool {
   claim result == rules.owns_wheels(order, shop)
 
   all_free = Shelf(shop.shelf.owned, [])
-  prove every train: Train {
-    rules.is_on_shelf(train, all_free) == rules.is_owned(train, shop.shelf)
+  prove every gearing: Gearing {
+    rules.is_on_shelf(gearing, all_free) == rules.is_owned(gearing, shop.shelf)
   }
 
   shop.machines.any(machine => {
-    takes(machine, order) and not free_trains(order, machine, all_free).is_empty()
+    takes(machine, order) and not free_gearings(order, machine, all_free).is_empty()
   })
 }
 
@@ -174,11 +175,11 @@ fn list_setups(
   claim every setup in result.setups {
     setup.cutter == cutter
       and usable.has(setup.machine)
-      and rules.can_run(setup.train, order, setup.machine, stock)
+      and rules.can_run(setup.gearing, order, setup.machine, stock)
   }
 
-  claim every machine in usable, train: Train {
-    if rules.can_run(train, order, machine, stock) {
+  claim every machine in usable, gearing: Gearing {
+    if rules.can_run(gearing, order, machine, stock) {
       any listed in result.setups { listed.machine == machine }
     }
   }
@@ -195,21 +196,22 @@ fn list_setups(
     invariant listing.total == rules.total(order, usable[..at], stock)
 
     // No machine so far has been left out.
-    invariant every done in usable[..at], train: Train {
-      if rules.can_run(train, order, done, stock) {
+    invariant every done in usable[..at], gearing: Gearing {
+      if rules.can_run(gearing, order, done, stock) {
         any listed in listing.setups { listed.machine == done }
       }
     }
 
-    found = free_trains(order, machine, stock)
+    found = free_gearings(order, machine, stock)
     listing.total += found.size
     spec earlier = listing.setups
-    listing.setups.append(found.first_items(limit).map(train => Setup { machine, cutter, train }))
+    listing.setups.append(found.first_items(limit)
+      .map(gearing => Setup { machine, cutter, gearing }))
 
     // The prover takes a minute to find these by itself.
     prove every listed in earlier { listing.setups.has(listed) }
-    prove every train: Train {
-      if rules.can_run(train, order, machine, stock) {
+    prove every gearing: Gearing {
+      if rules.can_run(gearing, order, machine, stock) {
         earlier.size < listing.setups.size and listing.setups[earlier.size].machine == machine
       }
     }
@@ -218,39 +220,81 @@ fn list_setups(
   listing
 }
 
-fn free_trains(order: Order, machine: Machine, stock: Shelf) -> List<Train> {
-  claim every train in result { rules.can_run(train, order, machine, stock) }
-  claim every train: Train {
-    if rules.can_run(train, order, machine, stock) { rules.is_listed(train, result) }
+fn index_trains(order: Order, machine: Machine) -> List<Train> {
+  claim are_index_trains(result, order, machine)
+
+  search.exact_trains(order.teeth, machine.constant, machine.clearance)
+}
+
+spec fn are_index_trains(exact: [Train], order: Order, machine: Machine) -> Bool {
+  rules.is_in_order(exact)
+    and (every train in exact {
+      rules.works(train, order.teeth, machine.constant, machine.clearance)
+    })
+    and every train: Train {
+      if rules.works(train, order.teeth, machine.constant, machine.clearance) {
+        rules.is_listed(train, exact)
+      }
+    }
+}
+
+// Returns a gearing for each of these index trains that has one within the leeway.
+fn gearings(
+  exact: [Train],
+  order: Order,
+  machine: Machine,
+  stock: Shelf,
+  leeway: Leeway,
+) -> List<Gearing> {
+  proved require are_index_trains(exact, order, machine)
+  claim rules.is_in_index_order(result)
+  claim every gearing in result {
+    rules.cuts(gearing, order, machine) and stock.allows(stock.shortage(gearing), leeway)
   }
 
-  claim rules.is_in_order(result)
-  claim result.map(rules.rank) == rules.choices(order, machine, stock)
+  claim every gearing: Gearing {
+    if rules.cuts(gearing, order, machine) and stock.allows(stock.shortage(gearing), leeway) {
+      rules.has_index_of(gearing, result)
+    }
+  }
 
-  found = search.exact_trains(order.teeth, machine.constant, machine.clearance)
-    .filter(train => stock.shortage(train) is :nothing)
+  exact
+    .filter(index => stock.allows(stock.shortage(Gearing { index }), leeway))
+    .map(index => Gearing { index })
+}
+
+fn free_gearings(order: Order, machine: Machine, stock: Shelf) -> List<Gearing> {
+  claim every gearing in result { rules.can_run(gearing, order, machine, stock) }
+  claim every gearing: Gearing {
+    if rules.can_run(gearing, order, machine, stock) { rules.has_index_of(gearing, result) }
+  }
+
+  claim rules.is_in_index_order(result)
+  claim result.map(gearing => rules.rank(gearing.index)) == rules.choices(order, machine, stock)
+
+  found = gearings(index_trains(order, machine), order, machine, stock, :nothing)
   proof are_the_choices(found, order, machine, stock)
   found
 }
 
 // Only one list has every choice, and nothing else, in order.
-proof fn are_the_choices(found: [Train], order: Order, machine: Machine, stock: Shelf) {
-  require rules.is_in_order(found)
-  require every train in found { rules.can_run(train, order, machine, stock) }
-  require every train: Train {
-    if rules.can_run(train, order, machine, stock) { rules.is_listed(train, found) }
+proof fn are_the_choices(found: [Gearing], order: Order, machine: Machine, stock: Shelf) {
+  require rules.is_in_index_order(found)
+  require every gearing in found { rules.can_run(gearing, order, machine, stock) }
+  require every gearing: Gearing {
+    if rules.can_run(gearing, order, machine, stock) { rules.has_index_of(gearing, found) }
   }
 
-  claim found.map(rules.rank) == rules.choices(order, machine, stock)
+  claim found.map(gearing => rules.rank(gearing.index)) == rules.choices(order, machine, stock)
 
-  ranks = found.map(rules.rank)
+  ranks = found.map(gearing => rules.rank(gearing.index))
   all = rules.choices(order, machine, stock)
-  prove every train in found { all.has(rules.rank(train)) } by {
-    prove range_list(0, rules.rank_limit)[rules.rank(train)] == rules.rank(train)
+  prove every gearing in found { all.has(rules.rank(gearing.index)) } by {
+    prove range_list(0, rules.rank_limit)[rules.rank(gearing.index)] == rules.rank(gearing.index)
   }
 
-  prove every train: Train {
-    if rules.can_run(train, order, machine, stock) { ranks.has(rules.rank(train)) }
+  prove every gearing: Gearing {
+    if rules.can_run(gearing, order, machine, stock) { ranks.has(rules.rank(gearing.index)) }
   }
 
   // So nothing but a choice was found.
@@ -264,12 +308,13 @@ proof fn are_the_choices(found: [Train], order: Order, machine: Machine, stock: 
 // Prefers a wheel that will come off a machine to one that has to be bought, then a free machine to
 // a busy one, and then the oldest.
 fn find_near_miss(order: Order, cutter: Cutter, usable: [Machine], shop: Shop) -> NearMiss? {
+  proved require every machine in usable { rules.has_no_setup(order, machine, shop.shelf) }
   claim if result is some(miss) { is_near_miss(miss, order, cutter, usable, shop.shelf) }
-  claim every machine in usable, wheel: Wheel, train: Train {
-    if rules.could_run_with(wheel, train, order, machine, shop.shelf) {
+  claim every machine in usable, wheel: Wheel, gearing: Gearing {
+    if rules.could_run_with(wheel, gearing, order, machine, shop.shelf) {
       result is some(miss)
         and rules.is_as_handy(miss.wheel, wheel, shop.shelf)
-        and is_as_good(miss, wheel, machine, train, shop)
+        and is_as_good(miss, wheel, machine, gearing, shop)
     }
   }
 
@@ -280,16 +325,16 @@ fn find_near_miss(order: Order, cutter: Cutter, usable: [Machine], shop: Shop) -
       is_near_miss(miss, order, cutter, best_first[..at], shop.shelf)
     }
 
-    invariant every done in best_first[..at], wheel: Wheel, train: Train {
-      if rules.could_run_with(wheel, train, order, done, shop.shelf) {
+    invariant every done in best_first[..at], wheel: Wheel, gearing: Gearing {
+      if rules.could_run_with(wheel, gearing, order, done, shop.shelf) {
         not rules.is_mounted(wheel, shop.shelf)
           and to_buy is some(miss)
-          and is_as_good(miss, wheel, done, train, shop)
+          and is_as_good(miss, wheel, done, gearing, shop)
       }
     }
 
-    (wheel, train) = lacking_one(order, machine, shop.shelf) else continue
-    miss = NearMiss { wheel, setup: Setup { machine, cutter, train } }
+    (wheel, gearing) = lacking_one(order, machine, shop.shelf) else continue
+    miss = NearMiss { wheel, setup: Setup { machine, cutter, gearing } }
     if shop.shelf.in_use(wheel) > 0 { return miss }
     if to_buy is none { to_buy = miss }
   }
@@ -303,12 +348,12 @@ spec fn is_as_good(
   miss: NearMiss,
   wheel: Wheel,
   machine: Machine,
-  train: Train,
+  gearing: Gearing,
   shop: Shop,
 ) -> Bool {
-  rival = if machine == miss.setup.machine { train } else { miss.setup.train }
-  rules.precedence(miss.wheel, miss.setup.machine.id, miss.setup.train, shop)
-    <= rules.precedence(wheel, machine.id, rival, shop)
+  rival = if machine == miss.setup.machine { gearing } else { miss.setup.gearing }
+  rules.precedence(miss.wheel, miss.setup.machine.id, miss.setup.gearing.index, shop)
+    <= rules.precedence(wheel, machine.id, rival.index, shop)
 }
 
 spec fn is_near_miss(
@@ -320,40 +365,38 @@ spec fn is_near_miss(
 ) -> Bool {
   miss.setup.cutter == cutter
     and usable.has(miss.setup.machine)
-    and rules.could_run_with(miss.wheel, miss.setup.train, order, miss.setup.machine, stock)
+    and rules.could_run_with(miss.wheel, miss.setup.gearing, order, miss.setup.machine, stock)
 }
 
-// Returns the first train that lacks only a wheel that's in use, or else the first that lacks any
+// Returns the first gearing that lacks only a wheel that's in use, or else the first that lacks any
 // one wheel, and that wheel.
-fn lacking_one(order: Order, machine: Machine, stock: Shelf) -> (Wheel, Train)? {
-  claim if result is some((wheel, train)) {
-    rules.could_run_with(wheel, train, order, machine, stock)
+fn lacking_one(order: Order, machine: Machine, stock: Shelf) -> (Wheel, Gearing)? {
+  proved require rules.has_no_setup(order, machine, stock)
+  claim if result is some((wheel, gearing)) {
+    rules.could_run_with(wheel, gearing, order, machine, stock)
   }
 
-  claim every wheel: Wheel, train: Train {
-    if rules.could_run_with(wheel, train, order, machine, stock) {
+  claim every wheel: Wheel, gearing: Gearing {
+    if rules.could_run_with(wheel, gearing, order, machine, stock) {
       result is some((named, chosen))
-        and (not rules.is_mounted(named, stock), rules.rank(chosen))
-          <= (not rules.is_mounted(wheel, stock), rules.rank(train))
+        and (not rules.is_mounted(named, stock), rules.rank(chosen.index))
+          <= (not rules.is_mounted(wheel, stock), rules.rank(gearing.index))
     }
   }
 
-  misses = search.exact_trains(order.teeth, machine.constant, machine.clearance)
-    .filter_map(train => if stock.shortage(train) is :one(wheel) {
-      some((wheel, train))
-    } else {
-      none
-    })
+  exact = index_trains(order, machine)
+  first_lacking(exact, order, machine, stock, :one_in_use)
+    else first_lacking(exact, order, machine, stock, :any_one)
+}
 
-  prove every later in 0..misses.size, earlier in 0..later {
-    rules.rank(misses[earlier].1) < rules.rank(misses[later].1)
-  }
-
-  prove every wheel: Wheel, train: Train {
-    if rules.could_run_with(wheel, train, order, machine, stock) {
-      any miss in misses { miss.0 == wheel and rules.rank(miss.1) == rules.rank(train) }
-    }
-  }
-
-  misses.first_where(((wheel, _)) => stock.in_use(wheel) > 0) else misses.first()
+fn first_lacking(
+  exact: [Train],
+  order: Order,
+  machine: Machine,
+  stock: Shelf,
+  leeway: Leeway,
+) -> (Wheel, Gearing)? {
+  gearing = try gearings(exact, order, machine, stock, leeway).first()
+  :one(wheel) = stock.shortage(gearing) else panic("a wheel is only sought if there's no setup")
+  (wheel, gearing)
 }

@@ -45,7 +45,7 @@ fn listed(found: Plan) -> List<Setup> {
 test "a setup has the ratio, from wheels that are free" {
   train = Train { a: 24, b: 37, c: 40, d: 40 }
   expect listed(plan(order(37), shop_with([24, 37, 40, 40]), 10))
-    == [Setup { machine: machine(1), cutter: cutter(1), train }]
+    == [Setup { machine: machine(1), cutter: cutter(1), gearing: Gearing { index: train } }]
   expect listed(plan(order(37), shop_with([24, 37, 40]), 10)).is_empty()
   expect listed(plan(order(37), shop_with([24, 37, 40, 40], [train]), 10)).is_empty()
 }

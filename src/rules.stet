@@ -10,7 +10,7 @@ import ./machines { Machine }
 import ./orders { Order }
 import ./planning { Setup, Shop }
 import ./shelf { Copies, Shelf }
-import ./trains { Clearance, Constant, Train, Wheel }
+import ./trains { Clearance, Constant, Gearing, Train, Wheel }
 
 // a/b × c/d equals the constant over the tooth count, with both sides multiplied out.
 pub spec fn is_exact(train: Train, constant: Constant, teeth: Int) -> Bool {
@@ -86,26 +86,38 @@ pub spec fn free_copies(wheel: Wheel, owned: Map<Wheel, Copies>, mounted: [Train
   (owned.get(wheel) else 0) - mounted.sum(train => copies_used(wheel, train))
 }
 
-// How many more copies of the wheel the train uses than are free.
-pub spec fn excess(wheel: Wheel, train: Train, shelf: Shelf) -> Int {
-  copies_used(wheel, train) - free_copies(wheel, shelf.owned, shelf.mounted)
+pub spec fn copies_needed(wheel: Int, gearing: Gearing) -> Int {
+  copies_used(wheel, gearing.index)
+    + (if gearing.differential is some(train) { copies_used(wheel, train) } else { 0 })
 }
 
-pub spec fn is_on_shelf(train: Train, shelf: Shelf) -> Bool {
-  every wheel in [train.a, train.b, train.c, train.d] { excess(wheel, train, shelf) <= 0 }
+// How many more copies of the wheel both trains use than are free.
+pub spec fn excess(wheel: Wheel, gearing: Gearing, shelf: Shelf) -> Int {
+  copies_needed(wheel, gearing) - free_copies(wheel, shelf.owned, shelf.mounted)
 }
 
-// The train isn't on the shelf, and would be with one more copy of `missing`.
-pub spec fn lacks_only(missing: Wheel, train: Train, shelf: Shelf) -> Bool {
-  copies_used(missing, train) > 0
-    and excess(missing, train, shelf) == 1
-    and every wheel in [train.a, train.b, train.c, train.d] {
-      wheel == missing or excess(wheel, train, shelf) <= 0
-    }
+pub spec fn is_on_shelf(gearing: Gearing, shelf: Shelf) -> Bool {
+  every wheel: Wheel { excess(wheel, gearing, shelf) <= 0 }
 }
 
-pub spec fn can_run(train: Train, order: Order, machine: Machine, shelf: Shelf) -> Bool {
-  works(train, order.teeth, machine.constant, machine.clearance) and is_on_shelf(train, shelf)
+// The wheels aren't all on the shelf, and would be with one more copy of `missing`.
+pub spec fn lacks_only(missing: Wheel, gearing: Gearing, shelf: Shelf) -> Bool {
+  copies_needed(missing, gearing) > 0
+    and excess(missing, gearing, shelf) == 1
+    and every wheel: Wheel { wheel == missing or excess(wheel, gearing, shelf) <= 0 }
+}
+
+pub spec fn cuts(gearing: Gearing, order: Order, machine: Machine) -> Bool {
+  works(gearing.index, order.teeth, machine.constant, machine.clearance)
+    and gearing.differential is none
+}
+
+pub spec fn can_run(gearing: Gearing, order: Order, machine: Machine, shelf: Shelf) -> Bool {
+  cuts(gearing, order, machine) and is_on_shelf(gearing, shelf)
+}
+
+pub spec fn has_no_setup(order: Order, machine: Machine, shelf: Shelf) -> Bool {
+  every gearing: Gearing { not can_run(gearing, order, machine, shelf) }
 }
 
 pub spec fn is_cutter_for(cutter: Cutter, order: Order) -> Bool {
@@ -124,7 +136,7 @@ pub spec fn is_machine_for(machine: Machine, order: Order) -> Bool {
 pub spec fn is_right(setup: Setup, order: Order) -> Bool {
   is_cutter_for(setup.cutter, order)
     and is_machine_for(setup.machine, order)
-    and works(setup.train, order.teeth, setup.machine.constant, setup.machine.clearance)
+    and cuts(setup.gearing, order, setup.machine)
 }
 
 pub spec fn suits(setup: Setup, order: Order, shop: Shop) -> Bool {
@@ -133,13 +145,12 @@ pub spec fn suits(setup: Setup, order: Order, shop: Shop) -> Bool {
 
 pub spec fn could_run_with(
   missing: Wheel,
-  train: Train,
+  gearing: Gearing,
   order: Order,
   machine: Machine,
   shelf: Shelf,
 ) -> Bool {
-  works(train, order.teeth, machine.constant, machine.clearance)
-    and lacks_only(missing, train, shelf)
+  cuts(gearing, order, machine) and lacks_only(missing, gearing, shelf)
 }
 
 pub spec fn is_mounted(wheel: Wheel, shelf: Shelf) -> Bool {
@@ -160,10 +171,10 @@ pub spec fn is_busy(machine_id: Id<Machines>, shop: Shop) -> Bool {
 pub spec fn precedence(
   wheel: Wheel,
   machine_id: Id<Machines>,
-  train: Train,
+  index: Train,
   shop: Shop,
 ) -> (Bool, Bool, Int, Int) {
-  (not is_mounted(wheel, shop.shelf), is_busy(machine_id, shop), machine_id.value, rank(train))
+  (not is_mounted(wheel, shop.shelf), is_busy(machine_id, shop), machine_id.value, rank(index))
 }
 
 // ## Outcomes
@@ -178,13 +189,13 @@ pub spec fn has_machine(order: Order, shop: Shop) -> Bool {
 
 pub spec fn can_cut(order: Order, shop: Shop) -> Bool {
   any setup: Setup {
-    suits(setup, order, shop) and is_on_shelf(setup.train, shop.shelf)
+    suits(setup, order, shop) and is_on_shelf(setup.gearing, shop.shelf)
   }
 }
 
 pub spec fn one_wheel_would_do(order: Order, shop: Shop) -> Bool {
   any wheel: Wheel, setup: Setup {
-    suits(setup, order, shop) and lacks_only(wheel, setup.train, shop.shelf)
+    suits(setup, order, shop) and lacks_only(wheel, setup.gearing, shop.shelf)
   }
 }
 
@@ -196,30 +207,30 @@ pub spec fn lacks_wheels(order: Order, shop: Shop) -> Bool {
     and not one_wheel_would_do(order, shop)
 }
 
-pub spec fn is_owned(train: Train, shelf: Shelf) -> Bool {
-  every wheel in [train.a, train.b, train.c, train.d] {
-    copies_used(wheel, train) <= (shelf.owned.get(wheel) else 0)
+pub spec fn is_owned(gearing: Gearing, shelf: Shelf) -> Bool {
+  every wheel: Wheel {
+    copies_needed(wheel, gearing) <= (shelf.owned.get(wheel) else 0)
   }
 }
 
 // The shop would have the wheels for some machine if nothing were mounted.
 pub spec fn owns_wheels(order: Order, shop: Shop) -> Bool {
-  any machine in shop.machines, train: Train {
+  any machine in shop.machines, gearing: Gearing {
     is_machine_for(machine, order)
-      and works(train, order.teeth, machine.constant, machine.clearance)
-      and is_owned(train, shop.shelf)
+      and cuts(gearing, order, machine)
+      and is_owned(gearing, shop.shelf)
   }
 }
 
 pub proof fn a_busy_wheel_comes_back(wheel: Wheel, setup: Setup, order: Order, shop: Shop) {
-  require suits(setup, order, shop), lacks_only(wheel, setup.train, shop.shelf)
+  require suits(setup, order, shop), lacks_only(wheel, setup.gearing, shop.shelf)
   claim if is_mounted(wheel, shop.shelf) { owns_wheels(order, shop) }
 
   prove every other: Wheel {
     shop.shelf.mounted.sum(train => copies_used(other, train)) >= 0
   }
 
-  prove if is_mounted(wheel, shop.shelf) { is_owned(setup.train, shop.shelf) }
+  prove if is_mounted(wheel, shop.shelf) { is_owned(setup.gearing, shop.shelf) }
 }
 
 pub proof fn an_idle_shop_cuts_with_what_it_owns(order: Order, shop: Shop) {
@@ -229,12 +240,12 @@ pub proof fn an_idle_shop_cuts_with_what_it_owns(order: Order, shop: Shop) {
 
   if shop.shelf.mounted.is_empty()
       and shop.cutters.first_where(each => is_cutter_for(each, order)) is some(cutter) {
-    prove every machine in shop.machines, train: Train {
+    prove every machine in shop.machines, gearing: Gearing {
       if is_machine_for(machine, order)
-          and works(train, order.teeth, machine.constant, machine.clearance)
-          and is_owned(train, shop.shelf) {
-        suits(Setup { machine, cutter, train }, order, shop)
-          and is_on_shelf(train, shop.shelf)
+          and cuts(gearing, order, machine)
+          and is_owned(gearing, shop.shelf) {
+        suits(Setup { machine, cutter, gearing }, order, shop)
+          and is_on_shelf(gearing, shop.shelf)
           and can_cut(order, shop)
       }
     }
@@ -261,11 +272,21 @@ pub spec fn is_in_order(list: [Train]) -> Bool {
   every later in 0..list.size, earlier in 0..later { rank(list[earlier]) < rank(list[later]) }
 }
 
+pub spec fn is_in_index_order(list: [Gearing]) -> Bool {
+  every later in 0..list.size, earlier in 0..later {
+    rank(list[earlier].index) < rank(list[later].index)
+  }
+}
+
+pub spec fn has_index_of(gearing: Gearing, list: [Gearing]) -> Bool {
+  any listed in list { is_rearranged(listed.index, gearing.index) }
+}
+
 pub const rank_limit = 1_000_000_000_000
 
 pub spec fn can_run_rank(number: Int, order: Order, machine: Machine, shelf: Shelf) -> Bool {
-  any train: Train {
-    rank(train) == number and can_run(train, order, machine, shelf)
+  any gearing: Gearing {
+    rank(gearing.index) == number and can_run(gearing, order, machine, shelf)
   }
 }
 
@@ -291,7 +312,7 @@ pub spec fn lines(order: Order, usable: [Machine], shelf: Shelf, limit: Size) ->
 }
 
 pub spec fn line_of(setup: Setup) -> Line {
-  Line { machine_id: setup.machine.id, rank: rank(setup.train) }
+  Line { machine_id: setup.machine.id, rank: rank(setup.gearing.index) }
 }
 
 pub spec fn total(order: Order, usable: [Machine], shelf: Shelf) -> Int {
@@ -308,6 +329,6 @@ pub spec fn has_distinct_ids(machines: [Machine]) -> Bool {
 pub spec fn has_no_repeats(setups: [Setup]) -> Bool {
   every later in 0..setups.size, earlier in 0..later {
     setups[earlier].machine.id != setups[later].machine.id
-      or not is_rearranged(setups[earlier].train, setups[later].train)
+      or not is_rearranged(setups[earlier].gearing.index, setups[later].gearing.index)
   }
 }

@@ -93,7 +93,7 @@ fn answer(order: Order, shop: Shop, limit: PerMachine) -> Answer {
       any setup: Setup {
         shows(shown, setup, shop)
           and rules.suits(setup, order, shop)
-          and rules.is_on_shelf(setup.train, shop.shelf)
+          and rules.is_on_shelf(setup.gearing, shop.shelf)
       }
     }
   }
@@ -108,7 +108,7 @@ fn answer(order: Order, shop: Shop, limit: PerMachine) -> Answer {
     any setup: Setup {
       shows(missing.setup, setup, shop)
         and rules.suits(setup, order, shop)
-        and rules.lacks_only(missing.teeth, setup.train, shop.shelf)
+        and rules.lacks_only(missing.teeth, setup.gearing, shop.shelf)
     }
   }
 
@@ -125,7 +125,7 @@ fn answer(order: Order, shop: Shop, limit: PerMachine) -> Answer {
   claim every wheel: Wheel, setup: Setup {
     if result is :missing_wheel(missing)
         and rules.suits(setup, order, shop)
-        and rules.lacks_only(wheel, setup.train, shop.shelf) {
+        and rules.lacks_only(wheel, setup.gearing, shop.shelf) {
       rules.is_as_handy(missing.teeth, wheel, shop.shelf)
     }
   }
@@ -138,9 +138,9 @@ fn answer(order: Order, shop: Shop, limit: PerMachine) -> Answer {
     if result is :missing_wheel(missing)
         and rules.has_distinct_ids(shop.machines)
         and rules.suits(setup, order, shop)
-        and rules.lacks_only(wheel, setup.train, shop.shelf) {
+        and rules.lacks_only(wheel, setup.gearing, shop.shelf) {
       rules.precedence(missing.teeth, missing.setup.machine_id, missing.setup.wheels, shop)
-        <= rules.precedence(wheel, setup.machine.id, setup.train, shop)
+        <= rules.precedence(wheel, setup.machine.id, setup.gearing.index, shop)
     }
   }
 
@@ -148,7 +148,7 @@ fn answer(order: Order, shop: Shop, limit: PerMachine) -> Answer {
   claim every wheel: Wheel, setup: Setup {
     if result is :missing_wheel(missing)
         and rules.suits(setup, order, shop)
-        and rules.lacks_only(wheel, setup.train, shop.shelf)
+        and rules.lacks_only(wheel, setup.gearing, shop.shelf)
         and not rules.is_busy(setup.machine.id, shop) {
       missing.in_use > 0 or missing.setup.machine_is_free
     }
@@ -186,14 +186,14 @@ fn view(setup: Setup, shop: Shop) -> SetupView {
     cutter_id: setup.cutter.id,
     cutter: setup.cutter.name,
     cutter_is_free: shop.mounts.all(mount => mount.cutter_id != setup.cutter.id),
-    wheels: setup.train,
+    wheels: setup.gearing.index,
   }
 }
 
 spec fn shows(shown: SetupView, setup: Setup, shop: Shop) -> Bool {
   (shown.machine_id, shown.machine) == (setup.machine.id, setup.machine.name)
     and (shown.cutter_id, shown.cutter) == (setup.cutter.id, setup.cutter.name)
-    and shown.wheels == setup.train
+    and shown.wheels == setup.gearing.index
     and shown.machine_is_free != rules.is_busy(shown.machine_id, shop)
     and shown.cutter_is_free != (any mount in shop.mounts { mount.cutter_id == shown.cutter_id })
 }

@@ -1,6 +1,6 @@
 // Which wheels are free: those that the shop owns, less those that are on a machine.
 import ./rules
-import ./trains { Train, Wheel, largest_wheel }
+import ./trains { Gearing, Train, Wheel, largest_wheel }
 
 pub type Copies = Int where 1 <= it <= 1000
 
@@ -35,24 +35,29 @@ pub fn Shelf.free(self, wheel: Wheel) -> Size { @free_by_teeth[wheel] }
 
 pub fn Shelf.in_use(self, wheel: Wheel) -> Int { (@owned.get(wheel) else 0) - @free(wheel) }
 
-// What a train needs beyond the free wheels.
+// What a setup needs beyond the free wheels.
 pub type Shortage = nothing | one(Wheel) | several
 
-pub fn Shelf.shortage(self, train: Train) -> Shortage {
-  claim (result is :nothing) == rules.is_on_shelf(train, self)
+pub fn Shelf.shortage(self, gearing: Gearing) -> Shortage {
+  claim (result is :nothing) == rules.is_on_shelf(gearing, self)
   claim every wheel: Wheel {
-    (result == :one(wheel)) == rules.lacks_only(wheel, train, self)
+    (result == :one(wheel)) == rules.lacks_only(wheel, gearing, self)
   }
 
-  // Mounting a train that lacks nothing takes no wheel from another machine.
+  // Mounting a setup that lacks nothing takes no wheel from another machine.
   claim every wheel: Wheel {
     if result is :nothing {
-      rules.copies_used(wheel, train) + @mounted.sum(other => rules.copies_used(wheel, other))
+      rules.copies_needed(wheel, gearing) + @mounted.sum(other => rules.copies_used(wheel, other))
         <= (@owned.get(wheel) else 0)
     }
   }
 
-  @shortage_beside(train, [])
+  of_index = @shortage_beside(gearing.index, [])
+  differential = gearing.differential else return of_index
+  match (of_index, @shortage_beside(differential, gearing.index.wheels())) {
+    (:nothing, other) | (other, :nothing) => other
+    else => :several
+  }
 }
 
 // What's left of a wheel once another train has taken those that are `held`.

@@ -11,6 +11,11 @@ pub type Wheel = Int where 1 <= it <= largest_wheel
 // a drives b, which turns c on the same stud, and c drives d. So the ratio is a/b × c/d.
 pub data Train is Json, Row { a: Wheel, b: Wheel, c: Wheel, d: Wheel }
 
+pub fn Train.wheels(self) -> [Wheel; 4] { [@a, @b, @c, @d] }
+
+// All of a setup's wheels. The index train sets the tooth count, and the differential's the helix.
+pub data Gearing { index: Train, differential: Train? = none }
+
 // How many teeth a customer's gear has.
 pub type ToothCount = Int where 1 <= it <= 10_000
 

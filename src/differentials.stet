@@ -2,13 +2,72 @@
 // unlike index wheels, they're never all listed.
 import ./helices { Goal, Products }
 import ./rules
-import ./shelf { Shelf, Supply }
-import ./trains { Clearance, Train, Wheel }
+import ./shelf { Leeway, Shelf, Supply }
+import ./trains { Clearance, Gearing, Train, Wheel }
+
+// Chooses differential wheels for one index train after another. A machine may have 200,000 of
+// those, but they need only a few dozen searches between them.
+pub type Chooser { pub readonly goal: Goal, pub readonly stock: Shelf, known: Map<Supply, Train?> }
+  claim every supply, found in @known { is_nearest(found, @goal, @stock, supply) }
+
+pub fn Chooser.new(take goal: Goal, take stock: Shelf) -> Chooser {
+  Chooser { goal, stock, known: Map() }
+}
+
+// The two trains together cut the helix, and lack no more than the leeway allows.
+pub spec fn completes(
+  differential: Train,
+  index: Train,
+  goal: Goal,
+  stock: Shelf,
+  leeway: Leeway,
+) -> Bool {
+  rules.meets(differential, goal)
+    and stock.allows(stock.shortage(Gearing { index, differential }), leeway)
+}
+
+pub fn Chooser.choose(edit self, index: Train, leeway: Leeway) -> Train? {
+  claim if result is some(best) { completes(best, index, @goal, @stock, leeway) }
+  claim every train: Train {
+    if completes(train, index, @goal, @stock, leeway) {
+      result is some(best) and rules.distance(best, @goal) <= rules.distance(train, @goal)
+    }
+  }
+
+  shortage = @stock.shortage(Gearing { index })
+  if not @stock.allows(shortage, leeway) { return none }
+  @nearest_beside(index.wheels(), if shortage is :nothing { leeway } else { :nothing })
+}
+
+// Starts from the whole shelf, and only holds back an index wheel that the nearest train competes
+// for. Most index trains compete for none, and the rest for the same few.
+fn Chooser.nearest_beside(edit self, held: [Wheel], leeway: Leeway) -> Train? {
+  claim is_nearest(result, @goal, @stock, Supply { held, leeway })
+
+  var supply = Supply { held: [], leeway }
+  loop {
+    invariant every wheel: Wheel { @stock.left(wheel, held) <= @stock.left(wheel, supply.held) }
+
+    best = try @search(supply)
+    contested = best.wheels().first_where(wheel => {
+      @stock.left(wheel, held) < min(shelf.copies_in(best, wheel), @stock.left(wheel, supply.held))
+    }) else return best
+
+    supply.held.push(contested)
+  }
+}
+
+fn Chooser.search(edit self, supply: Supply) -> Train? {
+  claim is_nearest(result, @goal, @stock, supply)
+
+  if @known.get(supply) is some(found) { return found }
+  found = nearest(@goal, @stock, supply)
+  @known[supply] = found
+  found
+}
 
 spec fn would_do(train: Train, goal: Goal, stock: Shelf, supply: Supply) -> Bool {
-  rules.cuts_helix(train, goal)
-    and rules.has_room(train, goal.differential.clearance)
-    and stock.covers(train, supply)
+  rules.meets(train, goal) and stock.covers(train, supply)
 }
 
 spec fn is_nearest(found: Train?, goal: Goal, stock: Shelf, supply: Supply) -> Bool {

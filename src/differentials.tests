@@ -102,3 +102,24 @@ test "the search chooses what trying every train does" {
 
   expect 100 < finds < 500
 }
+
+test "each index train gets the nearest wheels that it leaves, whatever was asked before" {
+  var rng = random.new(2), displaced = 0
+  for _ in 0..100 {
+    (goal, stock) = (random_goal(edit rng), random_shelf(edit rng))
+    all = by_trying_all(goal)
+    var chooser = Chooser(goal, stock)
+    for _ in 0..100 {
+      (index, leeway) = (random_train(edit rng), Leeway.all[rng.below(3)])
+      expected = all.first_where(
+        differential => stock.allows(stock.shortage(Gearing { index, differential }), leeway)
+      )
+      expect chooser.choose(index, leeway).map(choice_of) == expected.map(choice_of)
+
+      alone = all.first_where(train => stock.covers(train, Supply { held: [], leeway }))
+      if expected is not none and expected != alone { displaced += 1 }
+    }
+  }
+
+  expect displaced > 500
+}

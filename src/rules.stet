@@ -60,6 +60,10 @@ pub spec fn cuts_helix(train: Train, goal: Goal) -> Bool {
   is_within(goal.helix.tolerance_degrees.units * 100, train, goal)
 }
 
+pub spec fn meets(train: Train, goal: Goal) -> Bool {
+  cuts_helix(train, goal) and has_room(train, goal.differential.clearance)
+}
+
 pub spec fn is_band(band: Band, reach: Int, goal: Goal) -> Bool {
   every train: Train {
     (band.least <= sine(train, goal) < band.limit) == is_within(reach, train, goal)

@@ -27,7 +27,7 @@ pub fn Shelf.new(take owned: Map<Wheel, Copies>, take mounted: List<Train>) -> S
   Shelf { owned, mounted, free_by_teeth }
 }
 
-fn copies_in(train: Train, teeth: Int) -> Int {
+pub fn copies_in(train: Train, teeth: Int) -> Int {
   Int(train.a == teeth) + Int(train.b == teeth) + Int(train.c == teeth) + Int(train.d == teeth)
 }
 

@@ -1,6 +1,9 @@
 // Decides how the shop can cut an order, from plain values.
 import error { Sentence }
+import ./angles { Microdegrees }
 import ./cutters { Cutter }
+import ./differentials { Chooser }
+import ./helices { Goal }
 import ./machines { Machine }
 import ./mounts { Mount }
 import ./orders { Order }
@@ -36,17 +39,37 @@ fn matches(cutter: Cutter, order: Order) -> Bool {
   cutter.module_mm == order.module_mm and cutter.angle_degrees == order.angle_degrees
 }
 
-fn takes(machine: Machine, order: Order) -> Bool {
+fn is_large_enough(machine: Machine, order: Order) -> Bool {
   order.diameter_mm <= machine.max_diameter_mm
     and orders.pitch_diameter(order.teeth, order.module_mm) <= machine.max_diameter_mm
     and order.module_mm <= machine.max_module_mm
-    and order.helix is none  // A setup has no differential wheels yet.
+}
+
+fn takes(machine: Machine, order: Order) -> Bool {
+  is_large_enough(machine, order) and not lacks_differential(machine, order)
+}
+
+fn lacks_differential(machine: Machine, order: Order) -> Bool {
+  order.helix is not none and machine.differential is none
+}
+
+fn goal_for(order: Order, machine: Machine) -> Goal? {
+  claim result == rules.goal_of(order, machine)
+
+  (helix, differential) = (try order.helix, try machine.differential)
+  Goal { helix, module_mm: order.module_mm, differential }
+}
+
+pub fn Setup.helix_angle(self, order: Order) -> Microdegrees? {
+  (try goal_for(order, @machine)).angle_cut(try @gearing.differential)
 }
 
 pub table Fault   | code: Sentence    | message: Sentence {
   wrong_cutter    | "wrong_cutter"    | "The cutter's tooth size or angle isn't the order's."
   gear_too_large  | "gear_too_large"  | "The machine can't take that blank or tooth size."
+  no_differential | "no_differential" | "The machine has no differential, so it can't cut a helix."
   wrong_ratio     | "wrong_ratio"     | "The wheels don't give the ratio exactly."
+  wrong_helix     | "wrong_helix"     | "The differential wheels miss the helix's tolerance."
   no_clearance    | "no_clearance"    | "The wheels don't fit the machine."
   wheels_not_free | "wheels_not_free" | "There aren't enough free copies of those wheels."
 }
@@ -57,8 +80,17 @@ pub fn fault(setup: Setup, order: Order, stock: Shelf) -> Fault? {
     == (rules.is_right(setup, order) and rules.is_on_shelf(setup.gearing, stock))
 
   if not matches(setup.cutter, order) { return :wrong_cutter }
-  if not takes(setup.machine, order) { return :gear_too_large }
+  if not is_large_enough(setup.machine, order) { return :gear_too_large }
+  if lacks_differential(setup.machine, order) { return :no_differential }
   if not setup.gearing.index.cuts(order.teeth, setup.machine.constant) { return :wrong_ratio }
+  match (goal_for(order, setup.machine), setup.gearing.differential) {
+    (none, none) => {}
+    (some(goal), some(train)) if goal.is_met_by(train) => {
+      if not train.fits(goal.differential.clearance) { return :no_clearance }
+    }
+    else => return :wrong_helix
+  }
+
   if not setup.gearing.index.fits(setup.machine.clearance) { return :no_clearance }
   if stock.shortage(setup.gearing) is not :nothing { return :wheels_not_free }
   none
@@ -77,6 +109,17 @@ pub fn plan(order: Order, shop: Shop, limit: PerMachine) -> Plan {
     usable = rules.machines_for(order, shop)
     listing.setups.map(rules.line_of) == rules.lines(order, usable, shop.shelf, limit)
       and listing.total == rules.total(order, usable, shop.shelf)
+  }
+
+  // Which differential wheels each setup has.
+  claim if result is :setups(listing) {
+    every setup in listing.setups {
+      rules.is_nearest(setup.gearing, order, setup.machine, shop.shelf)
+    }
+  }
+
+  claim if result is :missing_wheel(miss) {
+    rules.is_nearest_miss(miss.wheel, miss.setup.gearing, order, miss.setup.machine, shop.shelf)
   }
 
   // An estimator is never shown one setup as if it were two.
@@ -176,6 +219,7 @@ fn list_setups(
     setup.cutter == cutter
       and usable.has(setup.machine)
       and rules.can_run(setup.gearing, order, setup.machine, stock)
+      and rules.is_nearest(setup.gearing, order, setup.machine, stock)
   }
 
   claim every machine in usable, gearing: Gearing {
@@ -258,13 +302,32 @@ fn gearings(
     }
   }
 
-  exact
-    .filter(index => stock.allows(stock.shortage(Gearing { index }), leeway))
-    .map(index => Gearing { index })
+  claim every gearing in result, other: Gearing {
+    if rules.cuts(other, order, machine)
+        and stock.allows(stock.shortage(other), leeway)
+        and rules.is_rearranged(gearing.index, other.index) {
+      rules.is_as_near(gearing, other, order, machine)
+    }
+  }
+
+  if order.helix is none {
+    return exact
+      .filter(index => stock.allows(stock.shortage(Gearing { index }), leeway))
+      .map(index => Gearing { index })
+  }
+
+  var chooser = Chooser(goal_for(order, machine) else return [], stock), found = List<Gearing>()
+  for index in exact {
+    differential = chooser.choose(index, leeway) else continue
+    found.push(Gearing { index, differential })
+  }
+
+  found
 }
 
 fn free_gearings(order: Order, machine: Machine, stock: Shelf) -> List<Gearing> {
   claim every gearing in result { rules.can_run(gearing, order, machine, stock) }
+  claim every gearing in result { rules.is_nearest(gearing, order, machine, stock) }
   claim every gearing: Gearing {
     if rules.can_run(gearing, order, machine, stock) { rules.has_index_of(gearing, result) }
   }
@@ -366,6 +429,7 @@ spec fn is_near_miss(
   miss.setup.cutter == cutter
     and usable.has(miss.setup.machine)
     and rules.could_run_with(miss.wheel, miss.setup.gearing, order, miss.setup.machine, stock)
+    and rules.is_nearest_miss(miss.wheel, miss.setup.gearing, order, miss.setup.machine, stock)
 }
 
 // Returns the first gearing that lacks only a wheel that's in use, or else the first that lacks any
@@ -374,6 +438,7 @@ fn lacking_one(order: Order, machine: Machine, stock: Shelf) -> (Wheel, Gearing)
   proved require rules.has_no_setup(order, machine, stock)
   claim if result is some((wheel, gearing)) {
     rules.could_run_with(wheel, gearing, order, machine, stock)
+      and rules.is_nearest_miss(wheel, gearing, order, machine, stock)
   }
 
   claim every wheel: Wheel, gearing: Gearing {

@@ -111,13 +111,44 @@ pub spec fn lacks_only(missing: Wheel, gearing: Gearing, shelf: Shelf) -> Bool {
     and every wheel: Wheel { wheel == missing or excess(wheel, gearing, shelf) <= 0 }
 }
 
+pub spec fn goal_of(order: Order, machine: Machine) -> Goal? {
+  Goal {
+    helix: try order.helix,
+    module_mm: order.module_mm,
+    differential: try machine.differential,
+  }
+}
+
+// A helical order needs differential wheels, and any other must have none.
+pub spec fn gives_helix(differential: Train?, order: Order, machine: Machine) -> Bool {
+  train = differential else return order.helix is none
+  goal_of(order, machine) is some(goal) and meets(train, goal)
+}
+
+pub spec fn is_as_near(chosen: Gearing, other: Gearing, order: Order, machine: Machine) -> Bool {
+  if goal_of(order, machine) is some(goal)
+      and chosen.differential is some(train)
+      and other.differential is some(rival) {
+    distance(train, goal) <= distance(rival, goal)
+  }
+}
+
 pub spec fn cuts(gearing: Gearing, order: Order, machine: Machine) -> Bool {
   works(gearing.index, order.teeth, machine.constant, machine.clearance)
-    and gearing.differential is none
+    and gives_helix(gearing.differential, order, machine)
 }
 
 pub spec fn can_run(gearing: Gearing, order: Order, machine: Machine, shelf: Shelf) -> Bool {
   cuts(gearing, order, machine) and is_on_shelf(gearing, shelf)
+}
+
+// No free differential wheels would do better beside the same choice of index wheels.
+pub spec fn is_nearest(gearing: Gearing, order: Order, machine: Machine, shelf: Shelf) -> Bool {
+  every other: Gearing {
+    if can_run(other, order, machine, shelf) and is_rearranged(gearing.index, other.index) {
+      is_as_near(gearing, other, order, machine)
+    }
+  }
 }
 
 pub spec fn has_no_setup(order: Order, machine: Machine, shelf: Shelf) -> Bool {
@@ -133,7 +164,7 @@ pub spec fn is_machine_for(machine: Machine, order: Order) -> Bool {
   machine.max_diameter_mm >= order.diameter_mm
     and machine.max_diameter_mm.units >= order.teeth * order.module_mm.units
     and machine.max_module_mm >= order.module_mm
-    and order.helix is none
+    and (order.helix is none or machine.differential is not none)
 }
 
 // All that an order asks of a setup, apart from having its wheels.
@@ -164,6 +195,24 @@ pub spec fn is_mounted(wheel: Wheel, shelf: Shelf) -> Bool {
 // A wheel that's on a machine only has to be waited for, and any other has to be bought.
 pub spec fn is_as_handy(named: Wheel, other: Wheel, shelf: Shelf) -> Bool {
   is_mounted(named, shelf) or not is_mounted(other, shelf)
+}
+
+// No other differential wheels would do better beside the same choice of index wheels, unless the
+// wheel that's then missing has to be bought and the named one doesn't.
+pub spec fn is_nearest_miss(
+  named: Wheel,
+  gearing: Gearing,
+  order: Order,
+  machine: Machine,
+  shelf: Shelf,
+) -> Bool {
+  every wheel: Wheel, other: Gearing {
+    if could_run_with(wheel, other, order, machine, shelf)
+        and is_rearranged(gearing.index, other.index)
+        and is_as_handy(wheel, named, shelf) {
+      is_as_near(gearing, other, order, machine)
+    }
+  }
 }
 
 pub spec fn is_busy(machine_id: Id<Machines>, shop: Shop) -> Bool {

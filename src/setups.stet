@@ -6,7 +6,7 @@ import server/row_ids { Id }
 import server/verbs { Verbs }
 import ./access { Cutters, Employee, Machines, Orders }
 import ./cutters { Cutter }
-import ./machines { MachineRow }
+import ./machines { Machine, MachineRow }
 import ./mounts
 import ./orders { Order }
 import ./planning { PerMachine, Setup, Shop }
@@ -23,6 +23,8 @@ pub fn add_routes(edit router: http.Router<Text>) {
 
 data Wanted is http.Query { per_machine: PerMachine = 10 }
 
+type HelixDegrees = Decimal(6)
+
 data SetupView {
   machine_id: Id<Machines>,
   machine: Text,
@@ -31,6 +33,8 @@ data SetupView {
   cutter: Text,
   cutter_is_free: Bool,
   wheels: Train,
+  differential_wheels: Train?,
+  helix_degrees: HelixDegrees?,
 }
 
 data Found { total: Int, setups: List<SetupView> }
@@ -91,9 +95,10 @@ fn answer(order: Order, shop: Shop, limit: PerMachine) -> Answer {
   claim if result is :setups(found) {
     every shown in found.setups {
       any setup: Setup {
-        shows(shown, setup, shop)
+        shows(shown, setup, order, shop)
           and rules.suits(setup, order, shop)
           and rules.is_on_shelf(setup.gearing, shop.shelf)
+          and rules.is_nearest(setup.gearing, order, setup.machine, shop.shelf)
       }
     }
   }
@@ -106,11 +111,19 @@ fn answer(order: Order, shop: Shop, limit: PerMachine) -> Answer {
 
   claim if result is :missing_wheel(missing) {
     any setup: Setup {
-      shows(missing.setup, setup, shop)
+      shows(missing.setup, setup, order, shop)
         and rules.suits(setup, order, shop)
         and rules.lacks_only(missing.teeth, setup.gearing, shop.shelf)
+        and rules.is_nearest_miss(missing.teeth, setup.gearing, order, setup.machine, shop.shelf)
     }
   }
+
+  // Nothing is offered that would scrap the blank by its helix.
+  claim if result is :setups(found) {
+    every shown in found.setups { is_acceptable(shown, order) }
+  }
+
+  claim if result is :missing_wheel(missing) { is_acceptable(missing.setup, order) }
 
   claim if result is :missing_wheel(missing) {
     missing.owned == (shop.shelf.owned.get(missing.teeth) else 0)
@@ -158,7 +171,7 @@ fn answer(order: Order, shop: Shop, limit: PerMachine) -> Answer {
   match planning.plan(order, shop, limit) {
     :setups(listing) => :setups(Found {
       total: listing.total,
-      setups: listing.setups.map(setup => view(setup, shop)),
+      setups: listing.setups.map(setup => view(setup, order, shop)),
     })
     :missing_wheel(miss) => {
       proof rules.a_busy_wheel_comes_back(miss.wheel, miss.setup, order, shop)
@@ -167,7 +180,7 @@ fn answer(order: Order, shop: Shop, limit: PerMachine) -> Answer {
         owned: shop.shelf.owned.get(miss.wheel) else 0,
         in_use: shop.shelf.in_use(miss.wheel),
         waiting_would_do: planning.owns_wheels_for(order, shop),
-        setup: view(miss.setup, shop),
+        setup: view(miss.setup, order, shop),
       })
     }
     :no_cutter => :no_cutter
@@ -176,8 +189,8 @@ fn answer(order: Order, shop: Shop, limit: PerMachine) -> Answer {
   }
 }
 
-fn view(setup: Setup, shop: Shop) -> SetupView {
-  claim shows(result, setup, shop)
+fn view(setup: Setup, order: Order, shop: Shop) -> SetupView {
+  claim shows(result, setup, order, shop)
 
   SetupView {
     machine_id: setup.machine.id,
@@ -187,15 +200,34 @@ fn view(setup: Setup, shop: Shop) -> SetupView {
     cutter: setup.cutter.name,
     cutter_is_free: shop.mounts.all(mount => mount.cutter_id != setup.cutter.id),
     wheels: setup.gearing.index,
+    differential_wheels: setup.gearing.differential,
+    helix_degrees: setup.helix_angle(order).map(angle => HelixDegrees.units(angle)),
   }
 }
 
-spec fn shows(shown: SetupView, setup: Setup, shop: Shop) -> Bool {
+spec fn shows(shown: SetupView, setup: Setup, order: Order, shop: Shop) -> Bool {
   (shown.machine_id, shown.machine) == (setup.machine.id, setup.machine.name)
     and (shown.cutter_id, shown.cutter) == (setup.cutter.id, setup.cutter.name)
     and shown.wheels == setup.gearing.index
+    and shown.differential_wheels == setup.gearing.differential
+    and shows_angle(shown, order, setup.machine)
     and shown.machine_is_free != rules.is_busy(shown.machine_id, shop)
     and shown.cutter_is_free != (any mount in shop.mounts { mount.cutter_id == shown.cutter_id })
+}
+
+spec fn shows_angle(shown: SetupView, order: Order, machine: Machine) -> Bool {
+  train = shown.differential_wheels else return shown.helix_degrees is none
+  if rules.goal_of(order, machine) is some(goal) and rules.cuts_helix(train, goal) {
+    shown.helix_degrees is some(degrees) and degrees.units == rules.angle_cut(train, goal)
+  }
+}
+
+// A spur is shown with no helix, and a helical gear with one that the customer would accept.
+spec fn is_acceptable(shown: SetupView, order: Order) -> Bool {
+  helix = order.helix else return shown.helix_degrees is none and shown.differential_wheels is none
+  shown.differential_wheels is not none
+    and shown.helix_degrees is some(degrees)
+    and (degrees.units - 100 * helix.degrees.units).abs() <= 100 * helix.tolerance_degrees.units
 }
 
 spec fn line_of(shown: SetupView) -> rules.Line {

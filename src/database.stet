@@ -214,5 +214,39 @@ pub Migrations is db.Schema {
             check (diameter_mm + 0.00005001 >= teeth * module_mm / cosd(helix_degrees))
         """,
     ).block_rollback(),
+
+    // An older build would offer a differential's wheels while they're mounted.
+    db.step(
+      "add_mount_differential",
+      """
+        alter table mount
+          add differential_a integer references wheel,
+          add differential_b integer references wheel,
+          add differential_c integer references wheel,
+          add differential_d integer references wheel,
+          add constraint differential_train_is_whole check (
+            num_nulls(differential_a, differential_b, differential_c, differential_d) in (0, 4));
+        create index on mount (differential_a);
+        create index on mount (differential_b);
+        create index on mount (differential_c);
+        create index on mount (differential_d)
+        """,
+    ).block_rollback(),
+    db_rules.always(
+      "both_trains_are_owned",
+      "wheel",
+      """
+        copies >= (select count(*) from mount where a = wheel.teeth)
+          + (select count(*) from mount where b = wheel.teeth)
+          + (select count(*) from mount where c = wheel.teeth)
+          + (select count(*) from mount where d = wheel.teeth)
+          + (select count(*) from mount where differential_a = wheel.teeth)
+          + (select count(*) from mount where differential_b = wheel.teeth)
+          + (select count(*) from mount where differential_c = wheel.teeth)
+          + (select count(*) from mount where differential_d = wheel.teeth)
+        """,
+      message: "More copies of that wheel would be on machines than the shop owns.",
+    ),
+    db_rules.drop("mounted_wheels_are_owned"),
   ]
 }

@@ -1,9 +1,10 @@
 // Helical orders, from the answer to the mount.
 import json
 import keys { KeyChecks }
-import server/scenarios { Reply, TestClient }
+import tasks
+import server/scenarios { Reply, TestClient, kill, start }
 import ./scenes { add_cutter, add_order, enter_helical, hire, machine_json, stock_up, with_server }
-import ./trains { Train }
+import ./trains { Train, Wheel }
 
 with scenarios, Keys, KeyChecks = scenes.test_keys()
 
@@ -97,5 +98,155 @@ test "the missing wheel may belong to either train" {
     _ = tom.delete("/wheels/45")
     expect missing(ask(tom, helical)) == "20 0 0 false"
     expect setup_at(ask(tom, helical), "setup") == "B 20·60/30·80 55·90/75·85 15.000266"
+  })
+}
+
+fn train(a: Wheel, b: Wheel, c: Wheel, d: Wheel) -> Train { Train { a, b, c, d } }
+
+const machine_a = 1
+const machine_b = 2
+
+// Each machine is given the cutter that has its id.
+fn put_on(
+  client: TestClient,
+  order: Int,
+  machine: Int,
+  index: Train,
+  differential: Train? = none,
+) -> Reply {
+  var body = json.object()
+    .put("order_id", order)
+    .put("machine_id", machine)
+    .put("cutter_id", machine)
+    .put("wheels", index)
+  if differential is some(wheels) { body = body.put("differential_wheels", wheels) }
+  client.post("/mounts", body.finish())
+}
+
+fn mount_spur(client: TestClient) -> Reply {
+  put_on(client, spur, machine_a, train(48, 80, 75, 90))
+}
+
+fn mount_helical(client: TestClient) -> Reply {
+  put_on(client, helical, machine_b, train(30, 45, 60, 80), train(55, 75, 90, 85))
+}
+
+test "a differential wheel that's in use is named before one to buy" {
+  with_server(() => {
+    tom = open_shop()
+    stock_up(tom, [75, 75, 80, 80])
+    expect mount_spur(tom).status() == 201
+    expect missing(ask(tom, helical)) == "90 1 1 true"
+    expect setup_at(ask(tom, helical), "setup") == first
+  })
+}
+
+test "a mount needs differential wheels that meet the rules, and only for a helical order" {
+  with_server(() => {
+    (tom, index, good) = (open_shop(), train(30, 48, 60, 75), train(37, 90, 85, 45))
+    for refused in [
+      put_on(tom, helical, machine_b, index),
+      put_on(tom, spur, machine_b, index, good),
+    ] {
+      expect (refused.status(), refused.text_at("field")) == (400, "differential_wheels")
+    }
+
+    for (machine, differential, code) in [
+      (machine_b, train(55, 80, 90, 85), "wrong_helix"),
+      (machine_b, train(90, 37, 85, 45), "wrong_helix"),  // Its sine would be above 1.
+      (machine_b, train(37, 45, 85, 90), "no_clearance"),
+      (machine_b, train(55, 75, 90, 85), "wheels_not_free"),
+      (machine_a, good, "no_differential"),
+    ] {
+      refused = put_on(tom, helical, machine, index, differential)
+      expect refused.status() == 409 and refused.text_at("code") == code
+    }
+
+    expect put_on(tom, helical, machine_b, index, good).status() == 201
+  })
+}
+
+test "differential wheels may be mounted though they aren't the nearest" {
+  with_server(() => {
+    tom = open_shop()
+    stock_up(tom, [45, 45])
+    expect listed(ask(tom, helical)).has(first)
+    expect put_on(tom, helical, machine_b, train(30, 45, 60, 80), train(37, 90, 85, 45)).status()
+      == 201
+  })
+}
+
+const must_wait: Str = `{"outcome":"no_wheels","waiting_would_do":true}`
+
+test "differential wheels are in use until their mount is taken off" {
+  with_server(() => {
+    tom = open_shop()
+    mounted = mount_helical(tom)
+    kill()
+    start([])
+
+    expect mounted.json_at("wheels") == json.encode(train(30, 45, 60, 80))
+    expect mounted.json_at("differential_wheels") == json.encode(train(55, 75, 90, 85))
+    expect tom.get("/mounts").json_at("items.0") == mounted.body
+    shelf = tom.get("/wheels")
+    for at in 0..10 {
+      expect shelf.int_at("items.{at}.free") == Int([37, 48].has(shelf.int_at("items.{at}.teeth")))
+    }
+
+    expect tom.delete("/wheels/55").status() == 409
+    expect tom.put("/machines/{machine_b}", machine_json("B")).status() == 409
+    expect ask(tom, spur).body == must_wait and ask(tom, helical).body == must_wait
+
+    stock_up(tom, [80, 80])
+    expect mount_spur(tom).text_at("code") == "wheels_not_free"
+    expect tom.delete("/mounts/{mounted.int_at("id")}").status() == 204
+    expect mount_spur(tom).status() == 201
+  })
+}
+
+test "a wheel's copies can't go below what the trains of all mounts use" {
+  with_server(() => {
+    tom = open_shop()
+    stock_up(tom, [75, 75, 80, 80, 90, 90])
+    expect mount_spur(tom).status() == 201 and mount_helical(tom).status() == 201
+    expect tom.put("/wheels/90", `{"copies":1}`).status() == 409
+  })
+}
+
+test "of a helical mount and a rival for a differential wheel, made at once, only one is done" {
+  is_removal = each(false, true)
+  with_server(() => {
+    (tom, uwe) = (open_shop(), hire("uwe", "toolroom"))
+    stock_up(tom, [80, 80])
+    statuses = simulate(only: [], () => tasks.map_index(2, i => match i {
+      0 => mount_helical(tom).status()
+      else => (if is_removal { uwe.delete("/wheels/55") } else { mount_spur(uwe) }).status()
+    }))
+
+    expect statuses == [201, 409] or statuses == [409, if is_removal { 204 } else { 201 }]
+  })
+}
+
+test "a shop that was recorded before helical gears reads as it did, and can be given a differential" {
+  scenes.with_shop_before_helices(() => {
+    tom = hire("tom", "toolroom")
+    for at, name in ["A", "B"] {
+      expect tom.get("/machines").json_at("items.{at}")
+        == "\{\"id\":{at + 1},\"name\":\"{name}\","
+          + `"constant":{"numerator":24,"denominator":1},"clearance":`
+          + scenes.usual_clearance
+          + `,"max_diameter_mm":400.0000,"max_module_mm":5.0000}`
+    }
+
+    expect tom.get("/orders/{spur}").body
+      == `{"id":1,"teeth":48,"module_mm":2.0000,"angle_degrees":20.0000,"diameter_mm":104.0000}`
+    expect tom.get("/mounts").json_at("items.0")
+      == `{"id":1,"order_id":1,"machine_id":1,"cutter_id":1,"wheels":{"a":48,"b":80,"c":75,"d":90}}`
+    expect missing(ask(tom, spur)) == "80 1 1 true"
+    expect setup_at(ask(tom, spur), "setup") == "B 30·60/45·80"
+
+    with_differential = machine_json("B", differential: scenes.usual_differential)
+    expect tom.put("/machines/{machine_b}", with_differential).status() == 200
+    expect ask(tom, enter_helical(tom).int_at("id")).body == must_wait
   })
 }

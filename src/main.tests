@@ -12,7 +12,7 @@ with scenarios, Keys, KeyChecks = scenes.test_keys()
 
 fn set_up_shop(name: Str) -> Customer {
   (tom, eva) = (hire("{name} tom", "toolroom"), hire("{name} eva", "estimator"))
-  for (teeth, copies) in [(24, 4), (37, 4), (40, 8), (50, 1), (60, 1)] {
+  for (teeth, copies) in [(24, 4), (32, 4), (37, 4), (40, 8), (48, 6), (50, 1), (60, 1), (64, 6)] {
     _ = tom.put("/wheels/{teeth}", json.object().put("copies", copies).finish())
   }
 
@@ -25,11 +25,22 @@ fn set_up_shop(name: Str) -> Customer {
     expect tom.post("/mounts", mount.finish()).status() == 201
   }
 
+  // These wheels cut 30 degrees exactly.
+  helix = `{"degrees":30,"hand":"left","tolerance_degrees":0.01}`
+  machine = machine_json("{name} three", differential: scenes.usual_differential)
+  helical_mount = json.object()
+    .put("order_id", scenes.enter_helical(eva, helix, "120").int_at("id"))
+    .put("machine_id", tom.post("/machines", machine).int_at("id"))
+    .put("cutter_id", add_cutter(tom, "{name} three").int_at("id"))
+    .put("wheels", trains.Train { a: 32, b: 64, c: 48, d: 48 })
+    .put("differential_wheels", trains.Train { a: 48, b: 32, c: 64, d: 64 })
+  expect tom.post("/mounts", helical_mount.finish()).status() == 201
+
   _ = tom.get("/mounts?after={tom.get("/mounts?limit=1").text_at("next")}")
 
   // These aren't mounted, so they can be changed and removed.
   spare = tom.post("/machines", machine_json("{name} spare")).int_at("id")
-  _ = tom.put("/machines/{spare}", machine_json("{name} spare", 48))
+  _ = tom.put("/machines/{spare}", machine_json("{name} spare", 48, scenes.usual_differential))
   _ = add_cutter(tom, "{name} spare")
   _ = add_order(eva, 41)
   _ = tom.delete("/wheels/60")

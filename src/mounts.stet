@@ -16,7 +16,7 @@ import ./orders { Order }
 import ./planning { Setup }
 import ./rules
 import ./shelf { Shelf }
-import ./trains { Gearing, Train }
+import ./trains { Gearing, Train, Wheel }
 import ./wheels
 
 pub fn add_routes(edit router: http.Router<Text>) {
@@ -25,26 +25,65 @@ pub fn add_routes(edit router: http.Router<Text>) {
   router.change("DELETE /mounts/:id", take_off)
 }
 
-pub data Mount is Json, Row {
+pub data Mount is Json {
   id: Id<Mounts>,
   order_id: Id<Orders>,
   machine_id: Id<Machines>,
   cutter_id: Id<Cutters>,
   wheels: Train,
+  differential_wheels: Train? = none,
+}
+
+// A row can't hold an optional record, so differential wheels are stored as columns that are all
+// null, or none of them.
+data MountRow is Row {
+  id: Id<Mounts>,
+  order_id: Id<Orders>,
+  machine_id: Id<Machines>,
+  cutter_id: Id<Cutters>,
+  wheels: Train,
+  differential_a: Wheel?,
+  differential_b: Wheel?,
+  differential_c: Wheel?,
+  differential_d: Wheel?,
+}
+
+fn MountRow.differential_wheels(self) -> Train? {
+  Train {
+    a: try @differential_a,
+    b: try @differential_b,
+    c: try @differential_c,
+    d: try @differential_d,
+  }
+}
+
+fn MountRow.mount(self) -> Mount {
+  Mount {
+    id: @id,
+    order_id: @order_id,
+    machine_id: @machine_id,
+    cutter_id: @cutter_id,
+    wheels: @wheels,
+    differential_wheels: @differential_wheels(),
+  }
 }
 
 fn list_mounts(_: Employee, paging: Paging) -> Page<Mount> {
-  db.page<Mount>(access.mounts(), "id", paging.page())
+  page = db.page<MountRow>(access.mounts(), "id", paging.page())
+  Page { items: page.items.map(MountRow.mount), next: page.next }
 }
 
 // There's at most one for each machine.
-pub fn load_all(edit tx: Tx) -> List<Mount> { tx.all<Mount>("select * from {access.mounts()}") }
+pub fn load_all(edit tx: Tx) -> List<Mount> {
+  tx.all<MountRow>("select * from {access.mounts()}").map(MountRow.mount)
+}
 
 data NewMount is Json {
   order_id: Id<Orders>,
   machine_id: Id<Machines>,
   cutter_id: Id<Cutters>,
   wheels: Train,
+  differential_wheels: Train? = none,
 }
 
 // The shop may have changed since the setup was listed, so it's judged afresh.
@@ -53,7 +92,12 @@ fn mount(toolroom: Toolroom, edit tx: Tx, new: NewMount) -> Created<Mount> {
   setup = Setup {
     machine: error.found(tx.find<MachineRow>(access.machines(), new.machine_id)).machine(),
     cutter: error.found(tx.find<Cutter>(access.cutters(), new.cutter_id)),
-    gearing: Gearing { index: new.wheels },
+    gearing: Gearing { index: new.wheels, differential: new.differential_wheels },
+  }
+
+  if (order.helix is none) != (new.differential_wheels is none) {
+    mismatch = error.bad_request("must be given for a helical order, and for no other")
+    fail error.with_field(mismatch, "differential_wheels")
   }
 
   current = load_all(edit tx)
@@ -77,10 +121,16 @@ fn save(toolroom: Toolroom, edit tx: Tx, order: Order, setup: Setup, stock: Shel
   proved require rules.is_right(setup, order) and rules.is_on_shelf(setup.gearing, stock)
 
   Train { a, b, c, d } = setup.gearing.index
-  row.required(tx.execute_one<Mount>("""
-    insert into {access.mounts_for_toolroom(toolroom)} (order_id, machine_id, cutter_id, a, b, c, d)
-    values ({order.id}, {setup.machine.id}, {setup.cutter.id}, {a}, {b}, {c}, {d}) returning *
-    """))
+  differential = setup.gearing.differential
+  added = tx.execute_one<MountRow>("""
+    insert into {access.mounts_for_toolroom(toolroom)} (order_id, machine_id, cutter_id, a, b, c, d,
+      differential_a, differential_b, differential_c, differential_d)
+    values ({order.id}, {setup.machine.id}, {setup.cutter.id}, {a}, {b}, {c}, {d},
+      {differential?.a}, {differential?.b}, {differential?.c}, {differential?.d})
+    returning *
+    """)
+
+  row.required(added).mount()
 }
 
 fn take_off(toolroom: Toolroom, edit tx: Tx, id: Id<Mounts>) {

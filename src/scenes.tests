@@ -108,3 +108,28 @@ pub fn enter_helical(client: TestClient, helix: Str = usual_helix, diameter: Str
     "\{\"teeth\":48,\"module_mm\":2,\"diameter_mm\":{diameter},\"helix\":{helix}}",
   )
 }
+
+const steps_before_helices = 15
+
+// Starts the server on what the program stored then: a gear of 48 teeth is mounted on A.
+pub fn with_shop_before_helices(scene: fn()) {
+  stored: Sql = """
+    insert into machine (name, constant_numerator, constant_denominator, max_diameter_mm,
+        max_module_mm, min_wheel, max_wheel, min_first_pair, max_first_pair, min_second_pair,
+        max_second_pair, shaft_margin)
+      values ('A', 24, 1, 400, 5, 20, 127, 50, 180, 60, 200, 15),
+        ('B', 24, 1, 400, 5, 20, 127, 50, 180, 60, 200, 15);
+    insert into cutter (name, module_mm, angle_degrees) values ('One', 2, 20), ('Two', 2, 20);
+    insert into wheel (teeth, copies)
+      select unnest(array[30, 37, 45, 48, 55, 60, 75, 80, 85, 90]), 1;
+    insert into gear_order (teeth, module_mm, angle_degrees, diameter_mm) values (48, 2, 20, 104);
+    insert into mount (order_id, machine_id, cutter_id, a, b, c, d) values (1, 1, 1, 48, 80, 75, 90)
+    """
+
+  test_db.run(
+    main.main,
+    database.Migrations.steps[..steps_before_helices],
+    inserts: [stored],
+    scene,
+  )
+}

@@ -6,8 +6,9 @@ import server/http
 import server/row
 import server/verbs { Verbs }
 import ./access { Employee, Toolroom }
+import ./mounts
 import ./shelf { Copies, Shelf }
-import ./trains { Train, Wheel }
+import ./trains { Wheel }
 
 pub fn add_routes(edit router: http.Router<Text>) {
   router.query("GET /wheels", list_wheels)
@@ -46,6 +47,8 @@ fn remove_wheel(toolroom: Toolroom, edit tx: Tx, teeth: Wheel) {
 
 pub fn load_shelf(edit tx: Tx) -> Shelf {
   owned = tx.all<Stock>("select * from {access.wheels()} order by teeth")
-  mounted = tx.all<Train>("select a, b, c, d from {access.mounts()}")
+  current = mounts.load_all(edit tx)
+  mounted =
+    current.map(mount => mount.wheels) + current.filter_map(mount => mount.differential_wheels)
   Shelf(Map.of(owned, stock => (stock.teeth, stock.copies)), mounted)
 }

@@ -248,5 +248,39 @@ pub Migrations is db.Schema {
       message: "More copies of that wheel would be on machines than the shop owns.",
     ),
     db_rules.drop("mounted_wheels_are_owned"),
+
+    // Like mount_suits_its_order, this is for a later route. The angle is rounded to six places,
+    // and the rule allows a hair more than that, so that its floats never refuse what the program
+    // offers.
+    db_rules.always(
+      "mount_cuts_its_helix",
+      "mount",
+      """
+        exists (select 1 from gear_order, machine
+          where gear_order.id = mount.order_id
+            and machine.id = mount.machine_id
+            and (gear_order.helix_degrees is null) = (mount.differential_a is null)
+            and (mount.differential_a is null or (
+              mount.differential_a::float8 / mount.differential_b
+                  * mount.differential_c / mount.differential_d * gear_order.module_mm
+                  * machine.differential_denominator / machine.differential_numerator
+                between sind(gear_order.helix_degrees
+                    - gear_order.helix_tolerance_degrees - 0.0000005001)
+                  and sind(gear_order.helix_degrees
+                    + gear_order.helix_tolerance_degrees + 0.0000005001)
+              and least(mount.differential_a, mount.differential_b,
+                mount.differential_c, mount.differential_d) >= machine.differential_min_wheel
+              and greatest(mount.differential_a, mount.differential_b,
+                mount.differential_c, mount.differential_d) <= machine.differential_max_wheel
+              and mount.differential_a + mount.differential_b between
+                machine.differential_min_first_pair and machine.differential_max_first_pair
+              and mount.differential_c + mount.differential_d between
+                machine.differential_min_second_pair and machine.differential_max_second_pair
+              and mount.differential_a + mount.differential_b
+                >= mount.differential_c + machine.differential_shaft_margin
+              and mount.differential_c + mount.differential_d
+                >= mount.differential_b + machine.differential_shaft_margin)))
+        """,
+    ),
   ]
 }

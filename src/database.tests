@@ -199,3 +199,117 @@ test "a machine that already shares its name can still be corrected" {
     expect hire("tim", "toolroom").put("/machines/2", machine_json("ONE", 48)).status() == 200
   })
 }
+
+// Each place has a wheel of its own size, and they cut 15.000266 degrees.
+const for_15_degrees = [55, 75, 90, 85]
+
+// As open_shop, with differentials and a helical order.
+fn open_helical_shop() {
+  tom = hire("tom", "toolroom")
+  for name in ["One", "Two"] {
+    _ = tom.post("/machines", machine_json(name, differential: scenes.usual_differential))
+    _ = add_cutter(tom, name)
+  }
+
+  for teeth in [30, 45, 55, 60, 75, 80, 85, 90] { stock_up(tom, [teeth, teeth]) }
+  _ = scenes.enter_helical(tom)
+}
+
+fn insert_helical_mount(machine: Int, wheels: [Int; 4] = for_15_degrees) -> Text {
+  verdict("""
+    insert into mount (order_id, machine_id, cutter_id, a, b, c, d,
+      differential_a, differential_b, differential_c, differential_d)
+    values (1, {machine}, {machine}, 30, 45, 60, 80,
+      {wheels[0]}, {wheels[1]}, {wheels[2]}, {wheels[3]})
+    """)
+}
+
+test "the database counts a wheel in each place of a differential" {
+  teeth = for_15_degrees[each(0..4)]
+  with_server(() => {
+    open_helical_shop()
+    expect insert_helical_mount(1) == "saved"
+    expect verdict("delete from wheel where teeth = {teeth}").contains("_fkey")
+
+    expect verdict("update wheel set copies = 1 where teeth = {teeth}") == "saved"
+    expect insert_helical_mount(2) == overdrawn
+
+    expect verdict("update wheel set copies = 2 where teeth = {teeth}") == "saved"
+    expect insert_helical_mount(2) == "saved"
+    expect verdict("update wheel set copies = 1 where teeth = {teeth}") == overdrawn
+  })
+}
+
+fn misses_helix(reason: Str) -> Bool { reason.contains("mount_cuts_its_helix") }
+
+const differential_limits: List<(Literal, Int, Int)> = [
+  ("differential_min_wheel", 55, 56),
+  ("differential_max_wheel", 90, 89),
+  ("differential_min_first_pair", 130, 131),
+  ("differential_max_first_pair", 130, 129),
+  ("differential_min_second_pair", 175, 176),
+  ("differential_max_second_pair", 175, 174),
+  ("differential_shaft_margin", 40, 41),
+  ("differential_numerator", 6, 7),
+  ("differential_denominator", 1, 9),
+]
+
+test "the database mounts differential wheels at each of their limits, and none past it" {
+  (column, at_limit, past_it) = each(differential_limits)
+  with_server(() => {
+    open_helical_shop()
+    for (id, value) in [(1, at_limit), (2, past_it)] {
+      expect verdict("update machine set {Sql.name(column)} = {value} where id = {id}") == "saved"
+    }
+
+    expect insert_helical_mount(1) == "saved"
+    expect misses_helix(insert_helical_mount(2))
+  })
+}
+
+test "the database keeps a differential's b clear of d's shaft" {
+  with_server(() => {
+    open_helical_shop()
+    expect verdict("update machine set differential_shaft_margin = 44 + id") == "saved"
+    expect insert_helical_mount(1, [90, 85, 55, 75]) == "saved"
+    expect misses_helix(insert_helical_mount(2, [90, 85, 55, 75]))
+  })
+}
+
+test "the database lets nothing make a mounted helix wrong for its order" {
+  with_server(() => {
+    open_helical_shop()
+    expect insert_helical_mount(1) == "saved"
+    for (within, beyond) in [("15.0022", "15.0023"), ("14.9983", "14.9982")] {
+      expect verdict("update gear_order set helix_degrees = {within}::numeric") == "saved"
+      expect misses_helix(verdict("update gear_order set helix_degrees = {beyond}::numeric"))
+    }
+
+    expect misses_helix(verdict("""
+      update gear_order set helix_degrees = null, helix_hand = null, helix_tolerance_degrees = null
+      """))
+
+    expect misses_helix(verdict("""
+      update mount set differential_a = null, differential_b = null,
+        differential_c = null, differential_d = null
+      """))
+
+    expect hire("tim", "toolroom").put("/machines/2", machine_json("Two")).status() == 200
+    expect misses_helix(insert_helical_mount(2))
+  })
+}
+
+test "the database refuses part of a helix or a differential, and a blank too small for its helix" {
+  with_server(() => {
+    open_helical_shop()
+    expect insert_helical_mount(1) == "saved"
+    expect verdict("update gear_order set helix_hand = null").contains("helix_is_whole")
+    expect verdict("update mount set differential_d = null").contains("differential_train_is_whole")
+    expect verdict("update machine set differential_min_wheel = null where id = 2")
+      .contains("differential_is_whole")
+
+    expect verdict("update gear_order set diameter_mm = 99.3865") == "saved"
+    expect verdict("update gear_order set diameter_mm = 99.3864")
+      .contains("diameter_holds_the_helix")
+  })
+}

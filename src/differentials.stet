@@ -3,7 +3,7 @@
 import ./helices { Goal, Products }
 import ./rules
 import ./shelf { Leeway, Shelf, Supply }
-import ./trains { Clearance, Gearing, Train, Wheel }
+import ./trains { Clearance, Gearing, Train, Wheel, largest_wheel }
 
 // Chooses differential wheels for one index train after another. A machine may have 200,000 of
 // those, but they need only a few dozen searches between them.
@@ -78,19 +78,53 @@ spec fn is_nearest(found: Train?, goal: Goal, stock: Shelf, supply: Supply) -> B
   }
 }
 
+data Span { least: Int, most: Int }
+
+// Shelf.cost for each wheel, worked out once for a search. `spans` has the smallest and the largest
+// wheel that cost nothing, and then the same for those that cost at most 1.
+data Costs { by_teeth: List<Int>, spans: [Span; 2] }
+
+spec fn are_costs(costs: Costs, stock: Shelf, supply: Supply) -> Bool {
+  costs.by_teeth.size == largest_wheel + 1 and every wheel: Wheel {
+    cost = stock.cost(wheel, supply)
+    costs.by_teeth[wheel] == cost
+      and (cost > 0 or costs.spans[0].least <= wheel <= costs.spans[0].most)
+      and (cost > 1 or costs.spans[1].least <= wheel <= costs.spans[1].most)
+  }
+}
+
+fn Costs.new(stock: Shelf, supply: Supply) -> Costs {
+  claim are_costs(result, stock, supply)
+
+  var by_teeth: List<Int> = [2], spans = [Span { least: largest_wheel, most: 0 }; 2]
+  for wheel in 1..largest_wheel + 1 {
+    cost = stock.cost(wheel, supply)
+    by_teeth.push(cost)
+    if cost == 0 {
+      spans[0] = Span { least: min(spans[0].least, wheel), most: wheel }
+    }
+
+    if cost <= 1 {
+      spans[1] = Span { least: min(spans[1].least, wheel), most: wheel }
+    }
+  }
+
+  Costs { by_teeth, spans }
+}
+
 // Drivers are tried in the order that settles ties. So each find narrows the band to the angles
 // that are nearer still, and soon most drivers have no driven wheels to try.
 fn nearest(goal: Goal, stock: Shelf, supply: Supply) -> Train? {
   claim is_nearest(result, goal, stock, supply)
 
-  room = goal.differential.clearance
+  (room, costs) = (goal.differential.clearance, Costs(stock, supply))
   var best: Train? = none, band = goal.band(goal.helix.tolerance())
   for small in room.min_wheel..room.max_wheel + 1 {
     for large in small..room.max_wheel + 1 {
-      if stock.cost(small, supply) + stock.cost(large, supply) > 1 { continue }
+      if costs.by_teeth[small] + costs.by_teeth[large] > 1 { continue }
       products = goal.driven_products(small * large, band) else continue
-      found = trains_with(small, large, products, room, stock, supply)
-        + trains_with(large, small, products, room, stock, supply)
+      found = trains_with(small, large, products, room, stock, supply, costs)
+        + trains_with(large, small, products, room, stock, supply, costs)
       train = found.min_by(
         each => (deviation(each, goal), min(each.b, each.d), max(each.b, each.d))
       ) else continue
@@ -117,7 +151,9 @@ fn trains_with(
   room: Clearance,
   stock: Shelf,
   supply: Supply,
+  costs: Costs,
 ) -> List<Train> {
+  proved require are_costs(costs, stock, supply)
   claim every train: Train {
     result.has(train)
       == ((train.a, train.c) == (a, c)
@@ -126,20 +162,23 @@ fn trains_with(
         and stock.covers(train, supply))
   }
 
-  least_b = max(room.min_wheel, max(room.min_first_pair, c + room.shaft_margin) - a)
-  most_b = min(room.max_wheel, room.max_first_pair - a)
-  least_d = max(room.min_wheel, room.min_second_pair - c)
-  most_d = min(room.max_wheel, room.max_second_pair - c)
+  budget = 1 - costs.by_teeth[a] - costs.by_teeth[c]
+  span = costs.spans.get(budget) else return []
+  (least, most) = (max(room.min_wheel, span.least), min(room.max_wheel, span.most))
+  least_b = max(least, max(room.min_first_pair, c + room.shaft_margin) - a)
+  most_b = min(most, room.max_first_pair - a)
+  least_d = max(least, max(room.min_second_pair, least_b + room.shaft_margin) - c)
+  most_d = min(most, room.max_second_pair - c)
   if least_d > most_d { return [] }
 
-  spent = stock.cost(a, supply) + stock.cost(c, supply)
   var found = List<Train>()
   for b in max(least_b, products.least.ceil_div(most_d))..min(most_b, products.most / least_d) + 1 {
-    if spent + stock.cost(b, supply) > 1 { continue }
+    rest = budget - costs.by_teeth[b]
+    if rest < 0 { continue }
     first_d = max(max(least_d, b + room.shaft_margin - c), products.least.ceil_div(b))
     for d in first_d..min(most_d, products.most / b) + 1 {
       train = Train { a, b, c, d }
-      if stock.covers(train, supply) { found.push(train) }
+      if costs.by_teeth[d] <= rest and stock.covers(train, supply) { found.push(train) }
     }
   }
 

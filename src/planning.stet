@@ -204,7 +204,9 @@ pub fn owns_wheels_for(order: Order, shop: Shop) -> Bool {
   }
 
   shop.machines.any(machine => {
-    takes(machine, order) and not free_gearings(order, machine, all_free).is_empty()
+    takes(machine, order)
+      and not gearings(index_trains(order, machine), order, machine, all_free, :nothing, 1)
+        .is_empty()
   })
 }
 
@@ -282,13 +284,15 @@ spec fn are_index_trains(exact: [Train], order: Order, machine: Machine) -> Bool
     }
 }
 
-// Returns a gearing for each of these index trains that has one within the leeway.
+// Returns a gearing for each of these index trains that has one within the leeway, until it has
+// `limit` of them.
 fn gearings(
   exact: [Train],
   order: Order,
   machine: Machine,
   stock: Shelf,
   leeway: Leeway,
+  limit: Size,
 ) -> List<Gearing> {
   proved require are_index_trains(exact, order, machine)
   claim rules.is_in_index_order(result)
@@ -299,6 +303,9 @@ fn gearings(
   claim every gearing: Gearing {
     if rules.cuts(gearing, order, machine) and stock.allows(stock.shortage(gearing), leeway) {
       rules.has_index_of(gearing, result)
+        or (result.size == limit
+          and limit < exact.size
+          and every listed in result { rules.rank(listed.index) < rules.rank(gearing.index) })
     }
   }
 
@@ -313,11 +320,13 @@ fn gearings(
   if order.helix is none {
     return exact
       .filter(index => stock.allows(stock.shortage(Gearing { index }), leeway))
+      .first_items(limit)
       .map(index => Gearing { index })
   }
 
   var chooser = Chooser(goal_for(order, machine) else return [], stock), found = List<Gearing>()
   for index in exact {
+    if found.size == limit { break }
     differential = chooser.choose(index, leeway) else continue
     found.push(Gearing { index, differential })
   }
@@ -335,7 +344,8 @@ fn free_gearings(order: Order, machine: Machine, stock: Shelf) -> List<Gearing> 
   claim rules.is_in_index_order(result)
   claim result.map(gearing => rules.rank(gearing.index)) == rules.choices(order, machine, stock)
 
-  found = gearings(index_trains(order, machine), order, machine, stock, :nothing)
+  exact = index_trains(order, machine)
+  found = gearings(exact, order, machine, stock, :nothing, exact.size)
   proof are_the_choices(found, order, machine, stock)
   found
 }
@@ -461,7 +471,7 @@ fn first_lacking(
   stock: Shelf,
   leeway: Leeway,
 ) -> (Wheel, Gearing)? {
-  gearing = try gearings(exact, order, machine, stock, leeway).first()
+  gearing = try gearings(exact, order, machine, stock, leeway, 1).first()
   :one(wheel) = stock.shortage(gearing) else panic("a wheel is only sought if there's no setup")
   (wheel, gearing)
 }

@@ -1,8 +1,9 @@
 import server/row_ids { Id }
 import ./access { Cutters, Machines, Orders }
 import ./fields { Angle, Diameter, Module }
+import ./helices { Helix }
 import ./shelf { Copies }
-import ./trains { Clearance, Constant, Term, ToothCount, Wheel }
+import ./trains { Clearance, Constant, Differential, Term, ToothCount, Wheel }
 
 fn machine(id: Int, numerator: Term = 24, max_diameter_mm: Diameter = 400) -> Machine {
   Machine {
@@ -123,4 +124,33 @@ test "a machine has to take teeth × module in every outcome, whatever diameter 
   expect plan(mistyped, shop, 10) is not :no_machine
   expect plan(mistyped, shop, 10) == plan(exact, shop, 10)
   expect owns_wheels_for(mistyped, shop) == owns_wheels_for(exact, shop)
+}
+
+// For 48 teeth and 15 degrees, on a machine whose differential has the constant 6.
+fn helical_miss(wheels: [Wheel], mounted: Train) -> (Wheel, Gearing)? {
+  var shop = shop_with(wheels + mounted.wheels(), [mounted])
+  shop.machines[0].differential = Differential {
+    constant: Constant { numerator: 6 },
+    clearance: machine(1).clearance,
+  }
+
+  helical = Order { ..order(48), helix: Helix { degrees: 15, hand: :right } }
+  :missing_wheel(miss) = plan(helical, shop, 10) else return none
+  (miss.wheel, miss.setup.gearing)
+}
+
+const off_by_0_0017 = Gearing {
+  index: Train { a: 30, b: 45, c: 60, d: 80 },
+  differential: Train { a: 37, b: 90, c: 85, d: 45 },
+}
+
+test "the missing wheel may be a second copy, of a size that both trains need" {
+  expect helical_miss([30, 37, 45, 60, 80, 85, 90], Train { a: 45, b: 101, c: 103, d: 107 })
+    == (45, off_by_0_0017)
+}
+
+test "a differential wheel that's in use is named before one to buy that would cut a nearer angle" {
+  // A 40 would give the same index wheels 48·55/40·85, which is off by only 0.0003 degrees.
+  free: List<Wheel> = [30, 37, 45, 45, 48, 55, 60, 80, 85]
+  expect helical_miss(free, Train { a: 90, b: 101, c: 103, d: 107 }) == (90, off_by_0_0017)
 }

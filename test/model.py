@@ -2,8 +2,11 @@
 """Makes random changes to a shop with several machines, cutters and mounts, and after each one
 compares the built server with a model. The model follows README.md and NOTES.md, and tries every
 train."""
+import functools
 import itertools
 import json
+import math
+import operator
 import random
 import urllib.error
 from collections import Counter, defaultdict, namedtuple
@@ -15,6 +18,9 @@ from client import call, running_server
 SIZES = range(6, 25)
 MODULES, ANGLES, DIAMETERS = [1.75, 2], [14.5, 20], [100, 100.0001, 250]
 CONSTANTS = [(6, 1), (12, 1), (15, 2), (20, 6)]
+
+# Many trains cut 30 degrees exactly, and so tie.
+HELICES, TOLERANCES = [7.5, 15, 23.4567, 30], [None, 0.01, 0.05]
 
 TRAINS_BY_RATIO = defaultdict(list)
 for a, b, c, d in itertools.product(SIZES, repeat=4):
@@ -31,20 +37,29 @@ RECORDS = {"/cutters": cutters, "/machines": machines, "/orders": orders, "/moun
 
 # ## The model
 
+# A choice of index wheels, and of differential wheels or () for a spur. Of those that share a
+# machine and index wheels, the least is the one that's shown.
+Setup = namedtuple("Setup", "machine_id index deviation differential")
+
 # A setup that lacks one wheel. The least is the one that's named.
-Miss = namedtuple("Miss", "is_to_buy is_busy machine_id choice")
+Miss = namedtuple("Miss", "is_to_buy is_busy setup")
 
 
-def train_of(setup):
-    return tuple(setup["wheels"][place] for place in "abcd")
+def train_of(record, field="wheels"):
+    return operator.itemgetter(*"abcd")(record[field]) if field in record else ()
 
 
+def trains_of(record):
+    return train_of(record), train_of(record, "differential_wheels")
+
+
+@functools.cache
 def choice_of(train):
     return (*sorted(train[0::2]), *sorted(train[1::2]))
 
 
 def in_use():
-    return Counter(wheel for mount in mounts.values() for wheel in train_of(mount))
+    return Counter(wheel for mount in mounts.values() for wheel in sum(trains_of(mount), ()))
 
 
 def is_held(field, id):
@@ -52,35 +67,76 @@ def is_held(field, id):
 
 
 def lacks(train, wheels):
-    return list((Counter(train) - wheels).elements())
+    return [each for at, each in enumerate(train) if train[:at].count(each) >= wheels.get(each, 0)]
 
 
 def matches(cutter, order):
     return all(cutter[field] == order[field] for field in ["module_mm", "angle_degrees"])
 
 
+@functools.cache
 def exact(number):
     return Decimal(str(number))
 
 
-def least_diameter(order):
+def pitch_diameter(order):
     return order["teeth"] * exact(order["module_mm"])
 
 
-def takes(machine, order):
-    return least_diameter(order) <= exact(machine["max_diameter_mm"]) and all(
+def least_diameter(order):
+    degrees = order["helix"]["degrees"] if "helix" in order else 0
+    return round(pitch_diameter(order) / Decimal(math.cos(math.radians(degrees))), 4)
+
+
+def is_large_enough(machine, order):
+    return pitch_diameter(order) <= exact(machine["max_diameter_mm"]) and all(
         order[field] <= machine[f"max_{field}"] for field in ["diameter_mm", "module_mm"]
     )
 
 
+def lacks_differential(machine, order):
+    return "helix" in order and "differential" not in machine
+
+
+def takes(machine, order):
+    return is_large_enough(machine, order) and not lacks_differential(machine, order)
+
+
+@functools.cache
+def trains_for_teeth(teeth, numerator, denominator):
+    return TRAINS_BY_RATIO[Fraction(numerator, denominator) / teeth]
+
+
 def exact_trains(machine, order):
-    return TRAINS_BY_RATIO[Fraction(**machine["constant"]) / order["teeth"]]
+    return trains_for_teeth(order["teeth"], **machine["constant"])
 
 
-def fits(train, machine):
-    (a, b, c, d), room = train, machine["clearance"]
+@functools.cache
+def trains_for_helix(degrees, tolerance, module, numerator, denominator):
+    found = {}
+    for trains in filter(None, TRAINS_BY_RATIO.values()):
+        a, b, c, d = trains[0]
+        sine = a / b * c / d * module / (numerator / denominator)
+        if sine <= 1:
+            angle = round(Decimal(math.degrees(math.asin(sine))), 6)
+            if abs(angle - exact(degrees)) <= exact(tolerance):
+                found.update(dict.fromkeys(trains, angle))
+    return found
+
+
+def helix_trains(machine, order):
+    """Returns the differential wheels that are within the tolerance, with the angle of each."""
+    if "helix" not in order or "differential" not in machine:
+        return {}
+    helix, constant = order["helix"], machine["differential"]["constant"]
+    tolerance = helix.get("tolerance_degrees", 0.002)
+    return trains_for_helix(helix["degrees"], tolerance, order["module_mm"], **constant)
+
+
+def fits(train, machine_or_differential):
+    (a, b, c, d), room = train, machine_or_differential["clearance"]
     return (
-        all(room["min_wheel"] <= wheel <= room["max_wheel"] for wheel in train)
+        room["min_wheel"] <= min(train) <= max(train) <= room["max_wheel"]
         and room["min_first_pair"] <= a + b <= room["max_first_pair"]
         and room["min_second_pair"] <= c + d <= room["max_second_pair"]
         and a + b >= c + room["shaft_margin"]
@@ -88,17 +144,32 @@ def fits(train, machine):
     )
 
 
-def refusal(mount):
-    order, train = orders[mount["order_id"]], train_of(mount)
+def all_setups(machine_id, order):
+    machine, differentials = machines[machine_id], {(0, ())}
+    if "helix" in order:
+        differentials = {
+            (abs(angle - exact(order["helix"]["degrees"])), choice_of(train))
+            for train, angle in helix_trains(machine, order).items()
+            if fits(train, machine["differential"])
+        }
+    indexes = {choice_of(train) for train in exact_trains(machine, order) if fits(train, machine)}
+    return [Setup(machine_id, index, *each) for index in indexes for each in differentials]
+
+
+def refusal(mount, free):
+    order, (index, differential) = orders[mount["order_id"]], trains_of(mount)
     machine, cutter = machines[mount["machine_id"]], cutters[mount["cutter_id"]]
     faults = {
         "machine_in_use": is_held("machine_id", mount["machine_id"]),
         "cutter_in_use": is_held("cutter_id", mount["cutter_id"]),
         "wrong_cutter": not matches(cutter, order),
-        "gear_too_large": not takes(machine, order),
-        "wrong_ratio": train not in exact_trains(machine, order),
-        "no_clearance": not fits(train, machine),
-        "wheels_not_free": lacks(train, owned - in_use()),
+        "gear_too_large": not is_large_enough(machine, order),
+        "no_differential": lacks_differential(machine, order),
+        "wrong_ratio": index not in exact_trains(machine, order),
+        "wrong_helix": differential and differential not in helix_trains(machine, order),
+        "no_clearance": not fits(index, machine)
+        or (differential and not fits(differential, machine.get("differential", machine))),
+        "wheels_not_free": lacks(index + differential, free),
     }
     return next((code for code, applies in faults.items() if applies), None)
 
@@ -115,7 +186,8 @@ def check_shelf():
 def check_setups(order_id):
     order, limit, busy = orders[order_id], rng.choice([None, 1, 2, 200]), in_use()
     answer = call("GET", f"/orders/{order_id}/setups" + (f"?per_machine={limit}" if limit else ""))
-    seen[answer["outcome"], answer.get("waiting_would_do")] += 1
+    kind = "helical" if "helix" in order else "spur"
+    seen[kind, answer["outcome"], answer.get("waiting_would_do")] += 1
 
     matching = [id for id in cutters if matches(cutters[id], order)]
     usable = [id for id in machines if takes(machines[id], order)]
@@ -126,52 +198,64 @@ def check_setups(order_id):
     cutter_id = min(matching, key=lambda id: is_held("cutter_id", id))
     free = owned - busy
     lacking = {
-        (id, train): lacks(train, free)
+        setup: lacks(setup.index + setup.differential, free)
         for id in usable
-        for train in exact_trains(machines[id], order)
-        if fits(train, machines[id])
+        for setup in all_setups(id, order)
     }
 
-    def lacked_by(setup):
-        id = setup["machine_id"]
-        assert setup == {
+    def read(shown):
+        id, (index, differential) = shown["machine_id"], trains_of(shown)
+        helix, deviation = {}, 0
+        assert fits(index, machines[id]), answer
+        if "helix" in order:
+            angle = helix_trains(machines[id], order)[differential]
+            deviation = abs(angle - exact(order["helix"]["degrees"]))
+            helix = {
+                "differential_wheels": shown["differential_wheels"],
+                "helix_degrees": float(angle),
+            }
+            assert fits(differential, machines[id]["differential"]), answer
+        assert shown == {
             "machine_id": id,
             "machine": machines[id]["name"],
             "machine_is_free": not is_held("machine_id", id),
             "cutter_id": cutter_id,
             "cutter": cutters[cutter_id]["name"],
             "cutter_is_free": not is_held("cutter_id", cutter_id),
-            "wheels": setup["wheels"],
+            "wheels": shown["wheels"],
+            **helix,
         }, answer
-        return lacking[id, train_of(setup)]
+        return Setup(id, choice_of(index), deviation, choice_of(differential))
 
-    ready = sorted({(id, choice_of(train)) for (id, train), short in lacking.items() if not short})
+    on_shelf = sorted(setup for setup, short in lacking.items() if not short)
+    ready = [min(same) for _, same in itertools.groupby(on_shelf, lambda setup: setup[:2])]
     would_do = {
-        Miss(short[0] not in busy, is_held("machine_id", id), id, choice_of(train))
-        for (id, train), short in lacking.items()
+        Miss(short[0] not in busy, is_held("machine_id", setup.machine_id), setup)
+        for setup, short in lacking.items()
         if len(short) == 1
     }
-    can_wait = any(not lacks(train, owned) for _, train in lacking)
+    can_wait = any(not lacks(setup.index + setup.differential, owned) for setup in lacking)
     if ready:
         shown = [each for id in usable for each in [r for r in ready if r[0] == id][: limit or 10]]
         assert (answer["outcome"], answer["total"]) == ("setups", len(ready)), answer
-        listed = [(setup["machine_id"], choice_of(train_of(setup))) for setup in answer["setups"]]
-        assert listed == shown, answer
-        assert all(lacked_by(setup) == [] for setup in answer["setups"]), answer
+        assert [read(setup) for setup in answer["setups"]] == shown, answer
         seen["a list cut at the default"] += not limit and len(shown) < len(ready)
         seen["a list with several machines"] += shown[0][0] != shown[-1][0]
         seen["a newer cutter that's free"] += cutter_id != matching[0]
         seen["a list at 14.5 degrees"] += order["angle_degrees"] == 14.5
+        seen["index wheels that take the nearest"] += any(
+            other[0] == shown[0][0] and other.deviation < shown[0].deviation for other in ready
+        )
+        seen["a tie for the nearest"] += sum(other[:3] == shown[0][:3] for other in on_shelf) > 1
     elif would_do:
-        teeth, setup, first = answer["teeth"], answer["setup"], min(would_do)
+        teeth, first = answer["teeth"], min(would_do)
         assert answer["outcome"] == "missing_wheel", answer
-        assert lacked_by(setup) == [teeth], answer
-        assert setup["machine_id"] == first.machine_id, answer
-        assert choice_of(train_of(setup)) == first.choice, answer
+        assert read(answer["setup"]) == first.setup and lacking[first.setup] == [teeth], answer
         assert (answer["owned"], answer["in_use"]) == (owned[teeth], busy[teeth]), answer
         assert answer["waiting_would_do"] == can_wait, answer
+        seen["a missing differential wheel"] += teeth not in first.setup.index
         for other in would_do:
-            if other.is_to_buy == first.is_to_buy and other.machine_id < first.machine_id:
+            if other.is_to_buy == first.is_to_buy and other.setup[0] < first.setup[0]:
                 seen["a free machine before an older one", first.is_to_buy] += 1
             seen["a wheel in use before a free machine"] += first.is_busy and not other.is_busy
     else:
@@ -206,13 +290,10 @@ def random_tooth():
     return {"module_mm": rng.choice(MODULES), "angle_degrees": rng.choice(ANGLES)}
 
 
-def random_machine():
+def random_constant_and_clearance():
     numerator, denominator = rng.choice(CONSTANTS)
     return {
-        "name": next(names),
         "constant": {"numerator": numerator, "denominator": denominator},
-        "max_diameter_mm": rng.choice(DIAMETERS),
-        "max_module_mm": rng.choice(MODULES + [5]),
         "clearance": {
             "min_wheel": rng.randint(6, 9), "max_wheel": rng.randint(19, 24),
             "min_first_pair": rng.randint(12, 26), "max_first_pair": rng.randint(30, 48),
@@ -222,8 +303,26 @@ def random_machine():
     }
 
 
-def random_order():
-    return {"teeth": rng.randint(2, 19), "diameter_mm": rng.choice(DIAMETERS), **random_tooth()}
+def random_machine():
+    return {
+        "name": next(names),
+        "max_diameter_mm": rng.choice(DIAMETERS),
+        "max_module_mm": rng.choice(MODULES + [5]),
+        **random_constant_and_clearance(),
+        **({"differential": random_constant_and_clearance()} if rng.random() < 0.7 else {}),
+    }
+
+
+def random_helix(degrees):
+    helix, tolerance = {"degrees": degrees, "hand": "left"}, rng.choice(TOLERANCES)
+    return {**helix, "tolerance_degrees": tolerance} if tolerance else helix
+
+
+def random_order(share_of_helices):
+    order = {"teeth": rng.randint(2, 19), "diameter_mm": rng.choice(DIAMETERS), **random_tooth()}
+    if rng.random() < share_of_helices:
+        order["helix"] = random_helix(rng.choice(HELICES))
+    return order
 
 
 def random_cutter():
@@ -249,17 +348,25 @@ def correct_machine():
         machines[id] = machine
 
 
+def random_wheels(right):
+    train = rng.choice(right) if right and rng.random() < 0.9 else rng.choices(SIZES, k=4)
+    return dict(zip("abcd", train))
+
+
 def random_mount():
     order_id, machine_id, cutter_id = (rng.choice(list(ids)) for ids in [orders, machines, cutters])
-    exact = exact_trains(machines[machine_id], orders[order_id])
-    train = rng.choice(exact) if exact and rng.random() < 0.9 else rng.choices(SIZES, k=4)
-    ids = {"order_id": order_id, "machine_id": machine_id, "cutter_id": cutter_id}
-    return {**ids, "wheels": dict(zip("abcd", train))}
+    machine, order = machines[machine_id], orders[order_id]
+    mount = {"order_id": order_id, "machine_id": machine_id, "cutter_id": cutter_id}
+    mount["wheels"] = random_wheels(exact_trains(machine, order))
+    if "helix" in order:
+        mount["differential_wheels"] = random_wheels(list(helix_trains(machine, order)))
+    return mount
 
 
 def try_mounts():
     """Sends a mount that's valid, if it finds one, after one of each kind that isn't."""
-    by_refusal = {refusal(mount): mount for mount in (random_mount() for _ in range(800))}
+    free = owned - in_use()
+    by_refusal = {refusal(mount, free): mount for mount in (random_mount() for _ in range(800))}
     valid = by_refusal.pop(None, None)
     for code, mount in by_refusal.items():
         assert change("POST", "/mounts", mount, is_refused=True)["code"] == code, mount
@@ -267,10 +374,14 @@ def try_mounts():
     if valid:
         add("/mounts", valid)
         seen["three mounts at once"] += len(mounts) >= 3
+        seen["a helical mount"] += "differential_wheels" in valid
 
 
-def try_order_near_least_diameter():
+def try_order_near_least_diameter(is_helical):
     order = {"teeth": rng.randint(2, 199), "module_mm": rng.randint(1, 10**6) / 10**4}
+    if is_helical:  # A helix can double the diameter, which has to stay within its limit.
+        helix = random_helix(rng.randint(10**4, 60 * 10**4) / 10**4)
+        order = {**order, "teeth": order["teeth"] // 2, "helix": helix}
     least = least_diameter(order)
     diameter = least + rng.choice([-1, 0, 1]) * Decimal("0.0001")
     try:
@@ -279,18 +390,22 @@ def try_order_near_least_diameter():
         reply = json.load(error)
         assert diameter < least and error.code == 400, (order, diameter, reply)
         assert reply["field"] == "diameter_mm" and f" {least:.4f} " in reply["error"], reply
-        seen["a diameter that's too small"] += 1
+        seen["a diameter that's too small", is_helical] += 1
     else:
         assert diameter >= least, (order, diameter)
         call("DELETE", f"/orders/{id}")
-        seen["the least diameter"] += diameter == least
+        seen["the least diameter", is_helical] += diameter == least
     assert call("GET", "/orders")["items"] == []
 
 
-def run_shop(share_of_sizes):
+def run_shop(share_of_sizes, share_of_helices):
     for teeth in rng.sample(SIZES, len(SIZES)):
         set_copies(teeth, rng.randint(1, 3) if rng.random() < share_of_sizes else 0)
-    makers = {"/cutters": random_cutter, "/machines": random_machine, "/orders": random_order}
+    makers = {
+        "/cutters": random_cutter,
+        "/machines": random_machine,
+        "/orders": lambda: random_order(share_of_helices),
+    }
     for path in ["/cutters"] * 6 + ["/machines"] * 4 + ["/orders"] * 4:
         add(path, makers[path]())
 
@@ -319,18 +434,30 @@ def run_shop(share_of_sizes):
 with running_server():
     # A half-stocked shop is the likeliest both to have mounts and to lack one wheel.
     for share_of_sizes in [0.3, 0.5, 0.7, 1] * 5 + [0.5] * 15:
-        run_shop(share_of_sizes)
-    for _ in range(100):
-        try_order_near_least_diameter()
+        run_shop(share_of_sizes, 0)
+    for share_of_sizes in [0.5, 0.7, 0.85, 1] * 5:
+        run_shop(share_of_sizes, 0.7)
+    for is_helical in [False, True] * 100:
+        try_order_near_least_diameter(is_helical)
 
 print(seen)
 for case in [
-    ("setups", None), ("no_cutter", None), ("no_machine", None),
-    ("missing_wheel", True), ("missing_wheel", False), ("no_wheels", True), ("no_wheels", False),
+    *(
+        (kind, *outcome)
+        for kind in ["spur", "helical"]
+        for outcome in [
+            ("setups", None), ("no_cutter", None), ("no_machine", None),
+            ("missing_wheel", True), ("missing_wheel", False),
+            ("no_wheels", True), ("no_wheels", False),
+        ]
+    ),
     "a list cut at the default", "a list with several machines", "a newer cutter that's free",
     "a list at 14.5 degrees", "three mounts at once", "machine_in_use", "cutter_in_use",
     "wrong_cutter", "gear_too_large", "wrong_ratio", "no_clearance", "wheels_not_free",
-    "a diameter that's too small", "the least diameter", "a wheel in use before a free machine",
+    *itertools.product(["a diameter that's too small", "the least diameter"], [False, True]),
+    "a wheel in use before a free machine",
     ("a free machine before an older one", False), ("a free machine before an older one", True),
+    "a helical mount", "no_differential", "wrong_helix", "index wheels that take the nearest",
+    "a tie for the nearest", "a missing differential wheel",
 ]:
     assert seen[case], f"the run never reached {case}"

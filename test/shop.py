@@ -1,5 +1,5 @@
 #!/usr/bin/env python3
-"""Runs the built server against a brute-force search, and then on the largest shop allowed."""
+"""Runs the built server against a brute-force search, and then on the largest shops allowed."""
 import itertools
 import random
 import time
@@ -25,8 +25,10 @@ def machine(name, constant, wheels, pairs, margin):
     }
 
 
-def add_order(teeth):
-    return call("POST", "/orders", {"teeth": teeth, "module_mm": 2, "diameter_mm": 2 * teeth})["id"]
+def add_order(teeth, helix=None):
+    diameter = 20000 if helix else 2 * teeth
+    order = {"teeth": teeth, "module_mm": 2, "diameter_mm": diameter, "helix": helix}
+    return call("POST", "/orders", order)["id"]
 
 
 def add_cutter(name):
@@ -87,32 +89,73 @@ def agrees_with_brute_force():
     call("DELETE", f"/machines/{machine_id}")
 
 
-def timed_search(teeth):
-    path, began = f"/orders/{add_order(teeth)}/setups?per_machine=200", time.monotonic()
+def timed_search(teeth, helix=None, within=None):
+    path, began = f"/orders/{add_order(teeth, helix)}/setups?per_machine=200", time.monotonic()
     answer = call("GET", path)
-    print(f"{teeth} teeth: {answer['outcome']} in {time.monotonic() - began:.2f} s")
+    seconds = time.monotonic() - began
+    print(f"{teeth} teeth, {helix or 'spur'}: {answer['outcome']} in {seconds:.2f} s")
+    assert within is None or seconds < within
     return answer
 
 
-def answers_for_the_largest_shop():
-    # With a constant of 1, no pair of drivers is ruled out early, which is the slowest case.
-    for i in range(100):
-        call("POST", "/machines", machine(f"Large {i}", Fraction(1), (1, 300), (2, 600), 0))
-    assert timed_search(1)["outcome"] == "setups"
-
+def restock(sizes, copies):
     for wheel in call("GET", "/wheels")["items"]:
         call("DELETE", f"/wheels/{wheel['teeth']}")
+    for teeth in sizes:
+        call("PUT", f"/wheels/{teeth}", {"copies": copies})
+
+
+def widest_machine(number):
+    # With a constant of 1, no pair of drivers is ruled out early, which is the slowest case.
+    return machine(f"Large {number}", Fraction(1), (1, 300), (2, 600), 0)
+
+
+def answers_for_the_largest_shop():
+    ids = [call("POST", "/machines", widest_machine(i))["id"] for i in range(100)]
+    assert timed_search(1)["outcome"] == "setups"
+
+    restock([], 0)
     assert timed_search(1)["outcome"] == "no_wheels"
 
-    for teeth in range(1, 301):
-        call("PUT", f"/wheels/{teeth}", {"copies": 1000})
+    restock(range(1, 301), 1000)
     assert timed_search(9973)["outcome"] == "no_wheels"
     assert timed_search(10000)["outcome"] == "setups"
     with ThreadPoolExecutor(4) as pool:
         for answer in pool.map(timed_search, [1] * 4):
             assert len(answer["setups"]) == 100 * 200
 
+    for id in ids:
+        call("DELETE", f"/machines/{id}")
+
+
+def add_machines_with_differentials(numbers):
+    for number in numbers:
+        record = widest_machine(number)
+        differential = {"constant": {"numerator": 6 + number}, "clearance": record["clearance"]}
+        call("POST", "/machines", {**record, "differential": differential})
+
+
+def answers_for_helices_in_time():
+    wide = {"degrees": 15, "hand": "left", "tolerance_degrees": 0.05}
+    narrow = {"degrees": 59.4321, "hand": "left", "tolerance_degrees": 0.0001}
+
+    # With one copy of each size, the two trains compete for wheels.
+    add_machines_with_differentials(range(20))
+    restock(range(20, 120), 1)
+    assert timed_search(1, wide, within=10)["outcome"] == "setups"
+    assert timed_search(1, narrow, within=10)["outcome"] == "setups"
+    restock(range(201, 301), 1)
+    assert timed_search(1, narrow, within=10)["outcome"] == "missing_wheel"
+
+    add_machines_with_differentials(range(20, 100))
+    restock(range(1, 301), 1)
+    assert len(timed_search(1, wide)["setups"]) == 100 * 200
+    assert timed_search(1, narrow)["outcome"] == "setups"
+    restock([1, 2, 150, 299, 300], 1)
+    assert timed_search(1, wide)["outcome"] == "no_wheels"
+
 
 with running_server():
     agrees_with_brute_force()
     answers_for_the_largest_shop()
+    answers_for_helices_in_time()

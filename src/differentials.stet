@@ -1,16 +1,74 @@
 // Finds the wheels for a machine's differential. Millions of trains can be within a tolerance, so
 // unlike index wheels, they're never all listed.
-import ./helices { Goal, Products }
+import ./helices { Band, Goal, Products }
 import ./rules
 import ./shelf { Leeway, Shelf, Supply }
 import ./trains { Clearance, Gearing, Train, Wheel, largest_wheel }
 
+// Gives each index train the nearest differential wheels that complete it, if any do, until there
+// are `limit` gearings.
+pub fn pair_up(
+  exact: [Train],
+  goal: Goal,
+  stock: Shelf,
+  leeway: Leeway,
+  limit: Size,
+) -> List<Gearing> {
+  proved require rules.is_in_order(exact)
+  claim rules.is_in_index_order(result)
+  claim every gearing in result {
+    exact.has(gearing.index) and is_best(gearing, goal, stock, leeway)
+  }
+
+  claim every index in exact, train: Train {
+    if completes(train, index, goal, stock, leeway) {
+      (any listed in result { listed.index == index })
+        or (result.size == limit
+          and limit < exact.size
+          and every listed in result { rules.rank(listed.index) < rules.rank(index) })
+    }
+  }
+
+  var chooser = Chooser(goal, stock), found = List<Gearing>()
+  for at, index in exact {
+    invariant chooser.goal == goal and identical(chooser.stock, stock)
+    invariant found.size <= at and rules.is_in_index_order(found)
+    invariant every gearing in found { exact[..at].has(gearing.index) }
+    invariant every gearing in found { is_best(gearing, goal, stock, leeway) }
+    invariant every done in exact[..at], train: Train {
+      if completes(train, done, goal, stock, leeway) {
+        any listed in found { listed.index == done }
+      }
+    }
+
+    prove every gearing in found, later in at..exact.size {
+      rules.rank(gearing.index) < rules.rank(exact[later])
+    }
+
+    if found.size == limit { break }
+    differential = chooser.choose(index, leeway) else continue
+    found.push(Gearing { index, differential })
+  }
+
+  found
+}
+
+pub spec fn is_best(gearing: Gearing, goal: Goal, stock: Shelf, leeway: Leeway) -> Bool {
+  gearing.differential is some(best)
+    and completes(best, gearing.index, goal, stock, leeway)
+    and every train: Train {
+      if completes(train, gearing.index, goal, stock, leeway) {
+        rules.distance(best, goal) <= rules.distance(train, goal)
+      }
+    }
+}
+
 // Chooses differential wheels for one index train after another. A machine may have 200,000 of
 // those, but they need only a few dozen searches between them.
-pub type Chooser { pub readonly goal: Goal, pub readonly stock: Shelf, known: Map<Supply, Train?> }
+type Chooser { goal: Goal, stock: Shelf, known: Map<Supply, Train?> }
   claim every supply, found in @known { is_nearest(found, @goal, @stock, supply) }
 
-pub fn Chooser.new(take goal: Goal, take stock: Shelf) -> Chooser {
+fn Chooser.new(take goal: Goal, take stock: Shelf) -> Chooser {
   Chooser { goal, stock, known: Map() }
 }
 
@@ -26,7 +84,7 @@ pub spec fn completes(
     and stock.allows(stock.shortage(Gearing { index, differential }), leeway)
 }
 
-pub fn Chooser.choose(edit self, index: Train, leeway: Leeway) -> Train? {
+fn Chooser.choose(edit self, index: Train, leeway: Leeway) -> Train? {
   claim if result is some(best) { completes(best, index, @goal, @stock, leeway) }
   claim every train: Train {
     if completes(train, index, @goal, @stock, leeway) {
@@ -82,22 +140,29 @@ data Span { least: Int, most: Int }
 
 // Shelf.cost for each wheel, worked out once for a search. `spans` has the smallest and the largest
 // wheel that cost nothing, and then the same for those that cost at most 1.
-data Costs { by_teeth: List<Int>, spans: [Span; 2] }
+type Costs { by_teeth: List<Size>, spans: [Span; 2] }
+  claim @by_teeth.size == largest_wheel + 1
+  claim every wheel: Wheel {
+    (@by_teeth[wheel] > 0 or @spans[0].least <= wheel <= @spans[0].most)
+      and (@by_teeth[wheel] > 1 or @spans[1].least <= wheel <= @spans[1].most)
+  }
 
 spec fn are_costs(costs: Costs, stock: Shelf, supply: Supply) -> Bool {
-  costs.by_teeth.size == largest_wheel + 1 and every wheel: Wheel {
-    cost = stock.cost(wheel, supply)
-    costs.by_teeth[wheel] == cost
-      and (cost > 0 or costs.spans[0].least <= wheel <= costs.spans[0].most)
-      and (cost > 1 or costs.spans[1].least <= wheel <= costs.spans[1].most)
-  }
+  every wheel: Wheel { costs.by_teeth[wheel] == stock.cost(wheel, supply) }
 }
 
 fn Costs.new(stock: Shelf, supply: Supply) -> Costs {
   claim are_costs(result, stock, supply)
 
-  var by_teeth: List<Int> = [2], spans = [Span { least: largest_wheel, most: 0 }; 2]
+  var by_teeth: List<Size> = [2], spans = [Span { least: largest_wheel, most: 0 }; 2]
   for wheel in 1..largest_wheel + 1 {
+    invariant by_teeth.size == wheel
+    invariant every done in 1..wheel {
+      by_teeth[done] == stock.cost(done, supply)
+        and (by_teeth[done] > 0 or spans[0].least <= done <= spans[0].most)
+        and (by_teeth[done] > 1 or spans[1].least <= done <= spans[1].most)
+    }
+
     cost = stock.cost(wheel, supply)
     by_teeth.push(cost)
     if cost == 0 {
@@ -112,6 +177,32 @@ fn Costs.new(stock: Shelf, supply: Supply) -> Costs {
   Costs { by_teeth, spans }
 }
 
+spec fn comes_before(train: Train, small: Int, large: Int) -> Bool {
+  (min(train.a, train.c), max(train.a, train.c)) < (small, large)
+}
+
+spec fn is_nearest_before(
+  small: Int,
+  large: Int,
+  found: Train?,
+  goal: Goal,
+  stock: Shelf,
+  supply: Supply,
+) -> Bool {
+  (if found is some(best) {
+    would_do(best, goal, stock, supply) and comes_before(best, small, large)
+  })
+    and every train: Train {
+      if would_do(train, goal, stock, supply) and comes_before(train, small, large) {
+        found is some(best) and rules.distance(best, goal) <= rules.distance(train, goal)
+      }
+    }
+}
+
+spec fn reach_after(best: Train?, goal: Goal) -> Int {
+  if best is some(train) { rules.deviation(train, goal) - 1 } else { goal.helix.tolerance() }
+}
+
 // Drivers are tried in the order that settles ties. So each find narrows the band to the angles
 // that are nearer still, and soon most drivers have no driven wheels to try.
 fn nearest(goal: Goal, stock: Shelf, supply: Supply) -> Train? {
@@ -120,15 +211,14 @@ fn nearest(goal: Goal, stock: Shelf, supply: Supply) -> Train? {
   (room, costs) = (goal.differential.clearance, Costs(stock, supply))
   var best: Train? = none, band = goal.band(goal.helix.tolerance())
   for small in room.min_wheel..room.max_wheel + 1 {
-    for large in small..room.max_wheel + 1 {
-      if costs.by_teeth[small] + costs.by_teeth[large] > 1 { continue }
-      products = goal.driven_products(small * large, band) else continue
-      found = trains_with(small, large, products, room, stock, supply, costs)
-        + trains_with(large, small, products, room, stock, supply, costs)
-      train = found.min_by(
-        each => (deviation(each, goal), min(each.b, each.d), max(each.b, each.d))
-      ) else continue
+    invariant is_nearest_before(small, small, best, goal, stock, supply)
+    invariant rules.is_band(band, reach_after(best, goal), goal)
 
+    for large in small..room.max_wheel + 1 {
+      invariant is_nearest_before(small, large, best, goal, stock, supply)
+      invariant rules.is_band(band, reach_after(best, goal), goal)
+
+      train = nearest_with(small, large, band, goal, stock, supply, costs) else continue
       reach = deviation(train, goal) - 1
       if reach < 0 { return train }
       best = train
@@ -139,27 +229,103 @@ fn nearest(goal: Goal, stock: Shelf, supply: Supply) -> Train? {
   best
 }
 
+spec fn is_candidate(
+  train: Train,
+  small: Wheel,
+  large: Wheel,
+  band: Band,
+  goal: Goal,
+  stock: Shelf,
+  supply: Supply,
+) -> Bool {
+  (min(train.a, train.c), max(train.a, train.c)) == (small, large)
+    and band.least <= rules.sine(train, goal) < band.limit
+    and rules.has_room(train, goal.differential.clearance)
+    and stock.covers(train, supply)
+}
+
+// Returns the nearest train in the band that has these two drivers.
+fn nearest_with(
+  small: Wheel,
+  large: Wheel,
+  band: Band,
+  goal: Goal,
+  stock: Shelf,
+  supply: Supply,
+  costs: Costs,
+) -> Train? {
+  proved require are_costs(costs, stock, supply)
+  proved require goal.differential.clearance.min_wheel <= small <= large
+  proved require large <= goal.differential.clearance.max_wheel
+  claim if result is some(best) { is_candidate(best, small, large, band, goal, stock, supply) }
+  claim every train: Train {
+    if is_candidate(train, small, large, band, goal, stock, supply) {
+      result is some(best) and rules.distance(best, goal) <= rules.distance(train, goal)
+    }
+  }
+
+  prove every train: Train {
+    if stock.covers(train, supply) { is_affordable(train, costs) }
+  } by {
+    covered_is_affordable(train, stock, supply, costs)
+  }
+
+  if costs.by_teeth[small] + costs.by_teeth[large] > 1 { return none }
+  (room, products) = (goal.differential.clearance, try goal.driven_products(small * large, band))
+  affordable = trains_with(small, large, products, room, costs)
+    + trains_with(large, small, products, room, costs)
+  found = affordable.filter(train => stock.covers(train, supply))
+  prove every train: Train {
+    found.has(train) == is_candidate(train, small, large, band, goal, stock, supply)
+  }
+
+  found.min_by(each => (deviation(each, goal), min(each.b, each.d), max(each.b, each.d)))
+}
+
 fn deviation(train: Train, goal: Goal) -> Int {
+  claim result == rules.deviation(train, goal)
+
   goal.deviation(train) else panic("a train that's in a band cuts an angle")
 }
 
-// Returns every train with these drivers and one of these products that fits and is covered.
+spec fn is_affordable(train: Train, costs: Costs) -> Bool {
+  costs.by_teeth[train.a]
+      + costs.by_teeth[train.b]
+      + costs.by_teeth[train.c]
+      + costs.by_teeth[train.d]
+    <= 1
+}
+
+proof fn covered_is_affordable(train: Train, stock: Shelf, supply: Supply, costs: Costs) {
+  require are_costs(costs, stock, supply)
+  claim if stock.covers(train, supply) { is_affordable(train, costs) }
+}
+
+spec fn is_sought(
+  train: Train,
+  a: Wheel,
+  c: Wheel,
+  products: Products,
+  room: Clearance,
+  costs: Costs,
+) -> Bool {
+  (train.a, train.c) == (a, c)
+    and products.least <= train.b * train.d <= products.most
+    and rules.has_room(train, room)
+    and is_affordable(train, costs)
+}
+
+// Returns every train with these drivers and one of these products that fits, and costs at most 1.
 fn trains_with(
   a: Wheel,
   c: Wheel,
   products: Products,
   room: Clearance,
-  stock: Shelf,
-  supply: Supply,
   costs: Costs,
 ) -> List<Train> {
-  proved require are_costs(costs, stock, supply)
+  proved require room.min_wheel <= min(a, c) and max(a, c) <= room.max_wheel
   claim every train: Train {
-    result.has(train)
-      == ((train.a, train.c) == (a, c)
-        and products.least <= train.b * train.d <= products.most
-        and rules.has_room(train, room)
-        and stock.covers(train, supply))
+    result.has(train) == is_sought(train, a, c, products, room, costs)
   }
 
   budget = 1 - costs.by_teeth[a] - costs.by_teeth[c]
@@ -169,18 +335,49 @@ fn trains_with(
   most_b = min(most, room.max_first_pair - a)
   least_d = max(least, max(room.min_second_pair, least_b + room.shaft_margin) - c)
   most_d = min(most, room.max_second_pair - c)
+  prove every train: Train {
+    if is_sought(train, a, c, products, room, costs) {
+      least_b <= train.b <= most_b and least_d <= train.d <= most_d
+    }
+  }
+
   if least_d > most_d { return [] }
 
   var found = List<Train>()
-  for b in max(least_b, products.least.ceil_div(most_d))..min(most_b, products.most / least_d) + 1 {
+  of_b = factors(products, least_d, most_d)
+  for b in max(least_b, of_b.least)..min(most_b, of_b.most) + 1 {
+    invariant every train: Train {
+      found.has(train) == (is_sought(train, a, c, products, room, costs) and train.b < b)
+    }
+
     rest = budget - costs.by_teeth[b]
     if rest < 0 { continue }
-    first_d = max(max(least_d, b + room.shaft_margin - c), products.least.ceil_div(b))
-    for d in first_d..min(most_d, products.most / b) + 1 {
-      train = Train { a, b, c, d }
-      if costs.by_teeth[d] <= rest and stock.covers(train, supply) { found.push(train) }
+    of_d = factors(products, b, b)
+    for d in max(max(least_d, b + room.shaft_margin - c), of_d.least)..min(most_d, of_d.most) + 1 {
+      invariant every train: Train {
+        found.has(train)
+          == (is_sought(train, a, c, products, room, costs) and (train.b, train.d) < (b, d))
+      }
+
+      if costs.by_teeth[d] <= rest { found.push(Train { a, b, c, d }) }
     }
   }
 
   found
+}
+
+// Returns the sizes that could give one of these products, with a wheel from `least` to `most`.
+fn factors(products: Products, least: Wheel, most: Wheel) -> Span {
+  claim every wheel: Wheel, other: Wheel {
+    if least <= other <= most and products.least <= wheel * other <= products.most {
+      result.least <= wheel <= result.most
+    }
+  }
+
+  claim every wheel: Wheel {
+    (result.least <= wheel <= result.most)
+      == (products.least <= most * wheel and least * wheel <= products.most)
+  }
+
+  Span { least: products.least.ceil_div(most), most: products.most / least }
 }

@@ -80,6 +80,23 @@ pub fn Goal.driven_products(self, drivers: Product, band: Band) -> Products? {
   top = i128(drivers) * @top()
   least = top / (i128(band.limit) * @bottom()) + 1
   most = min(top / (i128(band.least) * @bottom()), largest_wheel * largest_wheel)
+  prove every train: Train {
+    if train.a * train.c == drivers {
+      (band.least <= rules.sine(train, self) < band.limit) == (least <= train.b * train.d <= most)
+    }
+  } by {
+    divisors_swap(top, @bottom(), train.b * train.d, band.least)
+    divisors_swap(top, @bottom(), train.b * train.d, band.limit)
+  }
+
   if least > most { return none }
   Products { least: Int(least), most: Int(most) }
+}
+
+proof fn divisors_swap(top: Int, bottom: Int, driven: Int, sine: Int) {
+  require top >= 0, bottom > 0, driven > 0, sine > 0
+  claim (top / (driven * bottom) < sine) == (top / (sine * bottom) < driven)
+
+  quotient_bound(top, driven * bottom, sine)
+  quotient_bound(top, sine * bottom, driven)
 }

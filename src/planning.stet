@@ -2,7 +2,7 @@
 import error { Sentence }
 import ./angles { Microdegrees }
 import ./cutters { Cutter }
-import ./differentials { Chooser }
+import ./differentials
 import ./helices { Goal }
 import ./machines { Machine }
 import ./mounts { Mount }
@@ -324,11 +324,17 @@ fn gearings(
       .map(index => Gearing { index })
   }
 
-  var chooser = Chooser(goal_for(order, machine) else return [], stock), found = List<Gearing>()
-  for index in exact {
-    if found.size == limit { break }
-    differential = chooser.choose(index, leeway) else continue
-    found.push(Gearing { index, differential })
+  goal = goal_for(order, machine) else return []
+  found = differentials.pair_up(exact, goal, stock, leeway, limit)
+  prove every index: Train, other: Gearing {
+    if rules.cuts(other, order, machine)
+        and stock.allows(stock.shortage(other), leeway)
+        and rules.is_rearranged(index, other.index) {
+      other.differential is some(train)
+        and differentials.completes(train, index, goal, stock, leeway)
+    }
+  } by {
+    shelf.places_do_not_matter(Gearing { ..other, index }, other, stock)
   }
 
   found
@@ -471,6 +477,8 @@ fn first_lacking(
   stock: Shelf,
   leeway: Leeway,
 ) -> (Wheel, Gearing)? {
+  proved require are_index_trains(exact, order, machine)
+
   gearing = try gearings(exact, order, machine, stock, leeway, 1).first()
   :one(wheel) = stock.shortage(gearing) else panic("a wheel is only sought if there's no setup")
   (wheel, gearing)

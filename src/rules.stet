@@ -10,7 +10,7 @@ import ./machines { Machine }
 import ./orders { Order }
 import ./planning { Setup, Shop }
 import ./shelf { Copies, Shelf }
-import ./trains { Clearance, Constant, Gearing, Train, Wheel }
+import ./trains { Clearance, Constant, Gearing, Train, Wheel, largest_wheel }
 
 // a/b × c/d equals the constant over the tooth count, with both sides multiplied out.
 pub spec fn is_exact(train: Train, constant: Constant, teeth: Int) -> Bool {
@@ -101,14 +101,16 @@ pub spec fn excess(wheel: Wheel, gearing: Gearing, shelf: Shelf) -> Int {
 }
 
 pub spec fn is_on_shelf(gearing: Gearing, shelf: Shelf) -> Bool {
-  every wheel: Wheel { excess(wheel, gearing, shelf) <= 0 }
+  every wheel in 1..largest_wheel + 1 { excess(wheel, gearing, shelf) <= 0 }
 }
 
 // The wheels aren't all on the shelf, and would be with one more copy of `missing`.
 pub spec fn lacks_only(missing: Wheel, gearing: Gearing, shelf: Shelf) -> Bool {
   copies_needed(missing, gearing) > 0
     and excess(missing, gearing, shelf) == 1
-    and every wheel: Wheel { wheel == missing or excess(wheel, gearing, shelf) <= 0 }
+    and every wheel in 1..largest_wheel + 1 {
+      wheel == missing or excess(wheel, gearing, shelf) <= 0
+    }
 }
 
 pub spec fn goal_of(order: Order, machine: Machine) -> Goal? {
@@ -261,7 +263,7 @@ pub spec fn lacks_wheels(order: Order, shop: Shop) -> Bool {
 }
 
 pub spec fn is_owned(gearing: Gearing, shelf: Shelf) -> Bool {
-  every wheel: Wheel {
+  every wheel in 1..largest_wheel + 1 {
     copies_needed(wheel, gearing) <= (shelf.owned.get(wheel) else 0)
   }
 }

@@ -54,9 +54,27 @@ pub fn Shelf.shortage(self, gearing: Gearing) -> Shortage {
 
   of_index = @shortage_beside(gearing.index, [])
   differential = gearing.differential else return of_index
+  prove every wheel: Wheel {
+    @left(wheel, gearing.index.wheels()) == @free(wheel) - rules.copies_used(wheel, gearing.index)
+  }
+
   match (of_index, @shortage_beside(differential, gearing.index.wheels())) {
     (:nothing, other) | (other, :nothing) => other
     else => :several
+  }
+}
+
+pub proof fn places_do_not_matter(one: Gearing, other: Gearing, stock: Shelf) {
+  require rules.is_rearranged(one.index, other.index), one.differential == other.differential
+  claim stock.shortage(one) == stock.shortage(other)
+
+  prove every wheel: Wheel {
+    rules.copies_needed(wheel, one) == rules.copies_needed(wheel, other)
+  }
+
+  prove rules.is_on_shelf(one, stock) == rules.is_on_shelf(other, stock)
+  prove every wheel: Wheel {
+    rules.lacks_only(wheel, one, stock) == rules.lacks_only(wheel, other, stock)
   }
 }
 
@@ -66,6 +84,16 @@ pub fn Shelf.left(self, wheel: Wheel, held: [Wheel]) -> Int {
 }
 
 fn Shelf.shortage_beside(self, train: Train, held: [Wheel]) -> Shortage {
+  claim (result is :nothing) == every wheel: Wheel {
+    rules.copies_used(wheel, train) <= max(@left(wheel, held), 0)
+  }
+
+  claim if result is :one(wheel) {
+    rules.copies_used(wheel, train) == max(@left(wheel, held), 0) + 1 and every other: Wheel {
+      other == wheel or rules.copies_used(other, train) <= max(@left(other, held), 0)
+    }
+  }
+
   // Each place on the machine takes a copy, after the places before it have taken theirs.
   Train { a, b, c, d } = train
   lacks_a = @left(a, held) < 1
@@ -102,7 +130,7 @@ pub fn Shelf.covers(self, train: Train, supply: Supply) -> Bool {
 }
 
 // A train whose wheels cost more than 1 in all isn't covered, so a search can give up on it early.
-pub fn Shelf.cost(self, wheel: Wheel, supply: Supply) -> Int {
+pub fn Shelf.cost(self, wheel: Wheel, supply: Supply) -> Size {
   if @left(wheel, supply.held) >= 1 { return 0 }
   if @allows(:one(wheel), supply.leeway) { 1 } else { 2 }
 }

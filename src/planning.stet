@@ -182,6 +182,7 @@ pub fn plan(order: Order, shop: Shop, limit: PerMachine) -> Plan {
   cutter = shop.cutters.first_where(each => matches(each, order)) else return :no_cutter
   usable = shop.machines.filter(machine => takes(machine, order))
   if usable.is_empty() { return :no_machine }
+  prove if rules.has_distinct_ids(shop.machines) { rules.has_distinct_ids(usable) }
 
   listing = list_setups(order, cutter, usable, shop.shelf, limit)
   if not listing.setups.is_empty() {
@@ -191,6 +192,21 @@ pub fn plan(order: Order, shop: Shop, limit: PerMachine) -> Plan {
   }
 
   miss = find_near_miss(order, cutter, usable, shop) else return :no_wheels
+  prove every wheel: Wheel, setup: Setup {
+    if rules.suits(setup, order, shop) and rules.lacks_only(wheel, setup.gearing, shop.shelf) {
+      is_as_good(miss, wheel, setup.machine, setup.gearing, shop)
+    }
+  } by {
+    prove usable.has(setup.machine)
+    prove rules.could_run_with(wheel, setup.gearing, order, setup.machine, shop.shelf)
+  }
+
+  prove every machine in shop.machines {
+    if rules.has_distinct_ids(shop.machines) and machine.id == miss.setup.machine.id {
+      machine == miss.setup.machine
+    }
+  }
+
   :missing_wheel(miss)
 }
 
@@ -203,11 +219,15 @@ pub fn owns_wheels_for(order: Order, shop: Shop) -> Bool {
     rules.is_on_shelf(gearing, all_free) == rules.is_owned(gearing, shop.shelf)
   }
 
-  shop.machines.any(machine => {
-    takes(machine, order)
-      and not gearings(index_trains(order, machine), order, machine, all_free, :nothing, 1)
-        .is_empty()
-  })
+  shop.machines.any(machine => takes(machine, order) and has_setup(order, machine, all_free))
+}
+
+fn has_setup(order: Order, machine: Machine, stock: Shelf) -> Bool {
+  claim result == not rules.has_no_setup(order, machine, stock)
+
+  found = gearings(index_trains(order, machine), order, machine, stock, :nothing, 1)
+  prove if not found.is_empty() { rules.can_run(found[0], order, machine, stock) }
+  not found.is_empty()
 }
 
 fn list_setups(

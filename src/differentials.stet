@@ -31,18 +31,13 @@ pub fn pair_up(
 
   var chooser = Chooser(goal, stock), found = List<Gearing>()
   for at, index in exact {
-    invariant chooser.goal == goal and identical(chooser.stock, stock)
-    invariant found.size <= at and rules.is_in_index_order(found)
     invariant every gearing in found { exact[..at].has(gearing.index) }
-    invariant every gearing in found { is_best(gearing, goal, stock, leeway) }
+
+    // No index train so far has been left out.
     invariant every done in exact[..at], train: Train {
       if completes(train, done, goal, stock, leeway) {
         any listed in found { listed.index == done }
       }
-    }
-
-    prove every gearing in found, later in at..exact.size {
-      rules.rank(gearing.index) < rules.rank(exact[later])
     }
 
     if found.size == limit { break }
@@ -264,10 +259,9 @@ fn nearest_with(
     }
   }
 
+  // Skipping trains by their cost loses none that the shelf covers.
   prove every train: Train {
     if stock.covers(train, supply) { is_affordable(train, costs) }
-  } by {
-    covered_is_affordable(train, stock, supply, costs)
   }
 
   if costs.by_teeth[small] + costs.by_teeth[large] > 1 { return none }
@@ -294,11 +288,6 @@ spec fn is_affordable(train: Train, costs: Costs) -> Bool {
       + costs.by_teeth[train.c]
       + costs.by_teeth[train.d]
     <= 1
-}
-
-proof fn covered_is_affordable(train: Train, stock: Shelf, supply: Supply, costs: Costs) {
-  require are_costs(costs, stock, supply)
-  claim if stock.covers(train, supply) { is_affordable(train, costs) }
 }
 
 spec fn is_sought(

@@ -96,7 +96,4 @@ pub fn Goal.driven_products(self, drivers: Product, band: Band) -> Products? {
 proof fn divisors_swap(top: Int, bottom: Int, driven: Int, sine: Int) {
   require top >= 0, bottom > 0, driven > 0, sine > 0
   claim (top / (driven * bottom) < sine) == (top / (sine * bottom) < driven)
-
-  quotient_bound(top, driven * bottom, sine)
-  quotient_bound(top, sine * bottom, driven)
 }

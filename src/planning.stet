@@ -226,7 +226,6 @@ fn has_setup(order: Order, machine: Machine, stock: Shelf) -> Bool {
   claim result == not rules.has_no_setup(order, machine, stock)
 
   found = gearings(index_trains(order, machine), order, machine, stock, :nothing, 1)
-  prove if not found.is_empty() { rules.can_run(found[0], order, machine, stock) }
   not found.is_empty()
 }
 

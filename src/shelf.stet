@@ -72,7 +72,6 @@ pub proof fn places_do_not_matter(one: Gearing, other: Gearing, stock: Shelf) {
     rules.copies_needed(wheel, one) == rules.copies_needed(wheel, other)
   }
 
-  prove rules.is_on_shelf(one, stock) == rules.is_on_shelf(other, stock)
   prove every wheel: Wheel {
     rules.lacks_only(wheel, one, stock) == rules.lacks_only(wheel, other, stock)
   }

@@ -1,6 +1,6 @@
 # Gear Cutting Setups
 
-An HTTP service for a gear shop, with its data in Postgres. The toolroom records its change gears, cutters and machines, and what's mounted. An estimator enters an order, and gets the setups that would cut it, or the one wheel that's missing.
+An HTTP service for a gear shop, with its data in Postgres. The toolroom records its change gears, cutters and machines, and what's mounted. An estimator enters an order, and gets the setups that would cut it, or the one wheel that's missing. A spur gear takes four index wheels, and a helical gear four more for the machine's differential.
 
 ## Running it
 It needs Postgres 14 or later. This serves http://127.0.0.1:8080, on a development database:
@@ -9,7 +9,7 @@ It needs Postgres 14 or later. This serves http://127.0.0.1:8080, on a developme
     export ADMIN_TOKEN=$(openssl rand -hex 16)
     kit/bin/with-database tmp/main &
 
-For a real database, set `DATABASE_URL` and run the program by itself. It makes its own tables. `HOST` and `PORT` say where it listens.
+For a real database, set `DATABASE_URL` and run the program by itself. It makes its own tables. `HOST` and `PORT` say where it listens. Once it has run on a database, a build from before helical gears won't start on it. Stop any that's still running, since it would offer a helical order as a spur.
 
 Once it's up, record a shop, and ask about a gear with 37 teeth:
 
@@ -42,7 +42,7 @@ Each takes a bearer token, apart from `GET /healthz`. The roles are `estimator`,
 
 A new token ends the account's last one. Account 1 is the exception: its only token is `ADMIN_TOKEN`, so both token routes give it 409. To end that token, restart the server with another. Other accounts keep theirs, so if it has leaked, look through `GET /accounts` and replace those too.
 
-An order's `diameter_mm` has to be at least `teeth` × `module_mm`. A smaller one gets 400, with `field` `diameter_mm` and the least diameter in the message. A wrong diameter that's at or above this bound isn't noticed.
+An order's `diameter_mm` has to be at least `teeth` × `module_mm`, or for a helical order that ÷ cos(helix), rounded to four places. A smaller one gets 400, with `field` `diameter_mm` and the least diameter in the message. A wrong diameter that's at or above this bound isn't noticed.
 
 An order may also have a `customer` and an `angle_degrees`, and a constant a `denominator`. If a list has a `next`, pass that as `?after=` for the rest. A write that's sent again within a day with the same `Idempotency-Key` header is done once, except that `POST /accounts/:id/token` makes a new token each time.
 
@@ -54,14 +54,14 @@ An order may also have a `customer` and an `angle_degrees`, and a constant a `de
 | `missing_wheel` | One more free wheel with this many `teeth` would complete this `setup`. `owned` and `in_use` count the shop's copies. |
 | `no_wheels` | No one wheel would be enough. |
 | `no_cutter` | No cutter has the tooth size and angle. |
-| `no_machine` | No machine takes the gear: its diameter as entered, its teeth × module, and its tooth size. |
+| `no_machine` | No machine takes the gear: its diameter as entered, its teeth × module, and its tooth size. For a helical gear, it also has to have a differential. |
 
 Where several wheels would do, the wheel and its setup are chosen by these, in turn:
 
 1. A wheel that's in use comes before one that has to be bought.
 2. A free machine comes before a busy one.
 3. The oldest machine comes first.
-4. On one machine, it's the first in the order in which setups are listed.
+4. On one machine, it's the first in the order in which setups are listed, which goes by their index wheels.
 
 With `missing_wheel` and `no_wheels`, `waiting_would_do` is true if the shop will have the wheels once its mounts are taken off.
 
@@ -73,8 +73,30 @@ Wheel a drives b, c is on b's stud, and c drives d. Counting in teeth:
 - a + b is from `min_first_pair` to `max_first_pair`, and c + d is from `min_second_pair` to `max_second_pair`.
 - a + b ≥ c + `shaft_margin`, and c + d ≥ b + `shaft_margin`.
 
+## Helical gears
+A machine may have a `differential`, with its own `constant` and `clearance`. A `PUT` without one removes it.
+
+    "differential": {"constant": {"numerator": 6},
+      "clearance": {"min_wheel": 20, "max_wheel": 127, "shaft_margin": 15,
+        "min_first_pair": 50, "max_first_pair": 180, "min_second_pair": 60, "max_second_pair": 200}}
+
+An order may have a `helix`. Its `degrees` are from 1 to 60, and its `hand` is `left` or `right`. Its `tolerance_degrees` is from 0.0001 to 0.05, or 0.002 if it's left out. The order's module and tooth angle are the hob's.
+
+    "helix": {"degrees": 15, "hand": "right", "tolerance_degrees": 0.002}
+
+The differential's wheels have to fit its own clearance, by the formulas above. They cut the helix whose sine is a/b × c/d × module ÷ the differential's constant. That angle, rounded to six places, has to be within the order's tolerance.
+
+- A choice of index wheels is a setup if the free wheels that it leaves include such differential wheels. It's listed once, with the nearest of them as `differential_wheels` and their angle as `helix_degrees`. Ties go by the order in which index wheels are listed.
+- A missing wheel completes both trains, and may belong to either. It's chosen by the four steps above, and then by the nearest angle. `waiting_would_do` counts all eight wheels.
+- A mount gives `differential_wheels` for a helical order and for no other, or it gets 400. They needn't be the nearest. It gets 409 with `no_differential` if the machine has none, and with `wrong_helix` if they miss the tolerance. Until it's taken off, they're in use just as index wheels are.
+
+## How long a search takes
+The largest shop has 100 machines and 300 sizes of wheel. With wheels of 20 to 127 teeth, as in the example, a helical search there took under a second. It's slowest if every machine and differential takes wheels of 1 to 300 teeth. Then a spur or a helical search took up to 8 s, and a helical one in a shop with 20 machines and 100 sizes up to 1.5 s.
+
 ## For the toolroom
 - **Check one known setup on each machine that you record.** Enter an order that you've cut on it before, and see that the service lets you mount the wheels that you used. The ratio is drivers over driven, and the formulas above haven't been compared with your machines' manuals.
+- **Check one known helical setup on each differential,** in the same way. If its manual gives the constant for another formula, every helix would be wrong.
+- **Set the hand yourself.** Idlers aren't recorded, so an order's `hand` is only shown.
 - **Record only hobs with one start.** One with more would cut the wrong number of teeth.
 - **Bores aren't recorded,** so a wheel may be offered for a shaft that it doesn't fit.
 - **Sizes are metric only.** A tooth size is a module in millimeters, and has to equal the cutter's to four decimal places.
@@ -82,27 +104,32 @@ Wheel a drives b, c is on b's stud, and c drives d. Counting in teeth:
 ## What's proved, and what's tested
 **Proved** of the reply to `GET /orders/:id/setups`, whenever the search finishes. The claims are on `answer` in src/setups.stet and `plan` in src/planning.stet, and src/rules.stet has their terms.
 
-- Every listed setup has the exact ratio, wheels that fit, a machine that takes the entered diameter, teeth × module and the tooth size, and a cutter of the ordered size and angle. It uses no more copies of a wheel than are owned and not mounted.
-- The outcome is `setups` exactly when there's such a setup. Each machine in turn lists its first `per_machine` choices of drivers and driven wheels, or all of them if it has fewer, with the smallest drivers first. None is listed twice, and `total` counts every choice on every machine.
+- Every listed setup has the exact ratio, wheels that fit, a machine that takes the entered diameter, teeth × module and the tooth size, and a cutter of the ordered size and angle. Its trains together use no more copies of a wheel than are owned and not mounted.
+- A helical order's setup is on a machine with a differential, and has differential wheels that fit it. `helix_degrees` is their angle, and is within the tolerance. A spur's setup has neither.
+- No differential wheels that its index wheels leave are nearer, or as near and earlier in the order. With a missing wheel, that's among those that lack one wheel, or one that's in use if the named one is.
+- The outcome is `setups` exactly when there's such a setup. Each machine in turn lists its first `per_machine` choices of index wheels, or all of them if it has fewer, with the smallest drivers first. None is listed twice, and `total` counts every choice on every machine.
 - It's `missing_wheel` exactly when there's no setup and one wheel would do. One more copy of the named wheel completes the setup that comes with it, and `owned` and `in_use` are that wheel's.
 - Of all the wheels and setups that would do, the named ones come first by the four steps above, where the oldest machine is the one with the lowest id. Nobody is told to buy a wheel for a busy machine when one wheel would do on a free one.
 - It's `no_cutter` exactly when no cutter matches, `no_machine` exactly when a cutter does but no machine takes the gear, and `no_wheels` in every case that's left.
 - `waiting_would_do` is true exactly when the shop owns the wheels for a setup, counting those that are mounted. So it's true whenever the named wheel is in use, and never while nothing is mounted.
 - `machine_is_free` and `cutter_is_free` are true exactly when no mount has that machine or cutter.
 
-It's also proved that the check before a mount accepts exactly the setups that meet the first point, and that the mount route passes no other to its `insert`. And the handler of `POST /orders` never succeeds for a diameter under teeth × module. That it accepts the others, and what its refusal says, are only tested.
+It's also proved that the check before a mount accepts exactly the setups that meet the first point and, for a helical order, have differential wheels that fit and are within the tolerance, and that the mount route passes no other to its `insert`. And the handler of `POST /orders` never succeeds for a diameter under teeth × module. That it accepts the others, a helical order's larger bound, and what its refusal says, are only tested.
 
 **Where the proofs stop.** They start from the order, cutters, machines, wheels and mounts as the program has loaded them, and end at the reply's fields. They don't show that the right records are loaded or saved, that those come in the right order, or that the JSON is written correctly. So "oldest machine first" in a list of setups, and "a free cutter first", are only tested. That no two machines share an id is left to the database.
 
+The claims work out a train's sine for themselves, but turn it into an angle by the same floating-point `sin` as the code. So that the angle is the true arcsine, rounded to six places, is only tested: against `asin`, in src/angles.tests and test/model.py.
+
 **Checked by the database at every commit,** whichever route wrote:
 
-- No more copies of a wheel are mounted than are owned.
+- No more copies of a wheel are mounted than are owned, counting both trains.
 - A mounted setup has the exact ratio, wheels that fit, a machine that takes the entered diameter and the tooth size, and the right cutter.
-- A new or changed order's diameter is at least teeth × module. A mount that's new, or is given another order or machine, is on a machine that takes teeth × module. Orders and mounts from before these checks may break them.
+- A mount has differential wheels exactly when its order is helical. They fit the machine's differential and cut the helix within its tolerance, give or take a billionth of a degree.
+- A new or changed order's diameter is at least teeth × module, and a helical one's at least its own bound. A mount that's new, or is given another order or machine, is on a machine that takes teeth × module. Orders and mounts from before these checks may break them.
 - A machine or a cutter is in one mount at a time, and a mounted machine's record doesn't change.
 
 **Only tested:** reading and saving the records, the JSON, `GET /wheels`, which cutter is offered if several match, which reason a refused mount is given, the roles, tokens, names that are taken, retries, and requests that race.
 
-- test/model.py makes random changes to shops with several machines, cutters and mounts. After each, it compares the built server's shelf and answers with a model that tries every train.
+- test/model.py makes random changes to shops with several machines, cutters and mounts, and both spur and helical orders. After each, it compares the built server's shelf and answers with a model that tries every train.
 - src/database.tests tries to break each of the database's rules above with plain SQL.
-- test/shop.py compares one machine with brute force over a range of tooth counts, and runs the largest shop allowed. There, the slowest search took about 3 s when it found setups, and 8 s when it found none.
+- test/shop.py compares one machine with brute force over a range of tooth counts, and runs the largest shop allowed. It fails if a helical search in a shop of 20 machines takes 10 s.

@@ -1,4 +1,4 @@
-// Finds a cutter, a machine and four change gears for each gear that a customer orders. Any number
+// Finds a cutter, a machine and the change gears for each gear that a customer orders. Any number
 // of copies can share the database. NOTES.md has the rules that must always hold.
 
 import cores

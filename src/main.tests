@@ -65,7 +65,7 @@ test "only the toolroom changes the shop's equipment, and only the admin its acc
   access_test.run(with_server, set_up_shop, [:shared("/*")], read_rows: test_db.rows)
 }
 
-// A seed takes about half a minute on a real Postgres, so this tries 8 of the 128.
+// A seed takes about a minute on a real Postgres, so this tries 8 of the 128.
 test "no sequence of requests makes the server fail" {
   set_time_limit(5m)
   seed = request_search.Seed(each(0..8))

@@ -1,7 +1,7 @@
 # Notes
 
 ## Open questions about the spec
-None.
+- **Should a correction wait for a mount that it would make wrong?** The ticket says that an order can be corrected "at any time". But the mounted setup would then break rule 1, 3, 4 or 13, and by rule 7 an estimator can't take it off. So just those corrections get 409, until the toolroom has taken it off. To accept them, a mount would need a way to be marked as out of date.
 
 ## Rules that must always hold
 1. A setup cuts exactly the number of teeth that was ordered: its ratio is the machine's constant over the tooth count, as an exact fraction.
@@ -18,6 +18,9 @@ None.
 12. Where several wheels would do, one that's in use is named before one that has to be bought. Then a free machine comes before a busy one, then the oldest machine, and then its first setup in the order in which setups are listed. The differential wheels are chosen last.
 13. A helical setup that's offered or mounted is on a machine with a differential, and cuts an angle that, rounded to six places of a degree, is within the order's tolerance. No other setup has differential wheels.
 14. A helical setup is offered with the differential wheels whose rounded angle is nearest the order's, of those that its index wheels leave. Ties go by the order in which index wheels are listed.
+15. A corrected order keeps its number, and gets the same answer as that order would if it were entered afresh.
+16. A correction that's refused changes nothing, and no correction changes another order.
+17. A correction never leaves a mounted setup wrong for its order, on any machine, and never changes a mount.
 
 ## Other rules
 - An order with no angle is 20°, and the reply shows it.
@@ -27,8 +30,8 @@ None.
 - Every hob has one start.
 - Sizes are metric only, and tooth size is the module. Sizes, angles and diameters have up to four decimal places, and more are refused, not rounded.
 - The diameter is the blank's outside diameter. It may be far above teeth × module, since a blank may have a flange.
-- A stored order whose diameter is under teeth × module stays as it was entered, and can be read and removed. A machine takes it only if it takes teeth × module, in every outcome, in `waiting_would_do` and for a new mount.
-- A mount that's already recorded for such an order stays until it's taken off, and stops no more than any other mount does.
+- A stored order whose diameter is under teeth × module stays as it was entered, and can be read, removed, or corrected to a diameter that's accepted today. A machine takes it only if it takes teeth × module, in every outcome, in `waiting_would_do` and for a new mount.
+- A mount that's already recorded for such an order stays until it's taken off, and stops no more than any other mount does. So it stops a correction to a diameter that its machine doesn't take.
 - A wheel has 1 to 300 teeth and up to 1,000 copies, and a gear 1 to 10,000 teeth. A module is at most 100 mm, a diameter 20,000 mm, and each term of a constant 1,000,000. The shop has at most 100 machines.
 - Any wheel goes on any machine whose limits allow it. Bores aren't recorded.
 - Trains that only swap the two drivers, or the two driven wheels, are listed once. Any arrangement that fits may be mounted, listed or not.
@@ -40,5 +43,7 @@ None.
 - A mount with several faults is given the first of: 404, 400 for `differential_wheels`, `machine_in_use`, `cutter_in_use`, `wrong_cutter`, `gear_too_large`, `no_differential`, `wrong_ratio`, `wrong_helix`, `no_clearance` and `wheels_not_free`. Wheels whose sine is above 1 get `wrong_helix`.
 - A `helix`, `differential` or `differential_wheels` that's null counts as left out.
 - While a setup is mounted, removing its order, machine, cutter or wheels gets 409.
-- An order or a cutter can't be edited. Remove it and enter it again.
+- A cutter can't be edited. Remove it and enter it again.
+- A correction with several faults is given the first of: 400, 404 and `order_in_use`.
+- A mounted order's `hand` may be corrected, since no mount records one. Its helix and tolerance may be too, if the mounted wheels are still within it, even if others would now be nearer.
 - No two machines have the same name, and no two cutters. Case, spaces around a name and the way that an umlaut was typed don't make it another. That's checked when a name is given or changed, and a name is kept as it was typed.

@@ -79,6 +79,15 @@ pub fn fault(setup: Setup, order: Order, stock: Shelf) -> Fault? {
   claim (result is none)
     == (rules.is_right(setup, order) and rules.is_on_shelf(setup.gearing, stock))
 
+  if mismatch(setup, order) is some(found) { return found }
+  if stock.shortage(setup.gearing) is not :nothing { return :wheels_not_free }
+  none
+}
+
+// Says why a setup wouldn't cut the order, wherever its wheels are now.
+pub fn mismatch(setup: Setup, order: Order) -> Fault? {
+  claim (result is none) == rules.is_right(setup, order)
+
   if not matches(setup.cutter, order) { return :wrong_cutter }
   if not is_large_enough(setup.machine, order) { return :gear_too_large }
   if lacks_differential(setup.machine, order) { return :no_differential }
@@ -92,7 +101,6 @@ pub fn fault(setup: Setup, order: Order, stock: Shelf) -> Fault? {
   }
 
   if not setup.gearing.index.fits(setup.machine.clearance) { return :no_clearance }
-  if stock.shortage(setup.gearing) is not :nothing { return :wheels_not_free }
   none
 }
 

@@ -91,14 +91,7 @@ pub fn machines_for_toolroom(_: Toolroom) -> sql.Writable<Machines, sql.Everyone
 }
 
 pub type Orders {}
-
-Orders is tables.Shared {
-  name = "gear_order"
-  fixed = [
-    "teeth", "module_mm", "angle_degrees", "diameter_mm", "helix_degrees", "helix_hand",
-    "helix_tolerance_degrees",
-  ]
-}
+Orders is tables.Shared { name = "gear_order" }
 
 pub Orders is row_ids.Table {
   Key = Int

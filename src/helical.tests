@@ -3,7 +3,7 @@ import json
 import keys { KeyChecks }
 import tasks
 import server/scenarios { Reply, TestClient, kill, start }
-import ./scenes { add_cutter, add_order, enter_helical, hire, machine_json, stock_up, with_server }
+import ./scenes { add_order, enter_helical, hire, machine_json, stock_up, with_server }
 import ./trains { Train, Wheel }
 
 with scenarios, Keys, KeyChecks = scenes.test_keys()
@@ -11,13 +11,8 @@ with scenarios, Keys, KeyChecks = scenes.test_keys()
 const spur = 1
 const helical = 2
 
-// Only machine B has a differential.
 fn open_shop() -> TestClient {
-  tom = hire("tom", "toolroom")
-  _ = tom.post("/machines", machine_json("A"))
-  _ = tom.post("/machines", machine_json("B", differential: scenes.usual_differential))
-  for name in ["One", "Two"] { _ = add_cutter(tom, name) }
-  stock_up(tom, [30, 37, 45, 48, 55, 60, 75, 80, 85, 90])
+  tom = scenes.open_shop_with_differential()
   expect add_order(tom, 48, "104") == spur
   expect enter_helical(tom).int_at("id") == helical
   tom

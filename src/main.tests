@@ -42,7 +42,7 @@ fn set_up_shop(name: Str) -> Customer {
   spare = tom.post("/machines", machine_json("{name} spare")).int_at("id")
   _ = tom.put("/machines/{spare}", machine_json("{name} spare", 48, scenes.usual_differential))
   _ = add_cutter(tom, "{name} spare")
-  _ = add_order(eva, 41)
+  _ = eva.put("/orders/{add_order(eva, 41)}", `{"teeth":43,"module_mm":2,"diameter_mm":90}`)
   _ = tom.delete("/wheels/60")
 
   Customer {

@@ -78,6 +78,27 @@ pub fn load_all(edit tx: Tx) -> List<Mount> {
   tx.all<MountRow>("select * from {access.mounts()}").map(MountRow.mount)
 }
 
+// Returns what's mounted for this order, which may be on several machines.
+pub fn load_setups(edit tx: Tx, order_id: Id<Orders>) -> List<Setup> {
+  tx.all<MountRow>("select * from {access.mounts()} where order_id = {order_id}").map(held => {
+    gearing = Gearing { index: held.wheels, differential: held.differential_wheels() }
+    load_setup(edit tx, held.machine_id, held.cutter_id, gearing)
+  })
+}
+
+fn load_setup(
+  edit tx: Tx,
+  machine_id: Id<Machines>,
+  cutter_id: Id<Cutters>,
+  gearing: Gearing,
+) -> Setup {
+  Setup {
+    machine: error.found(tx.find<MachineRow>(access.machines(), machine_id)).machine(),
+    cutter: error.found(tx.find<Cutter>(access.cutters(), cutter_id)),
+    gearing,
+  }
+}
+
 data NewMount is Json {
   order_id: Id<Orders>,
   machine_id: Id<Machines>,
@@ -89,11 +110,8 @@ data NewMount is Json {
 // The shop may have changed since the setup was listed, so it's judged afresh.
 fn mount(toolroom: Toolroom, edit tx: Tx, new: NewMount) -> Created<Mount> {
   order = orders.load(edit tx, new.order_id)
-  setup = Setup {
-    machine: error.found(tx.find<MachineRow>(access.machines(), new.machine_id)).machine(),
-    cutter: error.found(tx.find<Cutter>(access.cutters(), new.cutter_id)),
-    gearing: Gearing { index: new.wheels, differential: new.differential_wheels },
-  }
+  gearing = Gearing { index: new.wheels, differential: new.differential_wheels }
+  setup = load_setup(edit tx, new.machine_id, new.cutter_id, gearing)
 
   if (order.helix is none) != (new.differential_wheels is none) {
     mismatch = error.bad_request("must be given for a helical order, and for no other")

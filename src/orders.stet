@@ -1,5 +1,5 @@
-// The gears that customers have ordered. An order never changes, so a setup that's right for it
-// stays right.
+// The gears that customers have ordered. An order can be corrected, so long as every setup that's
+// mounted for it stays right.
 import error
 import json { Json }
 import sql { Row }
@@ -12,12 +12,15 @@ import ./access { Employee, Orders }
 import ./angles
 import ./fields { Angle, Diameter, Millimeters, Module, Name, Paging }
 import ./helices { Degrees, Hand, Helix, Tolerance }
+import ./mounts
+import ./planning
 import ./trains { ToothCount }
 
 pub fn add_routes(edit router: http.Router<Text>) {
   router.read("GET /orders", list_orders)
   router.query("GET /orders/:id", show_order)
   router.change("POST /orders", add_order)
+  router.change("PUT /orders/:id", correct_order)
   router.change("DELETE /orders/:id", remove_order)
 }
 
@@ -92,7 +95,21 @@ data NewOrder is Json {
   helix: Helix? = none,
 }
 
-fn add_order(employee: Employee, edit tx: Tx, new: NewOrder) -> Created<Order> {
+fn NewOrder.row(self, id: Id<Orders>) -> OrderRow {
+  OrderRow {
+    id,
+    customer: @customer,
+    teeth: @teeth,
+    module_mm: @module_mm,
+    angle_degrees: @angle_degrees,
+    diameter_mm: @diameter_mm,
+    helix_degrees: @helix?.degrees,
+    helix_hand: @helix?.hand,
+    helix_tolerance_degrees: @helix?.tolerance_degrees,
+  }
+}
+
+fn check_diameter(new: NewOrder) {
   claim if succeeds { new.diameter_mm.units >= new.teeth * new.module_mm.units }
 
   least = least_diameter(new.teeth, new.module_mm, new.helix)
@@ -105,7 +122,12 @@ fn add_order(employee: Employee, edit tx: Tx, new: NewOrder) -> Created<Order> {
 
     fail error.with_field(too_small, "diameter_mm")
   }
+}
 
+fn add_order(employee: Employee, edit tx: Tx, new: NewOrder) -> Created<Order> {
+  claim if succeeds { new.diameter_mm.units >= new.teeth * new.module_mm.units }
+
+  check_diameter(new)
   added = tx.execute_one<OrderRow>("""
     insert into {access.orders_for_employee(employee)}
       (customer, teeth, module_mm, angle_degrees, diameter_mm,
@@ -116,6 +138,25 @@ fn add_order(employee: Employee, edit tx: Tx, new: NewOrder) -> Created<Order> {
     """)
 
   Created(row.required(added).order())
+}
+
+fn correct_order(employee: Employee, edit tx: Tx, id: Id<Orders>, new: NewOrder) -> Order {
+  check_diameter(new)
+  before = error.found(tx.find<OrderRow>(access.orders(), id))
+  after = new.row(id)
+  corrected = after.order()
+
+  // Such a setup would scrap the blank, and only the toolroom may take it off.
+  mounted = mounts.load_setups(edit tx, id)
+  if mounted.any(setup => planning.mismatch(setup, corrected) is not none) {
+    fail error.conflict(
+      "A mounted setup wouldn't cut the corrected order. Have the toolroom take it off first.",
+      code: "order_in_use",
+    )
+  }
+
+  tx.save(access.orders_for_employee(employee), before, after)
+  corrected
 }
 
 fn remove_order(employee: Employee, edit tx: Tx, id: Id<Orders>) {

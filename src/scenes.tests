@@ -95,6 +95,10 @@ pub fn with_mistyped_order(scene: fn()) {
       values (1, 1, 2, 24, 40, 40, 100)
     """
 
+  with_rows_before_least_diameter(stored, scene)
+}
+
+pub fn with_rows_before_least_diameter(stored: Sql, scene: fn()) {
   earlier_steps = database.Migrations.steps[..steps_before_least_diameter]
   test_db.run(main.main, earlier_steps, inserts: [stored], scene)
 }
@@ -107,6 +111,16 @@ pub fn enter_helical(client: TestClient, helix: Str = usual_helix, diameter: Str
     "/orders",
     "\{\"teeth\":48,\"module_mm\":2,\"diameter_mm\":{diameter},\"helix\":{helix}}",
   )
+}
+
+// Machine A is the older, and only B has a differential. There's one copy of each wheel.
+pub fn open_shop_with_differential() -> TestClient {
+  tom = hire("tom", "toolroom")
+  _ = tom.post("/machines", machine_json("A"))
+  _ = tom.post("/machines", machine_json("B", differential: usual_differential))
+  for name in ["One", "Two"] { _ = add_cutter(tom, name) }
+  stock_up(tom, [30, 37, 45, 48, 55, 60, 75, 80, 85, 90])
+  tom
 }
 
 const steps_before_helices = 15

@@ -1,0 +1,189 @@
+// Correcting an order, whether it's mounted or not.
+import keys { KeyChecks }
+import sql
+import server/scenarios { Reply, TestClient, anonymous, kill, start }
+import ./scenes { hire, with_server }
+
+with scenarios, Keys, KeyChecks = scenes.test_keys()
+
+const spur: Text = `{"teeth":48,"module_mm":2,"diameter_mm":104}`
+const helical = plus(spur, `"helix":{"degrees":15,"hand":"right"}`)
+
+// The spur, as order 1.
+const spur_as_read: Str =
+  `{"id":1,"teeth":48,"module_mm":2.0000,"angle_degrees":20.0000,"diameter_mm":104.0000}`
+
+fn plus(order: Str, fields: Str) -> Text { order.trim_suffix("}") + ",{fields}}" }
+
+fn helical_within(tolerance: Str) -> Text {
+  helical.replace(`"hand"`, "\"tolerance_degrees\":{tolerance},\"hand\"")
+}
+
+// Returns the toolroom and an estimator, who has entered this as order 1.
+fn open_shop_with(order: Str) -> (TestClient, TestClient) {
+  (tom, eva) = (scenes.open_shop_with_differential(), hire("eva", "estimator"))
+  expect eva.post("/orders", order).int_at("id") == 1
+  (tom, eva)
+}
+
+// Corrects order 1, which has to read back as the reply has it.
+fn correct(client: TestClient, order: Str) -> Reply {
+  reply = client.put("/orders/1", order)
+  expect reply.status() == 200 and client.get("/orders/1").body == reply.body
+  reply
+}
+
+fn ask(client: TestClient, order: Int = 1) -> Reply { client.get("/orders/{order}/setups") }
+
+fn missing_wheel(reply: Reply) -> Int {
+  expect reply.text_at("outcome") == "missing_wheel"
+  reply.int_at("teeth")
+}
+
+test "a corrected order keeps its number and its place, and one just like it stays as it was" {
+  with_server(() => {
+    mistyped = spur.replace("48", "47")
+    (_, eva) = open_shop_with(mistyped)
+    twin = eva.post("/orders", mistyped)
+    expect missing_wheel(ask(eva, 1)) == 47 and missing_wheel(ask(eva, 2)) == 47
+
+    expect correct(eva, spur).body == spur_as_read
+    expect ask(eva, 1).int_at("total") == 6
+    expect eva.get("/orders/2").int_at("teeth") == 47 and missing_wheel(ask(eva, 2)) == 47
+
+    kill()
+    start([])
+    expect eva.get("/orders").json_at("items") == "[{spur_as_read},{twin.body}]"
+  })
+}
+
+test "a spur can become a helical gear, with any tolerance, and a spur again" {
+  with_server(() => {
+    (_, eva) = open_shop_with(spur)
+    expect correct(eva, helical).json_at("helix.tolerance_degrees") == "0.0020"
+    expect ask(eva).int_at("total") == 2
+    for at in 0..2 { expect ask(eva).text_at("setups.{at}.machine") == "B" }
+
+    _ = correct(eva, helical_within("0.0017"))
+    expect ask(eva).int_at("total") == 1
+    expect ask(eva).json_at("setups.0.helix_degrees") == "15.000266"
+
+    _ = correct(eva, helical_within("0.0002"))
+    expect ask(eva).text_at("outcome") == "no_wheels"
+    expect correct(eva, helical).json_at("helix.tolerance_degrees") == "0.0020"
+
+    expect correct(eva, spur).body == spur_as_read
+    expect ask(eva).int_at("total") == 6
+  })
+}
+
+test "what a correction leaves out is as for a new order, and it can be sent again" {
+  with_server(() => {
+    (_, eva) = open_shop_with(plus(spur, `"customer":"Kranz","angle_degrees":14.5`))
+    expect ask(eva).text_at("outcome") == "no_cutter"
+    for _ in 0..2 {
+      expect correct(eva, spur).body == spur_as_read
+      expect ask(eva).int_at("total") == 6
+    }
+  })
+}
+
+test "a correction is refused just as a new order is, and then changes nothing" {
+  with_server(() => {
+    (_, eva) = open_shop_with(spur)
+    too_small = [(spur.replace("48", "60"), "120"), (helical.replace("104", "99.3864"), "99.3865")]
+    for (order, least) in too_small {
+      refused = eva.put("/orders/1", order)
+      expect (refused.status(), refused.text_at("field")) == (400, "diameter_mm")
+      expect refused.text_at("error").contains(least)
+      expect refused.body == eva.post("/orders", order).body
+    }
+
+    for order in [
+      spur.replace("48", "0"),
+      spur.replace(`"module_mm":2,`, ""),
+      plus(spur, `"id":2`),
+      plus(spur, `"customer":""`),
+      plus(spur, `"customer":"a\u0000b"`),
+      helical_within("0.0501"),
+    ] {
+      refused = eva.put("/orders/1", order)
+      expect refused.status() == 400 and refused.body == eva.post("/orders", order).body
+    }
+
+    expect anonymous().put("/orders/1", helical).status() == 401
+    expect eva.put("/orders/999", spur).status() == 404
+    expect eva.put("/orders/999", spur.replace("48", "60")).status() == 400
+    expect eva.get("/orders").json_at("items") == "[{spur_as_read}]"
+  })
+}
+
+test "an order that was stored with too small a diameter is corrected only to one that's accepted" {
+  stored: Sql = """
+    insert into gear_order (teeth, module_mm, angle_degrees, diameter_mm) values (48, 2, 20, 10.4)
+    """
+
+  scenes.with_rows_before_least_diameter(stored, () => {
+    _ = scenes.open_shop_with_differential()
+    eva = hire("eva", "estimator")
+    refused = eva.put("/orders/1", spur.replace("104", "10.4"))
+    expect (refused.status(), refused.text_at("field")) == (400, "diameter_mm")
+    expect eva.get("/orders/1").json_at("diameter_mm") == "10.4000"
+    expect correct(eva, spur).body == spur_as_read
+  })
+}
+
+// ## Mounted orders
+
+const spur_on_a: Str =
+  `{"order_id":1,"machine_id":1,"cutter_id":1,"wheels":{"a":48,"b":80,"c":75,"d":90}}`
+
+fn equipment(client: TestClient) -> List<Text> {
+  ["/mounts", "/wheels"].map(path => client.get(path).body)
+}
+
+fn is_stopped_by_mount(client: TestClient, order: Str) -> Bool {
+  before = (client.get("/orders").body, equipment(client))
+  reply = client.put("/orders/1", order)
+  reply.status() == 409
+    and reply.text_at("code") == "order_in_use"
+    and (client.get("/orders").body, equipment(client)) == before
+}
+
+test "a mounted order can be corrected if its setup is still right, and the mount stays as it is" {
+  with_server(() => {
+    (tom, eva) = open_shop_with(plus(spur, `"customer":"Krnaz"`))
+    expect tom.post("/mounts", spur_on_a).status() == 201
+    before = equipment(eva)
+    for _ in 0..2 {
+      reply = correct(eva, plus(spur.replace("104", "106"), `"customer":"Kranz"`))
+      expect (reply.text_at("customer"), reply.json_at("diameter_mm")) == ("Kranz", "106.0000")
+      expect equipment(eva) == before
+    }
+
+    _ = correct(eva, spur.replace("104", "400"))
+  })
+}
+
+test "a correction that would make a mounted setup wrong waits until that's taken off" {
+  with_server(() => {
+    (tom, eva) = open_shop_with(spur)
+    expect tom.post("/mounts", spur_on_a).status() == 201
+    spoilers = [
+      spur.replace("48", "47"),
+      spur.replace(":2,", ":2.0001,"),
+      plus(spur, `"angle_degrees":14.5`),
+      spur.replace("104", "400.0001"),
+      helical,
+    ]
+
+    for order in spoilers { expect is_stopped_by_mount(eva, order) }
+    expect eva.put("/orders/1", spur.replace("48", "60")).status() == 400
+
+    other = eva.post("/orders", spur).int_at("id")
+    expect eva.put("/orders/{other}", helical).status() == 200
+
+    expect tom.delete("/mounts/1").status() == 204
+    for order in spoilers { _ = correct(eva, order) }
+  })
+}

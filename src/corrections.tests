@@ -1,6 +1,7 @@
 // Correcting an order, whether it's mounted or not.
 import keys { KeyChecks }
 import sql
+import tasks
 import server/scenarios { Reply, TestClient, anonymous, kill, start }
 import ./scenes { hire, with_server }
 
@@ -118,12 +119,11 @@ test "a correction is refused just as a new order is, and then changes nothing" 
   })
 }
 
-test "an order that was stored with too small a diameter is corrected only to one that's accepted" {
-  stored: Sql = """
-    insert into gear_order (teeth, module_mm, angle_degrees, diameter_mm) values (48, 2, 20, 10.4)
-    """
+const undersized_spur: Sql =
+  "insert into gear_order (teeth, module_mm, angle_degrees, diameter_mm) values (48, 2, 20, 10.4)"
 
-  scenes.with_rows_before_least_diameter(stored, () => {
+test "an order that was stored with too small a diameter is corrected only to one that's accepted" {
+  scenes.with_rows_before_least_diameter(undersized_spur, () => {
     _ = scenes.open_shop_with_differential()
     eva = hire("eva", "estimator")
     refused = eva.put("/orders/1", spur.replace("104", "10.4"))
@@ -185,5 +185,112 @@ test "a correction that would make a mounted setup wrong waits until that's take
 
     expect tom.delete("/mounts/1").status() == 204
     for order in spoilers { _ = correct(eva, order) }
+  })
+}
+
+// The differential wheels cut 15.000266 degrees.
+const helical_on_b: Text = `{"order_id":1,"machine_id":2,"cutter_id":2,`
+  + `"wheels":{"a":30,"b":45,"c":60,"d":80},"differential_wheels":{"a":55,"b":75,"c":90,"d":85}}`
+
+test "a mounted helix can be corrected so long as its wheels are within the tolerance" {
+  with_server(() => {
+    (tom, eva) = open_shop_with(helical)
+    expect tom.post("/mounts", helical_on_b).status() == 201
+    before = equipment(eva)
+    for (within, beyond) in [
+      (helical_within("0.0003"), helical_within("0.0002")),
+      (helical.replace("15", "15.0022"), helical.replace("15", "15.0023")),
+      (helical.replace("15", "14.9983"), helical.replace("15", "14.9982")),
+      (helical.replace("right", "left"), spur),
+    ] {
+      _ = correct(eva, within)
+      expect is_stopped_by_mount(eva, beyond)
+    }
+
+    expect eva.get("/orders/1").text_at("helix.hand") == "left" and equipment(eva) == before
+  })
+}
+
+test "a correction has to suit every machine that the order is on" {
+  (small, name) = each((1, "A"), (2, "B"))
+  with_server(() => {
+    (tom, eva) = open_shop_with(spur)
+    record = scenes.machine_json(name).replace("400", "200")
+    expect tom.put("/machines/{small}", record).status() == 200
+    scenes.stock_up(tom, [48, 48, 75, 75, 80, 80, 90, 90])
+    spur_on_b = spur_on_a.replace(`1,"cutter_id":1`, `2,"cutter_id":2`)
+    for mount in [spur_on_a, spur_on_b] { expect tom.post("/mounts", mount).status() == 201 }
+
+    _ = correct(eva, spur.replace("104", "200"))
+    expect is_stopped_by_mount(eva, spur.replace("104", "201"))
+    expect tom.delete("/mounts/{small}").status() == 204
+    _ = correct(eva, spur.replace("104", "201"))
+  })
+}
+
+test "a mounted order's mistyped diameter is corrected at once if its machine takes the gear" {
+  scenes.with_rows_before_least_diameter(undersized_spur, () => {
+    (tom, eva) = (scenes.open_shop_with_differential(), hire("eva", "estimator"))
+    expect tom.post("/mounts", spur_on_a).status() == 201
+    expect correct(eva, spur).body == spur_as_read
+  })
+}
+
+test "a mount stops a mistyped diameter's correction if the gear is too large for its machine" {
+  scenes.with_mistyped_order(() => {
+    (tom, eva) = (hire("tom", "toolroom"), hire("eva", "estimator"))
+    true_size = `{"teeth":100,"module_mm":5,"diameter_mm":510}`
+    expect is_stopped_by_mount(eva, true_size)
+    expect tom.delete("/mounts/1").status() == 204
+    _ = correct(eva, true_size)
+    expect ask(eva).text_at("outcome") == "no_machine"
+  })
+}
+
+// ## At the same time
+
+test "of a mount and a correction that would spoil it, made at once, only one is done" {
+  with_server(() => {
+    (tom, eva) = open_shop_with(spur)
+    statuses = simulate(only: [], () => tasks.map_index(2, i => match i {
+      0 => tom.post("/mounts", spur_on_a).status()
+      else => eva.put("/orders/1", spur.replace("48", "47")).status()
+    }))
+
+    shop = (eva.get("/mounts").int_at("items.size"), eva.get("/orders/1").int_at("teeth"))
+    expect (statuses == [201, 409] and shop == (1, 48))
+      or (statuses == [409, 200] and shop == (0, 47))
+  })
+}
+
+test "two corrections at once leave one of them whole, and an answer is never of a mix" {
+  orders = [plus(spur.replace("48", "47"), `"customer":"Kranz"`), helical]
+  with_server(() => {
+    (tom, eva) = open_shop_with(spur)
+    afresh = orders.map(order => ask(eva, eva.post("/orders", order).int_at("id")).body)
+    at_first = ask(eva).body
+    replies = simulate(only: [], () => tasks.map_index(3, i => match i {
+      0 => eva.put("/orders/1", orders[0])
+      1 => tom.put("/orders/1", orders[1])
+      else => ask(eva)
+    }))
+
+    expect replies.all(reply => reply.status() == 200)
+    expect replies[2].body == at_first or afresh.has(replies[2].body)
+    (order, answer) = (eva.get("/orders/1").body, ask(eva).body)
+    expect [0, 1].any(i => order == replies[i].body and answer == afresh[i])
+  })
+}
+
+test "a correction doesn't bring back an order that's being removed" {
+  with_server(() => {
+    (tom, eva) = open_shop_with(spur)
+    statuses = simulate(only: [], () => tasks.map_index(2, i => match i {
+      0 => tom.delete("/orders/1").status()
+      else => eva.put("/orders/1", helical).status()
+    }))
+
+    expect statuses == [204, 200] or statuses == [204, 404]
+    expect eva.get("/orders").int_at("items.size") == 0
   })
 }

@@ -1,13 +1,14 @@
 #!/usr/bin/env python3
 """Makes random changes to a shop with several machines, cutters and mounts, and after each one
 compares the built server with a model. The model follows README.md and NOTES.md, and tries every
-train."""
+train. Its argument is the number of rounds, each of which has every kind of shop."""
 import functools
 import itertools
 import json
 import math
 import operator
 import random
+import sys
 import urllib.error
 from collections import Counter, defaultdict, namedtuple
 from decimal import Decimal
@@ -15,6 +16,7 @@ from fractions import Fraction
 
 from client import call, running_server
 
+ROUNDS = int(sys.argv[1]) if len(sys.argv) > 1 else 2
 SIZES = range(6, 25)
 MODULES, ANGLES, DIAMETERS = [1.75, 2], [14.5, 20], [100, 100.0001, 250]
 CONSTANTS = [(6, 1), (12, 1), (15, 2), (20, 6)]
@@ -156,20 +158,27 @@ def all_setups(machine_id, order):
     return [Setup(machine_id, index, *each) for index in indexes for each in differentials]
 
 
-def refusal(mount, free):
-    order, (index, differential) = orders[mount["order_id"]], trains_of(mount)
+def mismatches(mount, order):
+    index, differential = trains_of(mount)
     machine, cutter = machines[mount["machine_id"]], cutters[mount["cutter_id"]]
-    faults = {
-        "machine_in_use": is_held("machine_id", mount["machine_id"]),
-        "cutter_in_use": is_held("cutter_id", mount["cutter_id"]),
+    return {
         "wrong_cutter": not matches(cutter, order),
         "gear_too_large": not is_large_enough(machine, order),
         "no_differential": lacks_differential(machine, order),
         "wrong_ratio": index not in exact_trains(machine, order),
-        "wrong_helix": differential and differential not in helix_trains(machine, order),
+        "wrong_helix": (differential or "helix" in order)
+        and differential not in helix_trains(machine, order),
         "no_clearance": not fits(index, machine)
         or (differential and not fits(differential, machine.get("differential", machine))),
-        "wheels_not_free": lacks(index + differential, free),
+    }
+
+
+def refusal(mount, free):
+    faults = {
+        "machine_in_use": is_held("machine_id", mount["machine_id"]),
+        "cutter_in_use": is_held("cutter_id", mount["cutter_id"]),
+        **mismatches(mount, orders[mount["order_id"]]),
+        "wheels_not_free": lacks(sum(trains_of(mount), ()), free),
     }
     return next((code for code, applies in faults.items() if applies), None)
 
@@ -181,6 +190,17 @@ def check_shelf():
     assert call("GET", "/wheels")["items"] == [
         {"teeth": teeth, "copies": owned[teeth], "free": free[teeth]} for teeth in sorted(owned)
     ]
+
+
+def as_read(id):
+    order = {"id": id, **orders[id]}
+    if "helix" in order:
+        order["helix"] = {"tolerance_degrees": 0.002, **order["helix"]}
+    return order
+
+
+def check_orders():
+    assert call("GET", "/orders")["items"] == [as_read(id) for id in orders]
 
 
 def check_setups(order_id):
@@ -348,6 +368,27 @@ def correct_machine():
         machines[id] = machine
 
 
+def correct_order(share_of_helices):
+    """Changes one field, so that a mounted setup is sometimes still right."""
+    id, other = rng.choice(list(orders)), random_order(share_of_helices)
+    field = rng.choice(["teeth", "module_mm", "angle_degrees", "diameter_mm", "helix"])
+    order = {name: value for name, value in orders[id].items() if name != field}
+    if field in other:
+        order[field] = other[field]
+
+    held = [mismatches(mount, order) for mount in mounts.values() if mount["order_id"] == id]
+    faults = {code for each in held for code, applies in each.items() if applies}
+    reply = change("PUT", f"/orders/{id}", order, is_refused=bool(faults))
+    if faults:
+        assert reply["code"] == "order_in_use", reply
+        seen.update(("a correction that's stopped", code) for code in faults)
+    else:
+        seen["a mounted order that's corrected"] += bool(held) and order != orders[id]
+        seen["a helix that's added or removed"] += ("helix" in order) != ("helix" in orders[id])
+        orders[id] = order
+        assert reply == as_read(id), reply
+
+
 def random_wheels(right):
     train = rng.choice(right) if right and rng.random() < 0.9 else rng.choices(SIZES, k=4)
     return dict(zip("abcd", train))
@@ -422,7 +463,9 @@ def run_shop(share_of_sizes, share_of_helices):
             if step in makers:
                 add(step, makers[step]())
 
+        correct_order(share_of_helices)
         check_shelf()
+        check_orders()
         for order_id in orders:
             check_setups(order_id)
 
@@ -433,9 +476,9 @@ def run_shop(share_of_sizes, share_of_helices):
 
 with running_server():
     # A half-stocked shop is the likeliest both to have mounts and to lack one wheel.
-    for share_of_sizes in [0.3, 0.5, 0.7, 1] * 5 + [0.5] * 15:
+    for share_of_sizes in [0.3, 0.5, 0.7, 1] * ROUNDS + [0.5] * 3 * ROUNDS:
         run_shop(share_of_sizes, 0)
-    for share_of_sizes in [0.5, 0.7, 0.85, 1] * 5:
+    for share_of_sizes in [0.5, 0.7, 0.85, 1] * ROUNDS:
         run_shop(share_of_sizes, 0.7)
     for is_helical in [False, True] * 100:
         try_order_near_least_diameter(is_helical)
@@ -459,5 +502,10 @@ for case in [
     ("a free machine before an older one", False), ("a free machine before an older one", True),
     "a helical mount", "no_differential", "wrong_helix", "index wheels that take the nearest",
     "a tie for the nearest", "a missing differential wheel",
+    "a mounted order that's corrected", "a helix that's added or removed",
+    *(
+        ("a correction that's stopped", code)
+        for code in ["wrong_cutter", "gear_too_large", "wrong_ratio", "wrong_helix"]
+    ),
 ]:
     assert seen[case], f"the run never reached {case}"

@@ -14,6 +14,7 @@ import ./fields { Angle, Diameter, Millimeters, Module, Name, Paging }
 import ./helices { Degrees, Hand, Helix, Tolerance }
 import ./mounts
 import ./planning
+import ./rules
 import ./trains { ToothCount }
 
 pub fn add_routes(edit router: http.Router<Text>) {
@@ -141,6 +142,24 @@ fn add_order(employee: Employee, edit tx: Tx, new: NewOrder) -> Created<Order> {
 }
 
 fn correct_order(employee: Employee, edit tx: Tx, id: Id<Orders>, new: NewOrder) -> Order {
+  claim if succeeds { new.diameter_mm.units >= new.teeth * new.module_mm.units }
+
+  // What's saved is the whole body, under the order's own number, and the reply shows it.
+  claim before save(after: saved) { saved.order() == as_sent(id, new) }
+  claim if succeeds { save returned _ and result == as_sent(id, new) }
+
+  // No machine is left set up for a gear that's no longer the one ordered.
+  claim before save(after: saved) {
+    any mounts.load_setups(_, asked) returned setups {
+      asked == id and every setup in setups { rules.is_right(setup, saved.order()) }
+    }
+  }
+
+  // A mount that would still be right stops nothing.
+  claim after mounts.load_setups(_, _) returned setups {
+    if every setup in setups { rules.is_right(setup, as_sent(id, new)) } { save called }
+  }
+
   check_diameter(new)
   before = error.found(tx.find<OrderRow>(access.orders(), id))
   after = new.row(id)
@@ -155,8 +174,17 @@ fn correct_order(employee: Employee, edit tx: Tx, id: Id<Orders>, new: NewOrder)
     )
   }
 
-  tx.save(access.orders_for_employee(employee), before, after)
+  save(employee, edit tx, before, after)
   corrected
+}
+
+fn save(employee: Employee, edit tx: Tx, before: OrderRow, after: OrderRow) {
+  tx.save(access.orders_for_employee(employee), before, after)
+}
+
+spec fn as_sent(id: Id<Orders>, new: NewOrder) -> Order {
+  NewOrder { customer, teeth, module_mm, angle_degrees, diameter_mm, helix } = new
+  Order { id, customer, teeth, module_mm, angle_degrees, diameter_mm, helix }
 }
 
 fn remove_order(employee: Employee, edit tx: Tx, id: Id<Orders>) {

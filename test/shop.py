@@ -110,6 +110,24 @@ def widest_machine(number):
     return machine(f"Large {number}", Fraction(1), (1, 300), (2, 600), 0)
 
 
+def corrects_an_order_on_every_machine(machine_ids):
+    order_id, wheels = add_order(1), dict.fromkeys("abcd", 40)
+    mounts = []
+    for id in machine_ids:
+        ids = {"order_id": order_id, "machine_id": id, "cutter_id": add_cutter(f"Large {id}")}
+        mounts.append(call("POST", "/mounts", {**ids, "wheels": wheels}))
+
+    order = {"customer": "ä" * 100, "teeth": 1, "module_mm": 2, "diameter_mm": 20000}
+    began = time.monotonic()
+    reply = call("PUT", f"/orders/{order_id}", order)
+    print(f"a correction on {len(mounts)} machines: {time.monotonic() - began:.2f} s")
+    assert reply == {"id": order_id, "angle_degrees": 20, **order}, reply
+
+    for mount in mounts:
+        call("DELETE", f"/mounts/{mount['id']}")
+        call("DELETE", f"/cutters/{mount['cutter_id']}")
+
+
 def answers_for_the_largest_shop():
     ids = [call("POST", "/machines", widest_machine(i))["id"] for i in range(100)]
     assert timed_search(1)["outcome"] == "setups"
@@ -124,6 +142,7 @@ def answers_for_the_largest_shop():
         for answer in pool.map(timed_search, [1] * 4):
             assert len(answer["setups"]) == 100 * 200
 
+    corrects_an_order_on_every_machine(ids)
     for id in ids:
         call("DELETE", f"/machines/{id}")
 

@@ -36,7 +36,7 @@ Each takes a bearer token, apart from `GET /healthz`. The roles are `estimator`,
 
 | Who | Routes |
 |-|-|
-| estimator | `GET /wheels`, `/cutters`, `/machines`, `/mounts`, `/orders`, `/orders/:id` and `/orders/:id/setups`; `POST /orders`; `DELETE /orders/:id` |
+| estimator | `GET /wheels`, `/cutters`, `/machines`, `/mounts`, `/orders`, `/orders/:id` and `/orders/:id/setups`; `POST /orders`; `PUT` and `DELETE /orders/:id` |
 | toolroom | `PUT` and `DELETE /wheels/:teeth`; `POST /cutters`, `/machines` and `/mounts`; `PUT /machines/:id`; `DELETE /cutters/:id`, `/machines/:id` and `/mounts/:id` |
 | admin | `GET` and `POST /accounts`; `POST` and `DELETE /accounts/:id/token` |
 
@@ -64,6 +64,11 @@ Where several wheels would do, the wheel and its setup are chosen by these, in t
 4. On one machine, it's the first in the order in which setups are listed, which goes by their index wheels.
 
 With `missing_wheel` and `no_wheels`, `waiting_would_do` is true if the shop will have the wheels once its mounts are taken off.
+
+## Correcting an order
+`PUT /orders/:id` takes the same body as `POST /orders`, checks it in the same way, and replaces the whole order. What's left out is as for a new order. The order keeps its number and its place in the list, and no history is kept.
+
+A mounted order can be corrected too, so long as every setup that's mounted for it would still cut it. Otherwise the correction gets 409 with `order_in_use`, until the toolroom has taken that setup off. That happens with another tooth count, size or angle, a diameter that the machine doesn't take, a helix that's added or removed, or one whose tolerance the mounted wheels would miss.
 
 ## When wheels fit
 Wheel a drives b, c is on b's stud, and c drives d. Counting in teeth:
@@ -96,7 +101,7 @@ The largest shop has 100 machines and 300 sizes of wheel. With wheels of 20 to 1
 ## For the toolroom
 - **Check one known setup on each machine that you record.** Enter an order that you've cut on it before, and see that the service lets you mount the wheels that you used. The ratio is drivers over driven, and the formulas above haven't been compared with your machines' manuals.
 - **Check one known helical setup on each differential,** in the same way. If its manual gives the constant for another formula, every helix would be wrong.
-- **Set the hand yourself.** Idlers aren't recorded, so an order's `hand` is only shown.
+- **Set the hand yourself.** Idlers aren't recorded, so an order's `hand` is only shown. It can be corrected while the order is mounted, so read it again before you cut.
 - **Record only hobs with one start.** One with more would cut the wrong number of teeth.
 - **Bores aren't recorded,** so a wheel may be offered for a shaft that it doesn't fit.
 - **Sizes are metric only.** A tooth size is a module in millimeters, and has to equal the cutter's to four decimal places.
@@ -114,7 +119,9 @@ The largest shop has 100 machines and 300 sizes of wheel. With wheels of 20 to 1
 - `waiting_would_do` is true exactly when the shop owns the wheels for a setup, counting those that are mounted. So it's true whenever the named wheel is in use, and never while nothing is mounted.
 - `machine_is_free` and `cutter_is_free` are true exactly when no mount has that machine or cutter.
 
-It's also proved that the check before a mount accepts exactly the setups that meet the first point and, for a helical order, have differential wheels that fit and are within the tolerance, and that the mount route passes no other to its `insert`. And the handler of `POST /orders` never succeeds for a diameter under teeth × module. That it accepts the others, a helical order's larger bound, and what its refusal says, are only tested.
+It's also proved that the check before a mount accepts exactly the setups that meet the first point and, for a helical order, have differential wheels that fit and are within the tolerance, and that the mount route passes no other to its `insert`. And the handlers of `POST /orders` and `PUT /orders/:id` never succeed for a diameter under teeth × module. That they accept the others, a helical order's larger bound, and what the refusal says, are only tested.
+
+Of a correction, it's proved that the order which is passed on to be saved, and the one in the reply, are just what was sent, under the same number. Once the order's mounted setups are loaded, it's passed on exactly when all of them are right for the corrected order. Finding those setups is only tested, and so is the saving: that it changes no other order, and that a refusal changes nothing.
 
 **Where the proofs stop.** They start from the order, cutters, machines, wheels and mounts as the program has loaded them, and end at the reply's fields. They don't show that the right records are loaded or saved, that those come in the right order, or that the JSON is written correctly. So "oldest machine first" in a list of setups, and "a free cutter first", are only tested. That no two machines share an id is left to the database.
 
@@ -130,6 +137,6 @@ The claims work out a train's sine for themselves, but turn it into an angle by 
 
 **Only tested:** reading and saving the records, the JSON, `GET /wheels`, which cutter is offered if several match, which reason a refused mount is given, the roles, tokens, names that are taken, retries, and requests that race.
 
-- test/model.py makes random changes to shops with several machines, cutters and mounts, and both spur and helical orders. After each, it compares the built server's shelf and answers with a model that tries every train.
+- test/model.py makes random changes to shops with several machines, cutters and mounts, and both spur and helical orders, which it also corrects. After each, it compares the built server's shelf, orders and answers with a model that tries every train. slow/model.sh runs it on more shops, and isn't part of the gate.
 - src/database.tests tries to break each of the database's rules above with plain SQL.
-- test/shop.py compares one machine with brute force over a range of tooth counts, and runs the largest shop allowed. It fails if a helical search in a shop of 20 machines takes 10 s.
+- test/shop.py compares one machine with brute force over a range of tooth counts, and runs the largest shop allowed, where it also corrects an order that's on every machine. It fails if a helical search in a shop of 20 machines takes 10 s.

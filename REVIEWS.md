@@ -30,3 +30,29 @@ The owner has since settled them all. A diameter under teeth × module is now re
 - The two routes that the access test can't try. An estimator got 403 from both, and nothing changed.
 - The 120 seeds of the request search that the gate leaves out. All passed.
 - Two changes, to see what the claims permit. Every claim was still proved when another missing wheel was named, and when `load_shelf` dropped some mounts. Four tests caught the second. README.md names both limits.
+
+## 2027-01-07
+No bug was found. This review looked hardest at helical gears and corrections, which are new since the last.
+
+### For the owner to decide
+Each was seen on the built server. None counts as a bug, since a ticket, README.md or NOTES.md allows it. The costliest come first.
+
+| What happens | The alternative |
+|-|-|
+| **A mounted order's hand can be reversed with no warning.** An order for 15° right was mounted, and an estimator's correction to 15° left got 200. `GET /mounts` read as before. A machine that was set for the right hand would now scrap the blank, which is the harm that rule 17 is meant to stop. Only README.md's advice to read the hand again prevents it. | Give that correction 409 with `order_in_use`, as for another tooth count. Or record the hand in the mount. |
+| **A mounted order can't always be corrected "at any time",** as the ticket asks. Changing 48 teeth to 47 got 409. So did giving an old order its true 510 mm, while it was mounted on a machine that takes 400. The order goes on showing the wrong values, and nothing tells the toolroom. This is NOTES.md's open question. | Accept it, and mark the mount as out of date. |
+| **A correction from an old copy undoes a newer one.** The hand was corrected to left. Then the earlier body was sent with only a customer added, and got 200, so the hand was right again. `If-Match` is ignored, and there's no history to show it. | Let a correction name the version that it replaces. |
+| **A pitch diameter passes for the outside diameter.** A gear of 80 teeth and module 5 is 410 mm across. Entered as 400, it was listed and mounted on a machine that takes 400. | Warn under (teeth + 2) × module. |
+| **A build from before helical gears, left running through the upgrade, offers a helical order as a spur,** even on a machine with no differential. Mounting it there got 500. | Go on relying on README.md, which says to stop it. |
+| An order can't be sent back just as it was read. Its `id` gets 400. | Accept an `id` that's the order's own. |
+
+Whether the differential's formula is the one in the machines' manuals can't be tried here. README.md asks the toolroom to check it.
+
+### What else was tried
+- 480 answers to corrected helical orders, in shops with three machines and some mounts, against a new brute-force search. The setups, their order, the angles, the missing wheel and `waiting_would_do` all agreed.
+- 500 differentials built to cut an angle at the very edge of the tolerance, and 1,500 least diameters, against 50-digit arithmetic. Mounts and corrections were never judged on the wrong side, and the database refused nothing that the program accepted.
+- 36 odd bodies, each as a new order and as a correction, with the same result from both. Odd ids, repeats under one `Idempotency-Key`, strangers, and paging while orders were corrected.
+- 1,200 races between a mount and a correction that would spoil it, and 4,800 corrections from up to 32 callers. One side always lost the race, and no order was left as a mix. Five kills during corrections lost none that had been answered.
+- A database written by the build from before diameters were checked, with two undersized orders mounted. It opened unchanged, and both orders could be corrected as NOTES.md says.
+- 8,360 helical searches on one machine, with random shelves and limits, of which the slowest took 0.08 s. With 100 of the widest machines the slowest took 9.7 s, a little over README.md's 8 s.
+- Four slips at once in a scratch copy, to see what the claims permit. Mounted differential wheels were counted as free, a mount took other wheels than were sent, it saved two wheels swapped, and a correction saved nothing. Every claim was still proved. README.md now names each of those jobs as only tested.

@@ -68,7 +68,7 @@ With `missing_wheel` and `no_wheels`, `waiting_would_do` is true if the shop wil
 ## Correcting an order
 `PUT /orders/:id` takes the same body as `POST /orders`, checks it in the same way, and replaces the whole order. What's left out is as for a new order. The order keeps its number and its place in the list, and no history is kept.
 
-A mounted order can be corrected too, so long as every setup that's mounted for it would still cut it. Otherwise the correction gets 409 with `order_in_use`, until the toolroom has taken that setup off. That happens with another tooth count, size or angle, a diameter that the machine doesn't take, a helix that's added or removed, or one whose tolerance the mounted wheels would miss.
+A mounted order can be corrected too, so long as every setup that's mounted for it would still cut it. Otherwise the correction gets 409 with `order_in_use`, until the toolroom has taken that setup off. That happens with another tooth count, size or angle, a diameter that the machine doesn't take, a helix that's added or removed, or one whose tolerance the mounted wheels would miss. A change of `hand` isn't stopped, though the machine may be set for the old one, so tell the toolroom.
 
 ## When wheels fit
 Wheel a drives b, c is on b's stud, and c drives d. Counting in teeth:
@@ -107,25 +107,35 @@ The largest shop has 100 machines and 300 sizes of wheel. With wheels of 20 to 1
 - **Sizes are metric only.** A tooth size is a module in millimeters, and has to equal the cutter's to four decimal places.
 
 ## What's proved, and what's tested
-**Proved** of the reply to `GET /orders/:id/setups`, whenever the search finishes. The claims are on `answer` in src/setups.stet and `plan` in src/planning.stet, and src/rules.stet has their terms.
+**Proved of an order's setups,** whenever the search finishes. The claims are on `answer` in src/setups.stet and `plan` in src/planning.stet, and src/rules.stet has their terms.
 
-- Every listed setup has the exact ratio, wheels that fit, a machine that takes the entered diameter, teeth × module and the tooth size, and a cutter of the ordered size and angle. Its trains together use no more copies of a wheel than are owned and not mounted.
-- A helical order's setup is on a machine with a differential, and has differential wheels that fit it. `helix_degrees` is their angle, and is within the tolerance. A spur's setup has neither.
-- No differential wheels that its index wheels leave are nearer, or as near and earlier in the order. With a missing wheel, that's among those that lack one wheel, or one that's in use if the named one is.
-- The outcome is `setups` exactly when there's such a setup. Each machine in turn lists its first `per_machine` choices of index wheels, or all of them if it has fewer, with the smallest drivers first. None is listed twice, and `total` counts every choice on every machine.
+- Every listed setup is *right* for its order:
+  - It has the exact ratio, wheels that fit, and a cutter of the ordered size and angle.
+  - Its machine takes the entered diameter, teeth × module and the tooth size.
+  - For a helical order, it has differential wheels that fit the machine's differential, and cut an angle within the tolerance. A spur's setup has none.
+- A listed setup uses no more copies of a wheel than are free, counting both of its trains.
+- `helix_degrees` is the angle that its differential wheels cut. Of the free wheels that its index wheels leave, none would cut a nearer one, and ties go by the order in which index wheels are listed.
+- The outcome is `setups` exactly when the free wheels make a right setup. Each machine lists its first `per_machine` choices of index wheels, or all of them if it has fewer, with the smallest drivers first. None is listed twice, and `total` counts every choice on every machine.
 - It's `missing_wheel` exactly when there's no setup and one wheel would do. One more copy of the named wheel completes the setup that comes with it, and `owned` and `in_use` are that wheel's.
-- Of all the wheels and setups that would do, the named ones come first by the four steps above, where the oldest machine is the one with the lowest id. Nobody is told to buy a wheel for a busy machine when one wheel would do on a free one.
+- The missing wheel and its setup are chosen by the four steps above, and then by the nearest angle. Nobody is told to buy a wheel for a busy machine when one wheel would do on a free one.
 - It's `no_cutter` exactly when no cutter matches, `no_machine` exactly when a cutter does but no machine takes the gear, and `no_wheels` in every case that's left.
 - `waiting_would_do` is true exactly when the shop owns the wheels for a setup, counting those that are mounted. So it's true whenever the named wheel is in use, and never while nothing is mounted.
 - `machine_is_free` and `cutter_is_free` are true exactly when no mount has that machine or cutter.
 
-It's also proved that the check before a mount accepts exactly the setups that meet the first point and, for a helical order, have differential wheels that fit and are within the tolerance, and that the mount route passes no other to its `insert`. And the handlers of `POST /orders` and `PUT /orders/:id` never succeed for a diameter under teeth × module. That they accept the others, a helical order's larger bound, and what the refusal says, are only tested.
+**Proved of changes:**
 
-Of a correction, it's proved that the order which is passed on to be saved, and the one in the reply, are just what was sent, under the same number. Once the order's mounted setups are loaded, it's passed on exactly when all of them are right for the corrected order. Finding those setups is only tested, and so is the saving: that it changes no other order, and that a refusal changes nothing.
+- The check before a mount accepts a setup exactly when it's right and its wheels are free, and no other setup is passed on to be saved. That this is the setup which the toolroom sent is only tested.
+- No order is accepted or corrected with a diameter under teeth × module. A helical order's larger bound is only tested, and so is accepting a diameter that's large enough.
+- A correction passes on just what was sent to be saved, under the same number, and replies with that.
+- Once an order's mounted setups have been found, its correction is passed on exactly when they would all still be right. Finding them is only tested.
 
-**Where the proofs stop.** They start from the order, cutters, machines, wheels and mounts as the program has loaded them, and end at the reply's fields. They don't show that the right records are loaded or saved, that those come in the right order, or that the JSON is written correctly. So "oldest machine first" in a list of setups, and "a free cutter first", are only tested. That no two machines share an id is left to the database.
+**Where the proofs stop:**
 
-The claims work out a train's sine for themselves, but turn it into an angle by the same floating-point `sin` as the code. So that the angle is the true arcsine, rounded to six places, is only tested: against `asin`, in src/angles.tests and test/model.py.
+- **"Right" leaves out the hand of a helix.** No proof or check compares it with how a machine is set. So a correction that reverses the hand of a mounted order is accepted.
+- **Loading and saving are only tested.** That includes writing a mount or a correction as it was passed on, that a correction changes no other order, and that a refusal changes nothing.
+- **Gathering the wheels in use from the mounts is only tested,** for both trains. The proofs start from that list, and "free" above means owned and not on it.
+- **The order in which records are loaded is only tested.** So are "oldest machine first" in a list of setups, and "a free cutter first". That no two machines share an id is left to the database.
+- **That an angle is the true arcsine, rounded to six places, is only tested,** against `asin`, in src/angles.tests and test/model.py. The claims turn a sine into an angle by the same floating-point `sin` as the code. The search also needs that `sin` to rise with the angle, which is checked on every call.
 
 **Checked by the database at every commit,** whichever route wrote:
 
@@ -135,7 +145,7 @@ The claims work out a train's sine for themselves, but turn it into an angle by 
 - A new or changed order's diameter is at least teeth × module, and a helical one's at least its own bound. A mount that's new, or is given another order or machine, is on a machine that takes teeth × module. Orders and mounts from before these checks may break them.
 - A machine or a cutter is in one mount at a time, and a mounted machine's record doesn't change.
 
-**Only tested:** reading and saving the records, the JSON, `GET /wheels`, which cutter is offered if several match, which reason a refused mount is given, the roles, tokens, names that are taken, retries, and requests that race.
+**Also only tested:** the JSON, `GET /wheels`, which cutter is offered if several match, which reason a refusal gives, the roles, tokens, names that are taken, retries, and requests that race.
 
 - test/model.py makes random changes to shops with several machines, cutters and mounts, and both spur and helical orders, which it also corrects. After each, it compares the built server's shelf, orders and answers with a model that tries every train. slow/model.sh runs it on more shops, and isn't part of the gate.
 - src/database.tests tries to break each of the database's rules above with plain SQL.

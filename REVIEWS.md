@@ -56,3 +56,40 @@ Whether the differential's formula is the one in the machines' manuals can't be 
 - A database written by the build from before diameters were checked, with two undersized orders mounted. It opened unchanged, and both orders could be corrected as NOTES.md says.
 - 8,360 helical searches on one machine, with random shelves and limits, of which the slowest took 0.08 s. With 100 of the widest machines the slowest took 9.7 s, a little over README.md's 8 s.
 - Four slips at once in a scratch copy, to see what the claims permit. Mounted differential wheels were counted as free, a mount took other wheels than were sent, it saved two wheels swapped, and a correction saved nothing. Every claim was still proved. README.md now names each of those jobs as only tested.
+
+## 2027-01-07, second review
+One bug was found, in tokens. No wrong setup or lost data was. This review looked where the last didn't: ending a token that's in use, a failing database, two copies of the server, and backups.
+
+### Bug: a token that was ended can still write, and can get itself a new one
+**Input.** After README.md's example, add a second admin. He starts a request for a new token, and finishes it a second after his token has been ended:
+
+    api /accounts --json '{"name": "Max", "role": "admin"}'
+    old=$(api /accounts/3/token -X POST | cut -d'"' -f4)
+    (sleep 2; echo '{}') | curl -s -X POST -T - -H "Authorization: Bearer $old" \
+      -H 'Content-Type: application/json' 127.0.0.1:8080/accounts/3/token &
+    sleep 1; api /accounts/3/token -X DELETE
+
+**The right answer.** Max's request gets 401, and his account is left with no token. NOTES.md's rule 10 says that once the admin is told that a token was ended or replaced, none of the account's earlier tokens works.
+
+**What the program did.** The `DELETE` got 204, and a fresh request with the old token got 401. Then Max's request got 201, with a new admin token. That one worked, also after a restart with another `ADMIN_TOKEN`, and `GET /accounts` shows nothing of it. So someone who has left, or has stolen an admin's token, stays in while the admin believes that they're out.
+
+- It's the same if the token is replaced, which is README.md's advice after a leak. Max got a working token, and the one that the admin had just been given got 401.
+- It needs no slow request. An account that renewed its token in a loop still had a working one after the 204, in 61 of 100 tries.
+- The other roles can write late too. After the 204, a toolroom's token changed a wheel's copies from 1 to 9, and an estimator's changed an order from 48 teeth to 47.
+- A request that was held back for 2.5 s after the 204 was done, and one held for 3 s got 503. But a write that was waiting for a locked table was saved 10 s after it.
+
+### For the owner to decide
+Each was seen on the built server, and none breaks a stated rule.
+
+| What happens | The alternative |
+|-|-|
+| **Names that look alike can still both be recorded.** Beside "Hob m2", the same name was accepted with two spaces, with a no-break space, and with an invisible character after it. With the first one mounted, the second was offered as free. A name of just one space is accepted too. | Ignore invisible characters and the kind and number of spaces, and refuse a blank name. |
+| A `DELETE /accounts/:id/token` that reuses its `Idempotency-Key` gets 204, but leaves a token that was issued in between working. That's README.md's "done once". | Ignore the key there, as the `POST` does. |
+| `GET /healthz` says `ok` while the database is down and the other routes get 503. | Have it ask the database, if a monitor relies on it. |
+
+### What else was tried
+- A database that was down, then silent, and then cut off 2,400 times during 1,500 orders. No order that got 201 was lost, none that was retried under its key was entered twice, and every search got the right answer or 503. The server recovered by itself.
+- Two copies of the server, started at once on one database. They raced on one `Idempotency-Key`, one name, the hundredth machine, and three edits of a machine. In 400 more races, a helical mount met a change to its differential, its wheel or its order. Every rule held.
+- Data from the first finished build, with twin names and an undersized order mounted. It was upgraded, then dumped and restored, and read the same each time. The database's rules still refused changes, and the old build refused to start.
+- 595 helical searches on 20 of the widest machines, with 3 to 19 of them mounted. The slowest took 1.1 s. Twelve searches whose callers hung up slowed nothing, and nor did 200,000 orders and 10,000 cutters by much.
+- Odd names on all four routes that take one, odd numbers in paths and bodies, paging one row at a time, guessed tokens, and README.md's example.

@@ -8,4 +8,4 @@ DATA=$(mktemp -d)
 trap 'rm -rf "$DATA"' EXIT
 export DATA PROGRAM=tmp/main PORT="${PORT:-8080}"
 unset DATABASE_URL  # The model needs an empty database.
-URL=http://127.0.0.1:$PORT kit/bin/with-database test/model.py 5
+kit/bin/with-database test/model.py 5

@@ -2,7 +2,8 @@
 import keys { KeyChecks }
 import tasks
 import server/scenarios { Reply, TestClient, wait }
-import ./scenes { admin, hire, with_server, with_token }
+import server/test_db
+import ./scenes { admin, hire, machine_json, with_server, with_token }
 
 with scenarios, Keys, KeyChecks = scenes.test_keys()
 
@@ -65,5 +66,104 @@ test "an ended token can't finish changing a wheel or an order, or adding an adm
     expect admin().get("/wheels").json_at("items.3") == `{"teeth":48,"copies":1,"free":1}`
     expect admin().get("/orders/1").int_at("teeth") == 48
     expect admin().get("/accounts").int_at("items.size") == 4
+  })
+}
+
+// ## Every route that writes
+
+// Returns Max, an admin whose account is 2. Order, machine and cutter 1 are in mount 1, and those
+// numbered 2 are free.
+fn open_shop() -> TestClient {
+  (max, tom) = (hire("Max", "admin"), scenes.open_shop_with_differential())
+  for _ in 0..2 { _ = scenes.add_order(tom, 48) }
+  scenes.stock_up(tom, [48, 48, 75, 75, 80, 80, 90, 90])
+  expect tom.post("/mounts", mount_json(1)).status() == 201
+  max
+}
+
+fn mount_json(id: Int) -> Text {
+  """
+    \{"order_id":{id},"machine_id":{id},"cutter_id":{id},"wheels":\{"a":48,"b":80,"c":75,"d":90}}
+    """
+}
+
+// Each would change that shop.
+fn writes() -> List<Write> {
+  order = `{"teeth":47,"module_mm":2,"diameter_mm":104}`
+  cutter = `{"name":"New","module_mm":2,"angle_degrees":20}`
+  [
+    Write { method: "POST", path: "/accounts", body: `{"name":"Mo","role":"admin"}` },
+    Write { method: "POST", path: "/accounts/2/token" },
+    Write { method: "DELETE", path: "/accounts/3/token" },
+    Write { method: "PUT", path: "/wheels/37", body: `{"copies":9}` },
+    Write { method: "DELETE", path: "/wheels/37" },
+    Write { method: "POST", path: "/cutters", body: cutter },
+    Write { method: "DELETE", path: "/cutters/2" },
+    Write { method: "POST", path: "/machines", body: machine_json("New") },
+    Write { method: "PUT", path: "/machines/2", body: machine_json("New") },
+    Write { method: "DELETE", path: "/machines/2" },
+    Write { method: "POST", path: "/orders", body: order },
+    Write { method: "PUT", path: "/orders/2", body: order },
+    Write { method: "DELETE", path: "/orders/2" },
+    Write { method: "POST", path: "/mounts", body: mount_json(2) },
+    Write { method: "DELETE", path: "/mounts/1" },
+  ]
+}
+
+// Returns a method and a path with * for each id, as in "PUT /orders/*".
+fn shape(method: Str, path: Str) -> Text {
+  parts = path.split('/').map(part => {
+    if part.starts_with(":") or part.to_int() is not none { "*" } else { part }
+  })
+
+  "{method} {parts.join("/")}"
+}
+
+test "those are all of the routes that write" {
+  with_server(() => {
+    served = scenarios.served_routes().filter(((method, _)) => method != "GET")
+    expect served.map(((method, path)) => shape(method, path)).sorted()
+      == writes().map(write => shape(write.method, write.path)).sorted()
+  })
+}
+
+fn all_rows() -> List<List<Text?>> {
+  test_db.rows("""
+    select account::text from account union all select wheel::text from wheel
+    union all select cutter::text from cutter union all select machine::text from machine
+    union all select gear_order::text from gear_order union all select mount::text from mount
+    order by 1
+    """)
+}
+
+test "no write that was begun under an earlier token is done" {
+  (write, ending) = (each(writes()), each("DELETE", "POST"))
+  with_server(() => {
+    var when_told = List<List<Text?>>()
+    (_, held) = hold(open_shop(), write, () => {
+      reply = admin().call(ending, "/accounts/2/token", "")
+      expect reply.status() < 300
+      when_told = all_rows()
+      reply
+    })
+
+    expect held.status() == 401 and all_rows() == when_told
+
+    // It was refused only for its token.
+    max = holder_of(admin().post("/accounts/2/token", ""))
+    before = all_rows()
+    expect max.call(write.method, write.path, write.body).status() < 300 and all_rows() != before
+  })
+}
+
+test "of two admins who end each other's tokens at once, only one does" {
+  with_server(() => {
+    admins = [hire("Max", "admin"), hire("Ada", "admin")]
+    statuses = simulate(only: [], () => {
+      tasks.map_index(2, i => admins[i].delete("/accounts/{3 - i}/token").status())
+    })
+
+    expect statuses.sorted() == [204, 401]
+    expect admins.map(works) == statuses.map(status => status == 204)
   })
 }

@@ -1,0 +1,81 @@
+#!/usr/bin/env python3
+"""Ends a token on one copy of the built server, while its holder keeps using it on another."""
+import contextlib
+import itertools
+import random
+import threading
+import time
+import urllib.error
+from concurrent.futures import ThreadPoolExecutor
+
+from client import PORT, call, running_server
+
+OTHER_PORT = PORT + 1
+PATH = "/accounts/2/token"
+rng = random.Random(1)
+
+
+def call_as(token, method, path, body=None):
+    """Calls the other copy, and returns none for a 401."""
+    try:
+        return call(method, path, body, token, OTHER_PORT)
+    except urllib.error.HTTPError as error:
+        assert error.code == 401, (method, path, error.code, error.read())
+
+
+@contextlib.contextmanager
+def ended_during(jobs, ending):
+    """Repeats each job until it's refused, and ends or replaces the token in the midst of them.
+    The block runs as soon as the admin is told, and the jobs have finished when it's left."""
+    stop = threading.Event()
+
+    def repeat(job):
+        while not stop.is_set() and job():
+            pass
+
+    with ThreadPoolExecutor(len(jobs)) as pool:
+        running = [pool.submit(repeat, job) for job in jobs]
+        try:
+            time.sleep(rng.uniform(0.01, 0.03))
+            began = time.monotonic()
+            reply = call(ending, PATH)
+            assert time.monotonic() - began < 10, "the holder kept the admin waiting"
+            yield reply
+        finally:
+            stop.set()
+        for job in running:
+            job.result()
+
+
+def renewing_in_a_loop_keeps_nobody_in(ending):
+    tokens = [call("POST", PATH)["token"]]
+
+    def renew():
+        reply = call_as(tokens[-1], "POST", PATH)
+        tokens.extend([reply["token"]] if reply else [])
+        return reply
+
+    with ended_during([renew], ending) as replacement:
+        pass
+    assert not call_as(tokens[-1], "GET", "/wheels"), "an earlier token still works"
+    assert not replacement or call_as(replacement["token"], "GET", "/wheels")
+
+
+def nothing_is_saved_once_the_admin_is_told(ending):
+    token, counts = call("POST", PATH)["token"], itertools.cycle(range(1, 1001))
+
+    def writer(teeth):
+        return lambda: call_as(token, "PUT", f"/wheels/{teeth}", {"copies": next(counts)})
+
+    with ended_during([writer(teeth) for teeth in range(20, 32)], ending):
+        when_told = call("GET", "/wheels")
+    assert call("GET", "/wheels") == when_told, "an earlier token changed a wheel"
+
+
+with running_server(), running_server(OTHER_PORT):
+    assert call("POST", "/accounts", {"name": "Max", "role": "admin"})["id"] == 2
+    for ending in ["DELETE", "POST"]:
+        for _ in range(100):
+            renewing_in_a_loop_keeps_nobody_in(ending)
+        for _ in range(30):
+            nothing_is_saved_once_the_admin_is_told(ending)

@@ -40,7 +40,9 @@ Each takes a bearer token, apart from `GET /healthz`. The roles are `estimator`,
 | toolroom | `PUT` and `DELETE /wheels/:teeth`; `POST /cutters`, `/machines` and `/mounts`; `PUT /machines/:id`; `DELETE /cutters/:id`, `/machines/:id` and `/mounts/:id` |
 | admin | `GET` and `POST /accounts`; `POST` and `DELETE /accounts/:id/token` |
 
-A new token ends the account's last one. Account 1 is the exception: its only token is `ADMIN_TOKEN`, so both token routes give it 409. To end that token, restart the server with another. Other accounts keep theirs, so if it has leaked, look through `GET /accounts` and replace those too.
+A new token ends the account's last one, and an admin may renew or end his own. Ending or replacing a token waits for the changes that are being saved under it. Once you have the reply, any other write under an earlier token gets 401 and changes nothing, whenever it began and whichever copy of the server has it. A read that's under way may finish.
+
+Account 1 is the exception: its only token is `ADMIN_TOKEN`, so both token routes give it 409. To end that token, restart the server with another. Other accounts keep theirs, so if it has leaked, look through `GET /accounts` and replace those too.
 
 An order's `diameter_mm` has to be at least `teeth` × `module_mm`, or for a helical order that ÷ cos(helix), rounded to four places. A smaller one gets 400, with `field` `diameter_mm` and the least diameter in the message. A wrong diameter that's at or above this bound isn't noticed.
 
@@ -148,5 +150,6 @@ The largest shop has 100 machines and 300 sizes of wheel. With wheels of 20 to 1
 **Also only tested:** the JSON, `GET /wheels`, which cutter is offered if several match, which reason a refusal gives, the roles, tokens, names that are taken, retries, and requests that race.
 
 - test/model.py makes random changes to shops with several machines, cutters and mounts, and both spur and helical orders, which it also corrects. After each, it compares the built server's shelf, orders and answers with a model that tries every train. slow/model.sh runs it on more shops, and isn't part of the gate.
+- src/tokens.tests holds a request to each route that writes while its token is ended or replaced. test/tokens.py races two copies of the built server, with a holder who renews his token in a loop or never stops writing.
 - src/database.tests tries to break each of the database's rules above with plain SQL.
 - test/shop.py compares one machine with brute force over a range of tooth counts, and runs the largest shop allowed, where it also corrects an order that's on every machine. It fails if a helical search in a shop of 20 machines takes 10 s.

@@ -1,11 +1,14 @@
 // Who is calling, and what they may change. Everyone in the shop reads the same rows. A statement
 // takes each table from one of these functions, so a handler can't write without the right role.
 
+import error
 import json { Json }
 import keys
 import sql { Row }
 import server/auth
-import server/http { SignedIn, Staff }
+import server/db { Tx }
+import server/http { SignedIn }
+import server/row
 import server/row_ids
 import server/tables
 import server/verbs
@@ -18,12 +21,57 @@ pub type Role = estimator | toolroom | admin
 pub Role is Json
 pub Role is Row
 
-pub type Employee = SignedIn<Text>
-pub type Toolroom = Staff<Text>
-pub type Admin = verbs.HasRole<Text, admin_rank>
+// Whose token a request came with. ADMIN_TOKEN isn't stored, so it has no hash.
+pub type Bearer { account_id: Int, token_hash: [u8; 32]? }
 
-const admin_rank = 2
-expect admin_rank == Int(Role.admin)
+// Their token worked when the request began. That's enough for a read, but not for a write.
+pub type Employee = SignedIn<Bearer>
+
+// Their role is at least this one. In a change, their token also works until that has ended, so
+// every function below that lets a table be written takes one of these.
+pub check Admitted<least> {}
+
+pub type Estimator = Admitted<0>
+pub type Toolroom = Admitted<1>
+pub type Admin = Admitted<2>
+expect Role.all == [:estimator, :toolroom, :admin]
+
+pub Admitted<least> is verbs.Caller<Bearer> {
+  role = least
+  checks = ["token"]
+
+  fn admit(take by: Employee, _given: (), edit tx: Tx) -> Admitted<least> {
+    if by.id.token_hash is some(hash) { hold_token(edit tx, by.id.account_id, hash) }
+    Admitted {}
+  }
+}
+
+// Fails if the token has ended, and otherwise keeps it from ending until the commit. That takes a
+// lock on the row, since a plain read would let this commit after the admin had been answered.
+fn hold_token(edit tx: Tx, id: Int, hash: [u8; 32]) {
+  is_read_only = row.required(tx.one<Bool>("""
+    select current_setting('transaction_read_only')::boolean
+    from pg_advisory_xact_lock_shared({token_queue}::int, hashint8({id}))
+    """))
+
+  // A read is admitted in a snapshot, which can't lock a row. So is a body that's too large.
+  if is_read_only { return }
+
+  held = tx.one<Int>(
+    "select id from {Accounts.rows()} where id = {id} and token_hash = {hash} for share"
+  )
+
+  if held is none { fail error.new(401, "That token was ended or replaced.") }
+}
+
+// Waits for the account's changes that are under way, and keeps its later ones waiting. A row's
+// lock lets those jump the queue, so a steady stream of them could keep a token from ever ending.
+pub fn pause_account(_: Admin, edit tx: Tx, id: Int) {
+  tx.execute("select pg_advisory_xact_lock({token_queue}::int, hashint8({id}))")
+}
+
+// Any number would do that no other advisory lock has.
+const token_queue = 771_020_270
 
 // The first migration adds this account, and its only token is ADMIN_TOKEN.
 pub const first_admin_id = 1
@@ -31,20 +79,29 @@ pub const first_admin_id = 1
 data TokenOwner is Row { id: Int, role: Role }
 
 // The admin's token is a setting. Every other is stored, as its hash.
-pub fn sign_in(request: http.SignInRequest, admin_token: keys.Key) -> auth.SignIn<Text> {
+pub fn sign_in(request: http.SignInRequest, admin_token: keys.Key) -> auth.SignIn<Bearer> {
   proof = auth.verify_key("ADMIN_TOKEN", request.bearer(), admin_token) catch e {
     return auth.key_unavailable(e)
   }
 
   if proof is not none {
-    return auth.by_proof_lookup(proof, _ => :found("{first_admin_id}", admin_rank))
+    first_admin = Bearer { account_id: first_admin_id, token_hash: none }
+    return auth.by_proof_lookup_with_id(
+      proof,
+      _ => :found(first_admin, Int(Role.admin)),
+      Bearer.account,
+    )
   }
 
-  auth.by_hash(request.bearer(), hash => {
-    owner = Accounts.whole().find_by_token<TokenOwner>("token_hash", hash) else return :unknown
-    :found("{owner.id}", Int(owner.role))
-  })
+  auth.by_hash_with_id(request.bearer(), find_bearer, Bearer.account)
 }
+
+fn find_bearer(take hash: [u8; 32]) -> auth.LookupResult<Bearer> {
+  owner = Accounts.whole().find_by_token<TokenOwner>("token_hash", hash) else return :unknown
+  :found(Bearer { account_id: owner.id, token_hash: hash }, Int(owner.role))
+}
+
+fn Bearer.account(self) -> Text { "{@account_id}" }
 
 // ## Tables
 
@@ -100,7 +157,7 @@ pub Orders is row_ids.Table {
 
 pub fn orders() -> sql.Rows<Orders> { Orders.rows().read_only() }
 
-pub fn orders_for_employee(_: Employee) -> sql.Writable<Orders, sql.Everyone> { Orders.rows() }
+pub fn orders_for_estimator(_: Estimator) -> sql.Writable<Orders, sql.Everyone> { Orders.rows() }
 
 pub type Mounts {}
 Mounts is tables.Shared { name = "mount" }

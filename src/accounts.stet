@@ -7,10 +7,10 @@ import server/db { Page, Tx }
 import server/http { Created }
 import server/row
 import server/verbs { Verbs }
-import ./access { Admin, Role }
+import ./access { Admin, Bearer, Role }
 import ./fields { Name, Paging }
 
-pub fn add_routes(edit router: http.Router<Text>) {
+pub fn add_routes(edit router: http.Router<Bearer>) {
   router.read("GET /accounts", list_accounts)
   router.change("POST /accounts", add_account)
 
@@ -35,27 +35,26 @@ fn add_account(admin: Admin, edit tx: Tx, new: NewAccount) -> Created<Added> {
     """)))
 }
 
-// The account's last token stops working. `must_change` fails with 404 if no row matches.
 fn replace_token(admin: Admin, edit tx: Tx, id: Int) -> http.Response {
-  refuse_first_admin(id)
   token = auth.new_token()
-  tx.must_change(
-    "update {access.accounts_for_admin(admin)} set token_hash = {token.hash} where id = {id}"
-  )
+  set_token(admin, edit tx, id, token.hash)
   http.json_with_token(201, "token", token)
 }
 
-fn revoke_token(admin: Admin, edit tx: Tx, id: Int) {
-  refuse_first_admin(id)
-  tx.must_change("update {access.accounts_for_admin(admin)} set token_hash = null where id = {id}")
-}
+fn revoke_token(admin: Admin, edit tx: Tx, id: Int) { set_token(admin, edit tx, id, none) }
 
-// No request can end ADMIN_TOKEN, so none may seem to.
-fn refuse_first_admin(id: Int) {
+// The account's last token stops working. `must_change` fails with 404 if no row matches.
+fn set_token(admin: Admin, edit tx: Tx, id: Int, hash: [u8; 32]?) {
+  // No request can end ADMIN_TOKEN, so none may seem to.
   if id == access.first_admin_id {
     fail error.conflict(
       "That account's token is ADMIN_TOKEN. To end it, restart the server with another.",
       code: "token_is_a_setting",
     )
   }
+
+  access.pause_account(admin, edit tx, id)
+  tx.must_change(
+    "update {access.accounts_for_admin(admin)} set token_hash = {hash} where id = {id}"
+  )
 }

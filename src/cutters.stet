@@ -7,10 +7,10 @@ import server/http { Created }
 import server/row
 import server/row_ids { Id }
 import server/verbs { Verbs }
-import ./access { Cutters, Employee, Toolroom }
+import ./access { Bearer, Cutters, Employee, Toolroom }
 import ./fields { Angle, Module, Name, Paging }
 
-pub fn add_routes(edit router: http.Router<Text>) {
+pub fn add_routes(edit router: http.Router<Bearer>) {
   router.read("GET /cutters", list_cutters)
   router.change("POST /cutters", add_cutter)
   router.change("DELETE /cutters/:id", remove_cutter)

@@ -7,11 +7,11 @@ import server/http { Created }
 import server/row
 import server/row_ids { Id }
 import server/verbs { Verbs }
-import ./access { Employee, Machines, Toolroom }
+import ./access { Bearer, Employee, Machines, Toolroom }
 import ./fields { Diameter, Module, Name, Paging }
 import ./trains { Clearance, Constant, Differential, Margin, PairTeeth, Term, Wheel }
 
-pub fn add_routes(edit router: http.Router<Text>) {
+pub fn add_routes(edit router: http.Router<Bearer>) {
   router.read("GET /machines", list_machines)
   router.change("POST /machines", add_machine)
   router.change("PUT /machines/:id", replace_machine)

@@ -8,7 +8,7 @@ import server/http { Created }
 import server/row
 import server/row_ids { Id }
 import server/verbs { Verbs }
-import ./access { Cutters, Employee, Machines, Mounts, Orders, Toolroom }
+import ./access { Bearer, Cutters, Employee, Machines, Mounts, Orders, Toolroom }
 import ./cutters { Cutter }
 import ./fields { Paging }
 import ./machines { MachineRow }
@@ -19,7 +19,7 @@ import ./shelf { Shelf }
 import ./trains { Gearing, Train, Wheel }
 import ./wheels
 
-pub fn add_routes(edit router: http.Router<Text>) {
+pub fn add_routes(edit router: http.Router<Bearer>) {
   router.read("GET /mounts", list_mounts)
   router.change("POST /mounts", mount)
   router.change("DELETE /mounts/:id", take_off)

@@ -8,7 +8,7 @@ import server/http { Created }
 import server/row
 import server/row_ids { Id }
 import server/verbs { Verbs }
-import ./access { Employee, Orders }
+import ./access { Bearer, Employee, Estimator, Orders }
 import ./angles
 import ./fields { Angle, Diameter, Millimeters, Module, Name, Paging }
 import ./helices { Degrees, Hand, Helix, Tolerance }
@@ -17,7 +17,7 @@ import ./planning
 import ./rules
 import ./trains { ToothCount }
 
-pub fn add_routes(edit router: http.Router<Text>) {
+pub fn add_routes(edit router: http.Router<Bearer>) {
   router.read("GET /orders", list_orders)
   router.query("GET /orders/:id", show_order)
   router.change("POST /orders", add_order)
@@ -125,12 +125,12 @@ fn check_diameter(new: NewOrder) {
   }
 }
 
-fn add_order(employee: Employee, edit tx: Tx, new: NewOrder) -> Created<Order> {
+fn add_order(estimator: Estimator, edit tx: Tx, new: NewOrder) -> Created<Order> {
   claim if succeeds { new.diameter_mm.units >= new.teeth * new.module_mm.units }
 
   check_diameter(new)
   added = tx.execute_one<OrderRow>("""
-    insert into {access.orders_for_employee(employee)}
+    insert into {access.orders_for_estimator(estimator)}
       (customer, teeth, module_mm, angle_degrees, diameter_mm,
         helix_degrees, helix_hand, helix_tolerance_degrees)
     values ({new.customer}, {new.teeth}, {new.module_mm}, {new.angle_degrees}, {new.diameter_mm},
@@ -141,7 +141,7 @@ fn add_order(employee: Employee, edit tx: Tx, new: NewOrder) -> Created<Order> {
   Created(row.required(added).order())
 }
 
-fn correct_order(employee: Employee, edit tx: Tx, id: Id<Orders>, new: NewOrder) -> Order {
+fn correct_order(estimator: Estimator, edit tx: Tx, id: Id<Orders>, new: NewOrder) -> Order {
   claim if succeeds { new.diameter_mm.units >= new.teeth * new.module_mm.units }
 
   // What's saved is the whole body, under the order's own number, and the reply shows it.
@@ -174,12 +174,12 @@ fn correct_order(employee: Employee, edit tx: Tx, id: Id<Orders>, new: NewOrder)
     )
   }
 
-  save(employee, edit tx, before, after)
+  save(estimator, edit tx, before, after)
   corrected
 }
 
-fn save(employee: Employee, edit tx: Tx, before: OrderRow, after: OrderRow) {
-  tx.save(access.orders_for_employee(employee), before, after)
+fn save(estimator: Estimator, edit tx: Tx, before: OrderRow, after: OrderRow) {
+  tx.save(access.orders_for_estimator(estimator), before, after)
 }
 
 spec fn as_sent(id: Id<Orders>, new: NewOrder) -> Order {
@@ -187,6 +187,6 @@ spec fn as_sent(id: Id<Orders>, new: NewOrder) -> Order {
   Order { id, customer, teeth, module_mm, angle_degrees, diameter_mm, helix }
 }
 
-fn remove_order(employee: Employee, edit tx: Tx, id: Id<Orders>) {
-  tx.must_change("delete from {access.orders_for_employee(employee)} where id = {id}")
+fn remove_order(estimator: Estimator, edit tx: Tx, id: Id<Orders>) {
+  tx.must_change("delete from {access.orders_for_estimator(estimator)} where id = {id}")
 }

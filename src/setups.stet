@@ -4,7 +4,7 @@ import server/db { Tx }
 import server/http
 import server/row_ids { Id }
 import server/verbs { Verbs }
-import ./access { Cutters, Employee, Machines, Orders }
+import ./access { Bearer, Cutters, Employee, Machines, Orders }
 import ./cutters { Cutter }
 import ./machines { Machine, MachineRow }
 import ./mounts
@@ -14,7 +14,7 @@ import ./rules
 import ./trains { Train, Wheel }
 import ./wheels
 
-pub fn add_routes(edit router: http.Router<Text>) {
+pub fn add_routes(edit router: http.Router<Bearer>) {
   // In the largest shop, a search takes seconds, which is past a request's usual CPU limit.
   router.with(http.Options { slow: :cut }, group => {
     group.read("GET /orders/:id/setups", find_setups)

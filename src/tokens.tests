@@ -69,6 +69,12 @@ test "an ended token can't finish changing a wheel or an order, or adding an adm
   })
 }
 
+test "a stored token still gets 413 for a body that's too large" {
+  with_server(() => {
+    expect hire("Eva", "estimator").post("/orders", " ".repeat(65_537)).status() == 413
+  })
+}
+
 // ## Every route that writes
 
 // Returns Max, an admin whose account is 2. Order, machine and cutter 1 are in mount 1, and those

@@ -5,12 +5,12 @@ import server/db { Tx }
 import server/http
 import server/row
 import server/verbs { Verbs }
-import ./access { Employee, Toolroom }
+import ./access { Bearer, Employee, Toolroom }
 import ./mounts
 import ./shelf { Copies, Shelf }
 import ./trains { Wheel }
 
-pub fn add_routes(edit router: http.Router<Text>) {
+pub fn add_routes(edit router: http.Router<Bearer>) {
   router.query("GET /wheels", list_wheels)
   router.change("PUT /wheels/:teeth", set_copies)
   router.change("DELETE /wheels/:teeth", remove_wheel)

@@ -2,7 +2,9 @@
 """Ends a token on one copy of the built server, while its holder keeps using it on another."""
 import contextlib
 import itertools
+import os
 import random
+import subprocess
 import threading
 import time
 import urllib.error
@@ -24,22 +26,21 @@ def call_as(token, method, path, body=None):
 
 
 @contextlib.contextmanager
-def ended_during(jobs, ending):
+def ended_during(jobs, ending, after=0.01):
     """Repeats each job until it's refused, and ends or replaces the token in the midst of them.
     The block runs as soon as the admin is told, and the jobs have finished when it's left."""
-    stop = threading.Event()
+    stop, deadline = threading.Event(), time.monotonic() + 10
 
     def repeat(job):
-        while not stop.is_set() and job():
+        while not stop.is_set() and time.monotonic() < deadline and job():
             pass
 
     with ThreadPoolExecutor(len(jobs)) as pool:
         running = [pool.submit(repeat, job) for job in jobs]
         try:
-            time.sleep(rng.uniform(0.01, 0.03))
-            began = time.monotonic()
+            time.sleep(after + rng.uniform(0, 0.02))
             reply = call(ending, PATH)
-            assert time.monotonic() - began < 10, "the holder kept the admin waiting"
+            assert time.monotonic() < deadline, "the holder kept the admin waiting"
             yield reply
         finally:
             stop.set()
@@ -72,6 +73,26 @@ def nothing_is_saved_once_the_admin_is_told(ending):
     assert call("GET", "/wheels") == when_told, "an earlier token changed a wheel"
 
 
+def a_stream_of_slow_writes_keeps_nobody_in():
+    """A name that's taken is compared with every other, so these writes overlap with no gap."""
+    stock = """insert into cutter (name, module_mm, angle_degrees)
+        select 'Hob number ' || number, 2, 20 from generate_series(1, 10000) number"""
+    subprocess.run(["psql", "-q", os.environ["DATABASE_URL"], "-c", stock], check=True)
+    cutter = {"name": "Hob number 10000", "module_mm": 2, "angle_degrees": 20}
+    token = call("POST", PATH)["token"]
+
+    def add_twin():
+        try:
+            call("POST", "/cutters", cutter, token, OTHER_PORT)
+        except urllib.error.HTTPError as error:
+            assert error.code in [401, 409], error.read()
+            return error.code == 409
+        raise AssertionError("a name was recorded twice")
+
+    with ended_during([add_twin] * 48, "DELETE", after=1):
+        assert not call_as(token, "GET", "/wheels")
+
+
 with running_server(), running_server(OTHER_PORT):
     assert call("POST", "/accounts", {"name": "Max", "role": "admin"})["id"] == 2
     for ending in ["DELETE", "POST"]:
@@ -79,3 +100,4 @@ with running_server(), running_server(OTHER_PORT):
             renewing_in_a_loop_keeps_nobody_in(ending)
         for _ in range(30):
             nothing_is_saved_once_the_admin_is_told(ending)
+    a_stream_of_slow_writes_keeps_nobody_in()

@@ -201,13 +201,26 @@ test "a mounted helix can be corrected so long as its wheels are within the tole
       (helical_within("0.0003"), helical_within("0.0002")),
       (helical.replace("15", "15.0022"), helical.replace("15", "15.0023")),
       (helical.replace("15", "14.9983"), helical.replace("15", "14.9982")),
-      (helical.replace("right", "left"), spur),
+      (helical, spur),
     ] {
       _ = correct(eva, within)
       expect is_stopped_by_mount(eva, beyond)
     }
 
-    expect eva.get("/orders/1").text_at("helix.hand") == "left" and equipment(eva) == before
+    expect equipment(eva) == before
+  })
+}
+
+test "a mounted order's hand can't be reversed until its setup is taken off" {
+  with_server(() => {
+    (tom, eva) = open_shop_with(helical)
+    expect tom.post("/mounts", helical_on_b).status() == 201
+    reversed = helical.replace("right", "left")
+    expect is_stopped_by_mount(eva, reversed)
+    expect correct(eva, plus(helical, `"customer":"Kranz"`)).text_at("helix.hand") == "right"
+
+    expect tom.delete("/mounts/1").status() == 204
+    expect correct(eva, reversed).text_at("helix.hand") == "left"
   })
 }
 

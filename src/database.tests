@@ -299,6 +299,20 @@ test "the database lets nothing make a mounted helix wrong for its order" {
   })
 }
 
+test "the database keeps a mounted order's hand, and no other's" {
+  with_server(() => {
+    open_helical_shop()
+    _ = scenes.enter_helical(scenes.admin())
+    expect insert_helical_mount(1) == "saved"
+    expect verdict("update gear_order set helix_hand = 'left' where id = 1")
+      .contains("mounted_order_keeps_its_hand")
+    expect verdict("update gear_order set helix_hand = 'left' where id = 2") == "saved"
+
+    expect verdict("delete from mount") == "saved"
+    expect verdict("update gear_order set helix_hand = 'left' where id = 1") == "saved"
+  })
+}
+
 test "the database refuses part of a helix or a differential, and a blank too small for its helix" {
   with_server(() => {
     open_helical_shop()

@@ -155,6 +155,13 @@ fn correct_order(estimator: Estimator, edit tx: Tx, id: Id<Orders>, new: NewOrde
     }
   }
 
+  // Nor is one left set for the other hand, which its wheels don't show.
+  claim before save(before: stored, after: saved) {
+    any mounts.load_setups(_, asked) returned setups {
+      asked == id and (setups.is_empty() or saved.helix_hand == stored.helix_hand)
+    }
+  }
+
   // A mount that would still be right stops nothing.
   claim after mounts.load_setups(_, _) returned setups {
     if every setup in setups { rules.is_right(setup, as_sent(id, new)) } { save called }

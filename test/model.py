@@ -23,6 +23,7 @@ CONSTANTS = [(6, 1), (12, 1), (15, 2), (20, 6)]
 
 # Many trains cut 30 degrees exactly, and so tie.
 HELICES, TOLERANCES = [7.5, 15, 23.4567, 30], [None, 0.01, 0.05]
+OTHER_HAND = {"left": "right", "right": "left"}
 
 TRAINS_BY_RATIO = defaultdict(list)
 for a, b, c, d in itertools.product(SIZES, repeat=4):
@@ -171,6 +172,14 @@ def mismatches(mount, order):
         "no_clearance": not fits(index, machine)
         or (differential and not fits(differential, machine.get("differential", machine))),
     }
+
+
+def spoiled_by(mount, corrected):
+    """Returns why a mount would be wrong for its order after this correction."""
+    mounted_for = orders[mount["order_id"]]
+    was, now = (order.get("helix", {}).get("hand") for order in [mounted_for, corrected])
+    faults = {**mismatches(mount, corrected), "other_hand": was != now}
+    return {code for code, applies in faults.items() if applies}
 
 
 def refusal(mount, free):
@@ -334,7 +343,8 @@ def random_machine():
 
 
 def random_helix(degrees):
-    helix, tolerance = {"degrees": degrees, "hand": "left"}, rng.choice(TOLERANCES)
+    helix = {"degrees": degrees, "hand": rng.choice(list(OTHER_HAND))}
+    tolerance = rng.choice(TOLERANCES)
     return {**helix, "tolerance_degrees": tolerance} if tolerance else helix
 
 
@@ -375,13 +385,22 @@ def correct_order(share_of_helices):
     order = {name: value for name, value in orders[id].items() if name != field}
     if field in other:
         order[field] = other[field]
+    send_correction(id, order)
 
-    held = [mismatches(mount, order) for mount in mounts.values() if mount["order_id"] == id]
-    faults = {code for each in held for code, applies in each.items() if applies}
+
+def reverse_hand(id):
+    helix = orders[id]["helix"]
+    send_correction(id, {**orders[id], "helix": {**helix, "hand": OTHER_HAND[helix["hand"]]}})
+
+
+def send_correction(id, order):
+    held = [spoiled_by(mount, order) for mount in mounts.values() if mount["order_id"] == id]
+    faults = set().union(*held)
     reply = change("PUT", f"/orders/{id}", order, is_refused=bool(faults))
     if faults:
         assert reply["code"] == "order_in_use", reply
         seen.update(("a correction that's stopped", code) for code in faults)
+        seen["only the hand is in the way"] += faults == {"other_hand"}
     else:
         seen["a mounted order that's corrected"] += bool(held) and order != orders[id]
         seen["a helix that's added or removed"] += ("helix" in order) != ("helix" in orders[id])
@@ -464,6 +483,8 @@ def run_shop(share_of_sizes, share_of_helices):
                 add(step, makers[step]())
 
         correct_order(share_of_helices)
+        if helical := [id for id in orders if "helix" in orders[id]]:
+            reverse_hand(rng.choice(helical))
         check_shelf()
         check_orders()
         for order_id in orders:
@@ -503,6 +524,7 @@ for case in [
     "a helical mount", "no_differential", "wrong_helix", "index wheels that take the nearest",
     "a tie for the nearest", "a missing differential wheel",
     "a mounted order that's corrected", "a helix that's added or removed",
+    "only the hand is in the way",
     *(
         ("a correction that's stopped", code)
         for code in ["wrong_cutter", "gear_too_large", "wrong_ratio", "wrong_helix"]

@@ -1,7 +1,7 @@
 # Notes
 
 ## Open questions about the spec
-- **Should a correction wait for a mount that it would make wrong?** The ticket says that an order can be corrected "at any time". But the mounted setup would then break rule 1, 3, 4 or 13, and by rule 7 an estimator can't take it off. So just those corrections get 409, until the toolroom has taken it off. To accept them, a mount would need a way to be marked as out of date.
+None.
 
 ## Rules that must always hold
 1. A setup cuts exactly the number of teeth that was ordered: its ratio is the machine's constant over the tooth count, as an exact fraction.
@@ -20,7 +20,8 @@
 14. A helical setup is offered with the differential wheels whose rounded angle is nearest the order's, of those that its index wheels leave. Ties go by the order in which index wheels are listed.
 15. A corrected order keeps its number, and gets the same answer as that order would if it were entered afresh.
 16. A correction that's refused changes nothing, and no correction changes another order.
-17. A correction never leaves a mounted setup wrong for its order, on any machine, and never changes a mount.
+17. A correction never leaves a mounted setup wrong for its order, on any machine, and never changes a mount. One that would make a mount wrong waits for the toolroom.
+18. A mounted order keeps the hand that it was mounted with.
 
 ## Other rules
 - An order with no angle is 20°, and the reply shows it.
@@ -45,5 +46,5 @@
 - While a setup is mounted, removing its order, machine, cutter or wheels gets 409.
 - A cutter can't be edited. Remove it and enter it again.
 - A correction with several faults is given the first of: 400, 404 and `order_in_use`.
-- A mounted order's `hand` may be corrected, since no mount records one. Its helix and tolerance may be too, if the mounted wheels are still within it, even if others would now be nearer.
+- A mounted order's helix angle and tolerance may be corrected if the mounted wheels are still within it, even if others would now be nearer.
 - No two machines have the same name, and no two cutters. Case, spaces around a name and the way that an umlaut was typed don't make it another. That's checked when a name is given or changed, and a name is kept as it was typed.

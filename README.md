@@ -70,7 +70,7 @@ With `missing_wheel` and `no_wheels`, `waiting_would_do` is true if the shop wil
 ## Correcting an order
 `PUT /orders/:id` takes the same body as `POST /orders`, checks it in the same way, and replaces the whole order. What's left out is as for a new order. The order keeps its number and its place in the list, and no history is kept.
 
-A mounted order can be corrected too, so long as every setup that's mounted for it would still cut it. Otherwise the correction gets 409 with `order_in_use`, until the toolroom has taken that setup off. That happens with another tooth count, size or angle, a diameter that the machine doesn't take, a helix that's added or removed, or one whose tolerance the mounted wheels would miss. A change of `hand` isn't stopped, though the machine may be set for the old one, so tell the toolroom.
+A mounted order can be corrected too, so long as every setup that's mounted for it would still cut it. Otherwise the correction gets 409 with `order_in_use`, until the toolroom has taken that setup off. That happens with another tooth count, size or angle, a diameter that the machine doesn't take, another `hand`, a helix that's added or removed, or one whose tolerance the mounted wheels would miss.
 
 ## When wheels fit
 Wheel a drives b, c is on b's stud, and c drives d. Counting in teeth:
@@ -103,7 +103,7 @@ The largest shop has 100 machines and 300 sizes of wheel. With wheels of 20 to 1
 ## For the toolroom
 - **Check one known setup on each machine that you record.** Enter an order that you've cut on it before, and see that the service lets you mount the wheels that you used. The ratio is drivers over driven, and the formulas above haven't been compared with your machines' manuals.
 - **Check one known helical setup on each differential,** in the same way. If its manual gives the constant for another formula, every helix would be wrong.
-- **Set the hand yourself.** Idlers aren't recorded, so an order's `hand` is only shown. It can be corrected while the order is mounted, so read it again before you cut.
+- **Set the hand yourself.** Idlers aren't recorded, so nothing checks how you set a machine for an order's `hand`. The hand can't change while the order is mounted, so read it once you've recorded the mount.
 - **Record only hobs with one start.** One with more would cut the wrong number of teeth.
 - **Bores aren't recorded,** so a wheel may be offered for a shaft that it doesn't fit.
 - **Sizes are metric only.** A tooth size is a module in millimeters, and has to equal the cutter's to four decimal places.
@@ -129,11 +129,11 @@ The largest shop has 100 machines and 300 sizes of wheel. With wheels of 20 to 1
 - The check before a mount accepts a setup exactly when it's right and its wheels are free, and no other setup is passed on to be saved. That this is the setup which the toolroom sent is only tested.
 - No order is accepted or corrected with a diameter under teeth × module. A helical order's larger bound is only tested, and so is accepting a diameter that's large enough.
 - A correction passes on just what was sent to be saved, under the same number, and replies with that.
-- Once an order's mounted setups have been found, its correction is passed on exactly when they would all still be right. Finding them is only tested.
+- Once an order's mounted setups have been found, its correction is passed on exactly when they would all still be right and it keeps their hand. Finding them is only tested.
 
 **Where the proofs stop:**
 
-- **"Right" leaves out the hand of a helix.** No proof or check compares it with how a machine is set. So a correction that reverses the hand of a mounted order is accepted.
+- **"Right" leaves out the hand of a helix.** No proof or check compares it with how a machine is set.
 - **Loading and saving are only tested.** That includes writing a mount or a correction as it was passed on, that a correction changes no other order, and that a refusal changes nothing.
 - **Gathering the wheels in use from the mounts is only tested,** for both trains. The proofs start from that list, and "free" above means owned and not on it.
 - **The order in which records are loaded is only tested.** So are "oldest machine first" in a list of setups, and "a free cutter first". That no two machines share an id is left to the database.
@@ -145,6 +145,7 @@ The largest shop has 100 machines and 300 sizes of wheel. With wheels of 20 to 1
 - A mounted setup has the exact ratio, wheels that fit, a machine that takes the entered diameter and the tooth size, and the right cutter.
 - A mount has differential wheels exactly when its order is helical. They fit the machine's differential and cut the helix within its tolerance, give or take a billionth of a degree.
 - A new or changed order's diameter is at least teeth × module, and a helical one's at least its own bound. A mount that's new, or is given another order or machine, is on a machine that takes teeth × module. Orders and mounts from before these checks may break them.
+- A mounted order's hand doesn't change.
 - A machine or a cutter is in one mount at a time, and a mounted machine's record doesn't change.
 
 **Also only tested:** the JSON, `GET /wheels`, which cutter is offered if several match, which reason a refusal gives, the roles, tokens, names that are taken, retries, and requests that race.

@@ -224,6 +224,23 @@ test "a mounted order's hand can't be reversed until its setup is taken off" {
   })
 }
 
+test "a mount that an older build recorded keeps its order's hand too" {
+  stored: Sql = """
+    insert into machine values (1, 'B', 24, 1, 20, 127, 50, 180, 60, 200, 15, 400, 5,
+      6, 1, 20, 127, 50, 180, 60, 200, 15);
+    insert into cutter values (1, 'Hob m2', 2, 20);
+    insert into wheel select unnest(array[30, 45, 55, 60, 75, 80, 85, 90]), 1;
+    insert into gear_order values (1, null, 48, 2, 20, 104, 15, 'left', 0.002);
+    insert into mount values (1, 1, 1, 1, 30, 45, 60, 80, 55, 75, 90, 85)
+    """
+
+  scenes.with_rows_before_kept_hands(stored, () => {
+    eva = hire("eva", "estimator")
+    expect is_stopped_by_mount(eva, helical)
+    _ = correct(eva, helical.replace("right", "left"))
+  })
+}
+
 test "a correction has to suit every machine that the order is on" {
   (small, name) = each((1, "A"), (2, "B"))
   with_server(() => {

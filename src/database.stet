@@ -282,5 +282,15 @@ pub Migrations is db.Schema {
                 >= mount.differential_b + machine.differential_shaft_margin)))
         """,
     ),
+
+    // This too is for a later route. A mount doesn't record the hand that its machine was set for.
+    db_rules.on_update(
+      "mounted_order_keeps_its_hand",
+      "gear_order",
+      """
+        new.helix_hand is not distinct from old.helix_hand
+          or not exists (select 1 from mount where order_id = new.id)
+        """,
+    ),
   ]
 }

@@ -9,7 +9,7 @@ import ./trains { Differential, Train, largest_wheel }
 pub type Degrees = Decimal(4) where 1 <= it <= 60
 pub type Tolerance = Decimal(4) where 0.0001 <= it <= 0.05
 
-// An idler sets the hand. Those aren't recorded, so it's only shown.
+// An idler sets the hand. Those aren't recorded, so it can't change while an order is mounted.
 pub type Hand = left | right
 pub Hand is Json
 pub Hand is Row

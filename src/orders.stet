@@ -64,9 +64,11 @@ fn OrderRow.order(self) -> Order {
   Order { id, customer, teeth, module_mm, angle_degrees, diameter_mm, helix: @helix() }
 }
 
-pub fn load(edit tx: Tx, id: Id<Orders>) -> Order {
-  error.found(tx.find<OrderRow>(access.orders(), id)).order()
+fn load_row(edit tx: Tx, id: Id<Orders>) -> OrderRow {
+  error.found(tx.find<OrderRow>(access.orders(), id))
 }
+
+pub fn load(edit tx: Tx, id: Id<Orders>) -> Order { load_row(edit tx, id).order() }
 
 // No blank for these teeth can be smaller.
 pub fn pitch_diameter(teeth: ToothCount, module_mm: Module) -> Millimeters {
@@ -157,24 +159,30 @@ fn correct_order(estimator: Estimator, edit tx: Tx, id: Id<Orders>, new: NewOrde
 
   // Nor is one left set for the other hand, which its wheels don't show.
   claim before save(before: stored, after: saved) {
-    any mounts.load_setups(_, asked) returned setups {
+    load_row(_, id) returned stored and any mounts.load_setups(_, asked) returned setups {
       asked == id and (setups.is_empty() or saved.helix_hand == stored.helix_hand)
     }
   }
 
   // A mount that would still be right stops nothing.
-  claim after mounts.load_setups(_, _) returned setups {
-    if every setup in setups { rules.is_right(setup, as_sent(id, new)) } { save called }
-  }
+  claim save called
+    or not (any load_row(_, _) returned stored {
+      any mounts.load_setups(_, _) returned setups {
+        every setup in setups {
+          rules.is_right(setup, as_sent(id, new)) and stored.helix_hand == new.helix?.hand
+        }
+      }
+    })
 
   check_diameter(new)
-  before = error.found(tx.find<OrderRow>(access.orders(), id))
+  before = load_row(edit tx, id)
   after = new.row(id)
   corrected = after.order()
 
   // Such a setup would scrap the blank, and only the toolroom may take it off.
   mounted = mounts.load_setups(edit tx, id)
-  if mounted.any(setup => planning.mismatch(setup, corrected) is not none) {
+  changes_hand = after.helix_hand != before.helix_hand
+  if mounted.any(setup => changes_hand or planning.mismatch(setup, corrected) is not none) {
     fail error.conflict(
       "A mounted setup wouldn't cut the corrected order. Have the toolroom take it off first.",
       code: "order_in_use",

@@ -147,3 +147,11 @@ pub fn with_shop_before_helices(scene: fn()) {
     scene,
   )
 }
+
+// How many migrations the program had while a mounted order's hand could change.
+const steps_before_kept_hands = 21
+
+pub fn with_rows_before_kept_hands(stored: Sql, scene: fn()) {
+  earlier_steps = database.Migrations.steps[..steps_before_kept_hands]
+  test_db.run(main.main, earlier_steps, inserts: [stored], scene)
+}

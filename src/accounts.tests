@@ -30,6 +30,18 @@ test "the admin looks up someone who has left, and ends their token" {
   })
 }
 
+test "ending a token again under the same Idempotency-Key ends the newer one" {
+  with_server(() => {
+    _ = hire("eva", "estimator")
+    keyed = admin().with_header("idempotency-key", "k")
+    expect keyed.delete("/accounts/2/token").status() == 204
+
+    second = with_token("eva", admin().post("/accounts/2/token", "").text_at("token"))
+    expect keyed.delete("/accounts/2/token").status() == 204
+    expect second.get("/orders").status() == 401
+  })
+}
+
 test "the admin is never told that ADMIN_TOKEN was ended or replaced" {
   with_server(() => {
     expect admin().delete("/accounts/1/token").status() == 409

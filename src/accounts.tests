@@ -66,7 +66,8 @@ test "a token that an older build stored for the first admin stops working" {
 
 type Holder = first_admin | second_admin | toolroom | estimator
 type TokenStep = replace | revoke
-type TokenSteps = List<(Holder, TokenStep)> where it.size <= 8
+type Key = no_key | one_key | another_key
+type TokenSteps = List<(Holder, TokenStep, Key)> where it.size <= 8
 
 test "a token works until the admin is told that it was ended or replaced" (steps: TokenSteps) {
   with_server(() => {
@@ -79,8 +80,9 @@ test "a token works until the admin is told that it was ended or replaced" (step
     ]
 
     var ended = [0; 4]
-    boss = hire("boss", "admin")
-    for (holder, step) in steps {
+    plain = hire("boss", "admin")
+    for (holder, step, key) in steps {
+      boss = if key == :no_key { plain } else { plain.with_header("idempotency-key", key.name) }
       at = Int(holder)
       path = "/accounts/{at + 1}/token"
       reply = if step == :replace { boss.post(path, "") } else { boss.delete(path) }

@@ -13,7 +13,7 @@ None.
 7. Only the toolroom changes what's recorded of wheels, cutters and machines, or of what's mounted.
 8. The reason that's given for having no setup is true, and an estimator is told that waiting would do exactly when the shop owns the wheels, which for a helical order are all eight.
 9. A list has no setup twice, and leaves one out only because of `per_machine`. `total` counts them all.
-10. Once the admin is told that an account's token was ended or replaced, none of its earlier tokens changes anything or signs in again, whenever the request began and on any copy of the server. A read that's under way may finish.
+10. Once the admin is told that an account's token was ended or replaced, none of its earlier tokens changes anything or signs in again, whenever the request began and on any copy of the server. A read that's under way may finish. No `Idempotency-Key` keeps a token from being ended.
 11. Nobody is told to buy a wheel for a busy machine when one wheel would do on a free one.
 12. Where several wheels would do, one that's in use is named before one that has to be bought. Then a free machine comes before a busy one, then the oldest machine, and then its first setup in the order in which setups are listed. The differential wheels are chosen last.
 13. A helical setup that's offered or mounted is on a machine with a differential, and cuts an angle that, rounded to six places of a degree, is within the order's tolerance. No other setup has differential wheels.

@@ -46,7 +46,7 @@ Account 1 is the exception: its only token is `ADMIN_TOKEN`, so both token route
 
 An order's `diameter_mm` has to be at least `teeth` × `module_mm`, or for a helical order that ÷ cos(helix), rounded to four places. A smaller one gets 400, with `field` `diameter_mm` and the least diameter in the message. A wrong diameter that's at or above this bound isn't noticed.
 
-An order may also have a `customer` and an `angle_degrees`, and a constant a `denominator`. If a list has a `next`, pass that as `?after=` for the rest. A write that's sent again within a day with the same `Idempotency-Key` header is done once, except that `POST /accounts/:id/token` makes a new token each time.
+An order may also have a `customer` and an `angle_degrees`, and a constant a `denominator`. If a list has a `next`, pass that as `?after=` for the rest. A write that's sent again within a day with the same `Idempotency-Key` header is done once, except on `/accounts/:id/token`, where `POST` makes a new token and `DELETE` ends the current one each time, whatever the key.
 
 `GET /orders/:id/setups` answers with an `outcome`:
 

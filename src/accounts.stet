@@ -14,9 +14,10 @@ pub fn add_routes(edit router: http.Router<Bearer>) {
   router.read("GET /accounts", list_accounts)
   router.change("POST /accounts", add_account)
 
-  // A token is never stored, so a retry can't be sent the same one. It gets a new one.
+  // A token is never stored, so a retry can't be sent the same one. It gets a new one. And a repeat
+  // that only got the first reply would leave a newer token working.
   router.change("POST /accounts/:id/token", replace_token, key: :ignored)
-  router.change("DELETE /accounts/:id/token", revoke_token)
+  router.change("DELETE /accounts/:id/token", revoke_token, key: :ignored)
 }
 
 data Account is Json, Row { id: Int, name: Name, role: Role }

@@ -1,4 +1,5 @@
 import keys { KeyChecks }
+import sql
 import tasks
 import server/scenarios { Reply, TestClient }
 import ./scenes { add_cutter, hire, machine_json, with_server }
@@ -54,5 +55,69 @@ test "of several who record one name at once, only one succeeds" {
     tom = hire("tom", "toolroom")
     statuses = tasks.map_index(3, way => record(tom, kind, spellings[0][way]).status())
     expect statuses.sorted() == [201, 409, 409]
+  })
+}
+
+test "a pasted name is taken whatever its spaces, and whatever can't be seen in it" {
+  with_server(() => {
+    tom = hire("tom", "toolroom")
+    _ = add_cutter(tom, "Hob m2")
+    for typed in ["Hob  m2", `Hob\u00a0m2`, `Hob\tm2`, `Hob m2\u200b`, `\ufeffHob m2`] {
+      expect is_taken(add_cutter(tom, typed))
+    }
+
+    _ = record(tom, :machine, "Pfauter")
+    expect is_taken(record(tom, :machine, `Pfau\u00adter`))
+    for typed in ["Hobm2", "Hob m 2"] { expect add_cutter(tom, typed).status() == 201 }
+  })
+}
+
+fn is_taken(reply: Reply) -> Bool {
+  reply.status() == 409 and reply.text_at("code") == "name_taken"
+}
+
+fn is_blank(reply: Reply) -> Bool { reply.status() == 400 and reply.text_at("field") == "name" }
+
+fn add_account(name: Str) -> Reply {
+  scenes.admin().post("/accounts", "\{\"name\":\"{name}\",\"role\":\"estimator\"}")
+}
+
+test "a cutter, a machine or an account can't be named with nothing that shows" {
+  typed = each(" ", `\u200b`)
+  with_server(() => {
+    tom = hire("tom", "toolroom")
+    for kind in Equipment.all { expect is_blank(record(tom, kind, typed)) }
+    expect is_blank(add_account(typed))
+    expect tom.post("/orders", plain_order(typed)).status() == 201  // A customer's name is free.
+  })
+}
+
+fn plain_order(customer: Str) -> Text {
+  "\{\"customer\":\"{customer}\",\"teeth\":48,\"module_mm\":2,\"diameter_mm\":104}"
+}
+
+test "blank names and twins that an older build stored stay as they were typed" {
+  stored: Sql = """
+    insert into cutter (name, module_mm, angle_degrees)
+      select unnest(array['Hob m2', ' ', 'Hob  m2']), 2, 20;
+    insert into machine
+      select id, name, 24, 1, 20, 127, 50, 180, 60, 200, 15, 400, 5
+      from unnest(array['Old one', 'Old  one', ' ']) with ordinality as typed (name, id);
+    insert into account (name, role) values (' ', 'estimator')
+    """
+
+  scenes.with_rows_before_kept_hands(stored, () => {
+    tom = hire("tom", "toolroom")
+    for at, name in ["Hob m2", " ", "Hob  m2"] {
+      expect tom.get("/cutters").text_at("items.{at}.name") == name
+    }
+
+    for at, name in ["Old one", "Old  one", " "] {
+      expect tom.get("/machines").text_at("items.{at}.name") == name
+      expect tom.put("/machines/{at + 1}", machine_json(name).replace("400", "300")).status() == 200
+    }
+
+    expect scenes.admin().get("/accounts").text_at("items.1.name") == " "
+    expect tom.delete("/cutters/2").status() == 204
   })
 }

@@ -1,3 +1,4 @@
+import json
 import keys { KeyChecks }
 import sql
 import tasks
@@ -119,5 +120,56 @@ test "blank names and twins that an older build stored stay as they were typed" 
 
     expect scenes.admin().get("/accounts").text_at("items.1.name") == " "
     expect tom.delete("/cutters/2").status() == 204
+  })
+}
+
+// ## Drawn names
+
+// What's typed, as it's written in JSON, and what a person reads there.
+table Piece          | typed: Str      | read: Str {
+  letter             | "a"             | "a"
+  capital            | "A"             | "a"
+  digit              | "2"             | "2"
+  umlaut             | `\u00f6`        | `\u00f6`
+  interrupted_umlaut | `O\u200d\u0308` | `\u00f6`
+  space              | " "             | " "
+  tab                | `\t`            | " "
+  next_line          | `\u0085`        | " "
+  no_break_space     | `\u00a0`        | " "
+  narrow_space       | `\u202f`        | " "
+  wide_space         | `\u3000`        | " "
+  zero_width_space   | `\u200b`        | ""
+  soft_hyphen        | `\u00ad`        | ""
+  byte_order_mark    | `\ufeff`        | ""
+  direction_mark     | `\u200e`        | ""
+  variation_selector | `\ufe0f`        | ""
+  hangul_filler      | `\u3164`        | ""
+  language_tag       | `\udb40\udc01`  | ""
+  annotation_anchor  | `\ufff9`        | ""
+  delete             | `\u007f`        | ""
+}
+
+type Pieces = List<Piece> where 1 <= it.size <= 12
+
+test "a name counts as what a person reads in it, and is kept as it was typed" (pieces: Pieces) {
+  typed = pieces.map(piece => piece.typed).join("")
+  words = pieces.map(piece => piece.read).join("").words().map(word => Text(word))
+  with_server(() => {
+    tom = hire("tom", "toolroom")
+    other = "/machines/{record(tom, :machine, "Pfauter").int_at("id")}"
+    if words.is_empty() {
+      for kind in Equipment.all { expect is_blank(record(tom, kind, typed)) }
+      expect is_blank(tom.put(other, machine_json(typed))) and is_blank(add_account(typed))
+      return
+    }
+
+    for kind in Equipment.all {
+      expect record(tom, kind, typed).text_at("name") == json.decode<Text>("\"{typed}\"")
+      expect is_taken(record(tom, kind, words.join(" ")))
+      if words.size > 1 { expect record(tom, kind, words.join("")).status() == 201 }
+    }
+
+    expect is_taken(tom.put(other, machine_json(words.join(" "))))
+    expect add_account(typed).status() == 201
   })
 }

@@ -22,6 +22,7 @@ None.
 16. A correction that's refused changes nothing, and no correction changes another order.
 17. A correction never leaves a mounted setup wrong for its order, on any machine, and never changes a mount. One that would make a mount wrong waits for the toolroom.
 18. A mounted order keeps the hand that it was mounted with.
+19. No cutter or machine is given a name that reads the same as another's, and no cutter, machine or account a name with nothing visible in it. Stored names stay as they were typed.
 
 ## Other rules
 - An order with no angle is 20°, and the reply shows it.
@@ -47,4 +48,5 @@ None.
 - A cutter can't be edited. Remove it and enter it again.
 - A correction with several faults is given the first of: 400, 404 and `order_in_use`.
 - A mounted order's helix angle and tolerance may be corrected if the mounted wheels are still within it, even if others would now be nearer.
-- No two machines have the same name, and no two cutters. Case, spaces around a name and the way that an umlaut was typed don't make it another. That's checked when a name is given or changed, and a name is kept as it was typed.
+- Two accounts may share a name, and an order's `customer` may be blank.
+- A character is invisible if Unicode calls it default-ignorable, or a control or format character, and it isn't white space.

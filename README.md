@@ -44,6 +44,8 @@ A new token ends the account's last one, and an admin may renew or end his own. 
 
 Account 1 is the exception: its only token is `ADMIN_TOKEN`, so both token routes give it 409. To end that token, restart the server with another. Other accounts keep theirs, so if it has leaked, look through `GET /accounts` and replace those too.
 
+No two cutters may have the same name, and no two machines, so a twin gets 409 with `name_taken`. The comparison ignores case, the way that an umlaut was typed, white space at either end, and invisible characters such as the zero-width space, the soft hyphen and the byte order mark. Any run of white space counts as one space. Letters that merely look alike, such as a Latin and a Cyrillic H, aren't caught. A cutter's, machine's or account's name that has nothing but white space and invisible characters gets 400, with `field` `name`. A name is kept as it was typed, and only checked when it's given or changed, so stored ones stay.
+
 An order's `diameter_mm` has to be at least `teeth` × `module_mm`, or for a helical order that ÷ cos(helix), rounded to four places. A smaller one gets 400, with `field` `diameter_mm` and the least diameter in the message. A wrong diameter that's at or above this bound isn't noticed.
 
 An order may also have a `customer` and an `angle_degrees`, and a constant a `denominator`. If a list has a `next`, pass that as `?after=` for the rest. A write that's sent again within a day with the same `Idempotency-Key` header is done once, except on `/accounts/:id/token`, where `POST` makes a new token and `DELETE` ends the current one each time, whatever the key.
@@ -148,7 +150,7 @@ The largest shop has 100 machines and 300 sizes of wheel. With wheels of 20 to 1
 - A mounted order's hand doesn't change.
 - A machine or a cutter is in one mount at a time, and a mounted machine's record doesn't change.
 
-**Also only tested:** the JSON, `GET /wheels`, which cutter is offered if several match, which reason a refusal gives, the roles, tokens, names that are taken, retries, and requests that race.
+**Also only tested:** the JSON, `GET /wheels`, which cutter is offered if several match, which reason a refusal gives, the roles, tokens, names that are taken or blank, retries, and requests that race.
 
 - test/model.py makes random changes to shops with several machines, cutters and mounts, and both spur and helical orders, which it also corrects. After each, it compares the built server's shelf, orders and answers with a model that tries every train. slow/model.sh runs it on more shops, and isn't part of the gate.
 - src/tokens.tests holds a request to each route that writes while its token is ended or replaced. test/tokens.py races two copies of the built server, with a holder who renews his token in a loop or never stops writing.

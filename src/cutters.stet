@@ -30,6 +30,7 @@ fn list_cutters(_: Employee, paging: Paging) -> Page<Cutter> {
 data NewCutter is Json { name: Name, module_mm: Module, angle_degrees: Angle }
 
 fn add_cutter(toolroom: Toolroom, edit tx: Tx, new: NewCutter) -> Created<Cutter> {
+  fields.check_not_blank(new.name)
   if fields.is_among(new.name, tx.all<Text>("select name from {access.cutters()}")) {
     fail error.conflict("Another cutter has that name.", code: "name_taken")
   }

@@ -112,6 +112,7 @@ fn list_machines(_: Employee, paging: Paging) -> Page<Machine> {
 }
 
 fn check_name(name: Name, others: [Text]) {
+  fields.check_not_blank(name)
   if fields.is_among(name, others) {
     fail error.conflict("Another machine has that name.", code: "name_taken")
   }

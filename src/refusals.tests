@@ -1,0 +1,92 @@
+// What a refusal says when a mount is in the way.
+import keys { KeyChecks }
+import server/scenarios { Reply, TestClient }
+import ./scenes { hire, machine_json, with_server }
+
+with scenarios, Keys, KeyChecks = scenes.test_keys()
+
+const spur: Str = `{"teeth":48,"module_mm":2,"diameter_mm":104}`
+
+// Pfauter is machine 1, and Lorenz is machine 2.
+fn open_shop() -> TestClient {
+  tom = hire("Tom", "toolroom")
+  _ = tom.post("/machines", machine_json("Pfauter"))
+  _ = tom.post("/machines", machine_json("Lorenz", differential: scenes.usual_differential))
+  for name in ["Hob m2", "Spare m2"] { _ = scenes.add_cutter(tom, name) }
+  scenes.stock_up(tom, [30, 37, 45, 48, 55, 60, 75, 80, 85, 90])
+  tom
+}
+
+fn mount_spur(tom: TestClient, machine: Int, cutter: Int) -> Reply {
+  tom.post(
+    "/mounts",
+    """
+      \{"order_id":1,"machine_id":{machine},"cutter_id":{cutter},
+      "wheels":\{"a":48,"b":80,"c":75,"d":90}}
+      """,
+  )
+}
+
+// Mount 1 is on Lorenz with cutter 1, and mount 2 on Pfauter with cutter 2.
+fn mount_spur_twice(tom: TestClient) {
+  scenes.stock_up(tom, [48, 48, 75, 75, 80, 80, 90, 90])
+  _ = tom.post("/orders", spur)
+  expect mount_spur(tom, 2, 1).int_at("id") == 1 and mount_spur(tom, 1, 2).int_at("id") == 2
+}
+
+fn expect_in_the_way(reply: Reply, code: Str, mount: Int, machine: Str) {
+  expect (reply.status(), reply.text_at("code")) == (409, code)
+  message = reply.text_at("error")
+  expect message.contains("mount {mount} ") and message.contains(machine)
+}
+
+fn everything(client: TestClient) -> List<Text> {
+  ["/wheels", "/cutters", "/machines", "/orders", "/mounts"].map(path => client.get(path).body)
+}
+
+test "a refusal has a code, and names the oldest mount that's in the way and its machine" {
+  with_server(() => {
+    (tom, eva) = (open_shop(), hire("Eva", "estimator"))
+    mount_spur_twice(tom)
+    before = everything(tom)
+    expect_in_the_way(eva.delete("/orders/1"), "order_in_use", 1, "Lorenz")
+    expect_in_the_way(eva.put("/orders/1", spur.replace("48", "47")), "order_in_use", 1, "Lorenz")
+    expect_in_the_way(tom.delete("/wheels/48"), "wheel_in_use", 1, "Lorenz")
+    expect_in_the_way(tom.put("/wheels/48", `{"copies":1}`), "wheel_in_use", 1, "Lorenz")
+
+    changed = machine_json("Pfauter", 48)
+    expect_in_the_way(tom.delete("/machines/1"), "machine_in_use", 2, "Pfauter")
+    expect_in_the_way(tom.put("/machines/1", changed), "machine_in_use", 2, "Pfauter")
+    expect_in_the_way(tom.delete("/cutters/2"), "cutter_in_use", 2, "Pfauter")
+    expect everything(tom) == before
+    expect tom.delete("/wheels/37").status() == 204
+  })
+}
+
+test "a correction's refusal passes over an older mount that would still be right" {
+  with_server(() => {
+    (tom, eva) = (open_shop(), hire("Eva", "estimator"))
+    expect tom.put("/machines/1", machine_json("Pfauter").replace("400", "200")).status() == 200
+    mount_spur_twice(tom)
+    refused = eva.put("/orders/1", spur.replace("104", "300"))
+    expect_in_the_way(refused, "order_in_use", 2, "Pfauter")
+  })
+}
+
+test "a helical mount is named for its hand and for its differential wheels" {
+  with_server(() => {
+    (tom, eva) = (open_shop(), hire("Eva", "estimator"))
+    _ = scenes.enter_helical(eva)
+    _ = tom.post(
+      "/mounts",
+      """
+        \{"order_id":1,"machine_id":2,"cutter_id":1,"wheels":\{"a":30,"b":45,"c":60,"d":80},
+        "differential_wheels":\{"a":55,"b":75,"c":90,"d":85}}
+        """,
+    )
+
+    left = spur.replace("}", `,"helix":{"degrees":15,"hand":"left"}}`)
+    expect_in_the_way(eva.put("/orders/1", left), "order_in_use", 1, "Lorenz")
+    expect_in_the_way(tom.delete("/wheels/55"), "wheel_in_use", 1, "Lorenz")
+  })
+}

@@ -1,5 +1,6 @@
 // What a refusal says when a mount is in the way.
 import keys { KeyChecks }
+import tasks
 import server/scenarios { Reply, TestClient }
 import ./scenes { hire, machine_json, with_server }
 
@@ -88,5 +89,34 @@ test "a helical mount is named for its hand and for its differential wheels" {
     left = spur.replace("}", `,"helix":{"degrees":15,"hand":"left"}}`)
     expect_in_the_way(eva.put("/orders/1", left), "order_in_use", 1, "Lorenz")
     expect_in_the_way(tom.delete("/wheels/55"), "wheel_in_use", 1, "Lorenz")
+  })
+}
+
+// Each is refused while the spur is on Pfauter with cutter 1.
+fn spoilers() -> List<(Text, Text, Text, Text)> {
+  [
+    ("DELETE", "/orders/1", "", "order_in_use"),
+    ("PUT", "/orders/1", spur.replace("48", "47"), "order_in_use"),
+    ("DELETE", "/machines/1", "", "machine_in_use"),
+    ("PUT", "/machines/1", machine_json("Pfauter", 48), "machine_in_use"),
+    ("DELETE", "/cutters/1", "", "cutter_in_use"),
+    ("DELETE", "/wheels/48", "", "wheel_in_use"),
+  ]
+}
+
+test "a change that loses a race with a mount names it too" {
+  (method, path, body, code) = each(spoilers())
+  with_server(() => {
+    (tom, uwe) = (open_shop(), hire("Uwe", "toolroom"))
+    _ = tom.post("/orders", spur)
+    (mounted, changed) = simulate(only: [], () => {
+      tasks.all(() => mount_spur(tom, 1, 1), () => uwe.call(method, path, body))
+    })
+
+    if mounted.status() == 201 {
+      expect_in_the_way(changed, code, mounted.int_at("id"), "Pfauter")
+    } else {
+      expect changed.status() < 300 and mounted.status() < 500
+    }
   })
 }

@@ -8,6 +8,7 @@ import json
 import math
 import operator
 import random
+import re
 import sys
 import urllib.error
 from collections import Counter, defaultdict, namedtuple
@@ -63,6 +64,10 @@ def choice_of(train):
 
 def in_use():
     return Counter(wheel for mount in mounts.values() for wheel in sum(trains_of(mount), ()))
+
+
+def holders(field, id):
+    return [mount_id for mount_id, mount in mounts.items() if mount[field] == id]
 
 
 def is_held(field, id):
@@ -304,14 +309,30 @@ def change(method, path, body=None, is_refused=False):
     return reply
 
 
+def change_unless(in_the_way, code, method, path, body=None):
+    """The change has to be refused exactly if any of these mounts is in the way, and then to name
+    the oldest."""
+    reply = change(method, path, body, is_refused=bool(in_the_way))
+    if in_the_way:
+        oldest = min(in_the_way)
+        assert reply.get("code") == code, (method, path, reply)
+        assert re.findall(r"mount (\d+)", reply["error"]) == [str(oldest)], (oldest, reply)
+        assert machines[mounts[oldest]["machine_id"]]["name"] in reply["error"], reply
+        seen[method, code] += 1
+        seen["several mounts in the way"] += len(in_the_way) > 1
+        seen["an older mount that isn't in the way"] += oldest != min(mounts)
+    return reply
+
+
 def add(path, record):
     RECORDS[path][change("POST", path, record)["id"]] = record
 
 
 def remove(path, id):
-    is_refused = path != "/mounts" and is_held(f"{path[1:-1]}_id", id)
-    change("DELETE", f"{path}/{id}", is_refused=is_refused)
-    if not is_refused:
+    kind = path[1:-1]
+    in_the_way = [] if kind == "mount" else holders(f"{kind}_id", id)
+    change_unless(in_the_way, f"{kind}_in_use", "DELETE", f"{path}/{id}")
+    if not in_the_way:
         del RECORDS[path][id]
 
 
@@ -360,12 +381,13 @@ def random_cutter():
 
 
 def set_copies(teeth, copies):
-    is_refused = copies < in_use()[teeth]
+    using = [id for id, mount in mounts.items() if teeth in sum(trains_of(mount), ())]
+    in_the_way = using if copies < in_use()[teeth] else []
     if copies:
-        change("PUT", f"/wheels/{teeth}", {"copies": copies}, is_refused)
+        change_unless(in_the_way, "wheel_in_use", "PUT", f"/wheels/{teeth}", {"copies": copies})
     elif teeth in owned:
-        change("DELETE", f"/wheels/{teeth}", is_refused=is_refused)
-    if not is_refused:
+        change_unless(in_the_way, "wheel_in_use", "DELETE", f"/wheels/{teeth}")
+    if not in_the_way:
         owned[teeth] = copies
         if not copies:
             del owned[teeth]
@@ -373,7 +395,7 @@ def set_copies(teeth, copies):
 
 def correct_machine():
     id, machine = rng.choice(list(machines)), random_machine()
-    change("PUT", f"/machines/{id}", machine, is_refused=is_held("machine_id", id))
+    change_unless(holders("machine_id", id), "machine_in_use", "PUT", f"/machines/{id}", machine)
     if not is_held("machine_id", id):
         machines[id] = machine
 
@@ -394,11 +416,11 @@ def reverse_hand(id):
 
 
 def send_correction(id, order):
-    held = [spoiled_by(mount, order) for mount in mounts.values() if mount["order_id"] == id]
-    faults = set().union(*held)
-    reply = change("PUT", f"/orders/{id}", order, is_refused=bool(faults))
+    held = {each: spoiled_by(mounts[each], order) for each in holders("order_id", id)}
+    faults = set().union(*held.values())
+    in_the_way = [each for each in held if held[each]]
+    reply = change_unless(in_the_way, "order_in_use", "PUT", f"/orders/{id}", order)
     if faults:
-        assert reply["code"] == "order_in_use", reply
         seen.update(("a correction that's stopped", code) for code in faults)
         seen["only the hand is in the way"] += faults == {"other_hand"}
     else:
@@ -490,7 +512,11 @@ def run_shop(share_of_sizes, share_of_helices):
         for order_id in orders:
             check_setups(order_id)
 
-    for path in ["/mounts", *makers]:
+    # Whatever is mounted now has to hold all that it uses.
+    for teeth, copies in in_use().items():
+        for fewer in range(copies):
+            set_copies(teeth, fewer)
+    for path in [*makers, "/mounts", *makers]:
         for id in list(RECORDS[path]):
             remove(path, id)
 
@@ -524,7 +550,9 @@ for case in [
     "a helical mount", "no_differential", "wrong_helix", "index wheels that take the nearest",
     "a tie for the nearest", "a missing differential wheel",
     "a mounted order that's corrected", "a helix that's added or removed",
-    "only the hand is in the way",
+    "only the hand is in the way", "several mounts in the way",
+    "an older mount that isn't in the way", ("DELETE", "cutter_in_use"),
+    *itertools.product(["PUT", "DELETE"], ["order_in_use", "machine_in_use", "wheel_in_use"]),
     *(
         ("a correction that's stopped", code)
         for code in ["wrong_cutter", "gear_too_large", "wrong_ratio", "wrong_helix"]

@@ -23,6 +23,7 @@ None.
 17. A correction never leaves a mounted setup wrong for its order, on any machine, and never changes a mount. One that would make a mount wrong waits for the toolroom.
 18. A mounted order keeps the hand that it was mounted with.
 19. No cutter or machine is given a name that reads the same as another's, and no cutter, machine or account a name with nothing visible in it. Stored names stay as they were typed.
+20. A mount that a refusal names really is in the way, and is the oldest that is. The refusal changes nothing.
 
 ## Other rules
 - An order with no angle is 20°, and the reply shows it.
@@ -44,7 +45,8 @@ None.
 - A differential wheel that's in use is named before one to buy, even if that would cut a nearer angle.
 - A mount with several faults is given the first of: 404, 400 for `differential_wheels`, `machine_in_use`, `cutter_in_use`, `wrong_cutter`, `gear_too_large`, `no_differential`, `wrong_ratio`, `wrong_helix`, `no_clearance` and `wheels_not_free`. Wheels whose sine is above 1 get `wrong_helix`.
 - A `helix`, `differential` or `differential_wheels` that's null counts as left out.
-- While a setup is mounted, removing its order, machine, cutter or wheels gets 409.
+- When too few copies of a wheel would be left, every mount that uses that wheel is in the way, so taking off the one that's named may not be enough.
+- A machine's `PUT` with several faults is given the first of: 400 for the body's form, 404, 400 for a blank name, `name_taken` and `machine_in_use`. One that changes nothing gets 200, even while the machine is mounted.
 - A cutter can't be edited. Remove it and enter it again.
 - A correction with several faults is given the first of: 400, 404 and `order_in_use`.
 - A mounted order's helix angle and tolerance may be corrected if the mounted wheels are still within it, even if others would now be nearer.

@@ -74,6 +74,20 @@ With `missing_wheel` and `no_wheels`, `waiting_would_do` is true if the shop wil
 
 A mounted order can be corrected too, so long as every setup that's mounted for it would still cut it. Otherwise the correction gets 409 with `order_in_use`, until the toolroom has taken that setup off. That happens with another tooth count, size or angle, a diameter that the machine doesn't take, another `hand`, a helix that's added or removed, or one whose tolerance the mounted wheels would miss.
 
+## When a mount is in the way
+These get 409 and change nothing, until the toolroom has taken the mount off:
+
+| Refused | Code |
+|-|-|
+| Removing a mounted order, or a correction that would make its mount wrong | `order_in_use` |
+| Removing or changing a mounted machine | `machine_in_use` |
+| Removing a mounted cutter | `cutter_in_use` |
+| Removing a mounted wheel, or setting fewer copies than are mounted, in either train | `wheel_in_use` |
+
+The message names the oldest mount that's in the way, and its machine:
+
+    {"error": "That wheel is in use. The toolroom has to take mount 7 off Lorenz first.", "code": "wheel_in_use"}
+
 ## When wheels fit
 Wheel a drives b, c is on b's stud, and c drives d. Counting in teeth:
 
@@ -132,6 +146,7 @@ The largest shop has 100 machines and 300 sizes of wheel. With wheels of 20 to 1
 - No order is accepted or corrected with a diameter under teeth × module. A helical order's larger bound is only tested, and so is accepting a diameter that's large enough.
 - A correction passes on just what was sent to be saved, under the same number, and replies with that.
 - Once an order's mounted setups have been found, its correction is passed on exactly when they would all still be right and it keeps their hand. Finding them is only tested.
+- The mount that's named for a refused correction is one of those, and would no longer be right or would have its hand changed. That it's the oldest, the message's words, and the mount that any other refusal names are only tested.
 
 **Where the proofs stop:**
 
@@ -152,7 +167,7 @@ The largest shop has 100 machines and 300 sizes of wheel. With wheels of 20 to 1
 
 **Also only tested:** the JSON, `GET /wheels`, which cutter is offered if several match, which reason a refusal gives, the roles, tokens, names that are taken or blank, retries, and requests that race.
 
-- test/model.py makes random changes to shops with several machines, cutters and mounts, and both spur and helical orders, which it also corrects. After each, it compares the built server's shelf, orders and answers with a model that tries every train. slow/model.sh runs it on more shops, and isn't part of the gate.
+- test/model.py makes random changes to shops with several machines, cutters and mounts, and both spur and helical orders, which it also corrects. After each, it compares the built server's shelf, orders, refusals and answers with a model that tries every train. slow/model.sh runs it on more shops, and isn't part of the gate.
 - src/tokens.tests holds a request to each route that writes while its token is ended or replaced. test/tokens.py races two copies of the built server, with a holder who renews his token in a loop or never stops writing.
 - src/database.tests tries to break each of the database's rules above with plain SQL.
 - test/shop.py compares one machine with brute force over a range of tooth counts, and runs the largest shop allowed, where it also corrects an order that's on every machine. It fails if a helical search in a shop of 20 machines takes 10 s.

@@ -9,6 +9,7 @@ import server/row_ids { Id }
 import server/verbs { Verbs }
 import ./access { Bearer, Cutters, Employee, Toolroom }
 import ./fields { Angle, Module, Name, Paging }
+import ./mounts
 
 pub fn add_routes(edit router: http.Router<Bearer>) {
   router.read("GET /cutters", list_cutters)
@@ -42,5 +43,6 @@ fn add_cutter(toolroom: Toolroom, edit tx: Tx, new: NewCutter) -> Created<Cutter
 }
 
 fn remove_cutter(toolroom: Toolroom, edit tx: Tx, id: Id<Cutters>) {
+  mounts.refuse_if_any(edit tx, :cutter, mount => mount.cutter_id == id)
   tx.must_change("delete from {access.cutters_for_toolroom(toolroom)} where id = {id}")
 }

@@ -9,6 +9,7 @@ import server/row_ids { Id }
 import server/verbs { Verbs }
 import ./access { Bearer, Employee, Machines, Toolroom }
 import ./fields { Diameter, Module, Name, Paging }
+import ./mounts
 import ./trains { Clearance, Constant, Differential, Margin, PairTeeth, Term, Wheel }
 
 pub fn add_routes(edit router: http.Router<Bearer>) {
@@ -118,6 +119,10 @@ fn check_name(name: Name, others: [Text]) {
   }
 }
 
+fn refuse_if_mounted(edit tx: Tx, id: Id<Machines>) {
+  mounts.refuse_if_any(edit tx, :machine, mount => mount.machine_id == id)
+}
+
 fn add_machine(toolroom: Toolroom, edit tx: Tx, new: NewMachine) -> Created<Machine> {
   names = tx.all<Text>("select name from {access.machines()}")
   check_name(new.name, names)
@@ -137,10 +142,12 @@ fn replace_machine(toolroom: Toolroom, edit tx: Tx, id: Id<Machines>, new: NewMa
   }
 
   after = MachineRow { id, columns: new.columns() }
+  if after != before { refuse_if_mounted(edit tx, id) }
   tx.save(access.machines_for_toolroom(toolroom), before, after)
   after.machine()
 }
 
 fn remove_machine(toolroom: Toolroom, edit tx: Tx, id: Id<Machines>) {
+  refuse_if_mounted(edit tx, id)
   tx.must_change("delete from {access.machines_for_toolroom(toolroom)} where id = {id}")
 }

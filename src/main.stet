@@ -15,6 +15,7 @@ import ./database
 import ./machines
 import ./mounts
 import ./orders
+import ./refusals
 import ./setups
 import ./wheels
 
@@ -58,7 +59,7 @@ fn main() {
         port,
         http_config,
         request => access.sign_in(request, admin_token),
-        http.json_errors,
+        refusals.respond,
         add_routes,
       )
     }

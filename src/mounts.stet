@@ -11,9 +11,10 @@ import server/verbs { Verbs }
 import ./access { Bearer, Cutters, Employee, Machines, Mounts, Orders, Toolroom }
 import ./cutters { Cutter }
 import ./fields { Paging }
-import ./machines { MachineRow }
+import ./machines { Machine, MachineRow }
 import ./orders { Order }
 import ./planning { Setup }
+import ./refusals { Held }
 import ./rules
 import ./shelf { Shelf }
 import ./trains { Gearing, Train, Wheel }
@@ -32,6 +33,12 @@ pub data Mount is Json {
   cutter_id: Id<Cutters>,
   wheels: Train,
   differential_wheels: Train? = none,
+}
+
+// Counts both trains.
+pub fn Mount.copies_of(self, wheel: Wheel) -> Int {
+  shelf.copies_in(@wheels, wheel)
+    + (@differential_wheels.map(train => shelf.copies_in(train, wheel)) else 0)
 }
 
 // A row can't hold an optional record, so differential wheels are stored as columns that are all
@@ -73,17 +80,31 @@ fn list_mounts(_: Employee, paging: Paging) -> Page<Mount> {
   Page { items: page.items.map(MountRow.mount), next: page.next }
 }
 
-// There's at most one for each machine.
+// The oldest comes first. There's at most one for each machine.
 pub fn load_all(edit tx: Tx) -> List<Mount> {
-  tx.all<MountRow>("select * from {access.mounts()}").map(MountRow.mount)
+  tx.all<MountRow>("select * from {access.mounts()} order by id").map(MountRow.mount)
 }
 
-// Returns what's mounted for this order, which may be on several machines.
-pub fn load_setups(edit tx: Tx, order_id: Id<Orders>) -> List<Setup> {
-  tx.all<MountRow>("select * from {access.mounts()} where order_id = {order_id}").map(held => {
+// Fails if any mount is in the way, and names the oldest that is.
+pub fn refuse_if_any(edit tx: Tx, held: Held, is_in_the_way: fn(Mount) -> Bool) {
+  current = load_all(edit tx)
+  oldest = current.first_where(is_in_the_way) else return
+  fail refusals.in_the_way(held, oldest.id, load_machine(edit tx, oldest.machine_id).name)
+}
+
+pub data Mounted { id: Id<Mounts>, setup: Setup }
+
+// Returns what's mounted for this order, oldest first. It may be on several machines.
+pub fn load_setups(edit tx: Tx, order_id: Id<Orders>) -> List<Mounted> {
+  rows = tx.all<MountRow>("select * from {access.mounts()} where order_id = {order_id} order by id")
+  rows.map(held => {
     gearing = Gearing { index: held.wheels, differential: held.differential_wheels() }
-    load_setup(edit tx, held.machine_id, held.cutter_id, gearing)
+    Mounted { id: held.id, setup: load_setup(edit tx, held.machine_id, held.cutter_id, gearing) }
   })
+}
+
+fn load_machine(edit tx: Tx, id: Id<Machines>) -> Machine {
+  error.found(tx.find<MachineRow>(access.machines(), id)).machine()
 }
 
 fn load_setup(
@@ -93,7 +114,7 @@ fn load_setup(
   gearing: Gearing,
 ) -> Setup {
   Setup {
-    machine: error.found(tx.find<MachineRow>(access.machines(), machine_id)).machine(),
+    machine: load_machine(edit tx, machine_id),
     cutter: error.found(tx.find<Cutter>(access.cutters(), cutter_id)),
     gearing,
   }

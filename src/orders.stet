@@ -13,7 +13,8 @@ import ./angles
 import ./fields { Angle, Diameter, Millimeters, Module, Name, Paging }
 import ./helices { Degrees, Hand, Helix, Tolerance }
 import ./mounts
-import ./planning
+import ./planning { Setup }
+import ./refusals
 import ./rules
 import ./trains { ToothCount }
 
@@ -153,7 +154,7 @@ fn correct_order(estimator: Estimator, edit tx: Tx, id: Id<Orders>, new: NewOrde
   // No machine is left set up for a gear that's no longer the one ordered.
   claim before save(after: saved) {
     any mounts.load_setups(_, asked) returned setups {
-      asked == id and every setup in setups { rules.is_right(setup, saved.order()) }
+      asked == id and every held in setups { rules.is_right(held.setup, saved.order()) }
     }
   }
 
@@ -168,11 +169,22 @@ fn correct_order(estimator: Estimator, edit tx: Tx, id: Id<Orders>, new: NewOrde
   claim save called
     or not (any load_row(_, _) returned stored {
       any mounts.load_setups(_, _) returned setups {
-        every setup in setups {
-          rules.is_right(setup, as_sent(id, new)) and stored.helix_hand == new.helix?.hand
-        }
+        every held in setups { stays_right(held.setup, stored, as_sent(id, new)) }
       }
     })
+
+  // The mount that a refusal names really is in the way.
+  claim before refusals.in_the_way(_, named, machine_name) {
+    any load_row(_, _) returned stored {
+      any mounts.load_setups(_, _) returned setups {
+        any held in setups {
+          held.id == named
+            and held.setup.machine.name == machine_name
+            and not stays_right(held.setup, stored, as_sent(id, new))
+        }
+      }
+    }
+  }
 
   check_diameter(new)
   before = load_row(edit tx, id)
@@ -182,11 +194,11 @@ fn correct_order(estimator: Estimator, edit tx: Tx, id: Id<Orders>, new: NewOrde
   // Such a setup would scrap the blank, and only the toolroom may take it off.
   mounted = mounts.load_setups(edit tx, id)
   changes_hand = after.helix_hand != before.helix_hand
-  if mounted.any(setup => changes_hand or planning.mismatch(setup, corrected) is not none) {
-    fail error.conflict(
-      "A mounted setup wouldn't cut the corrected order. Have the toolroom take it off first.",
-      code: "order_in_use",
-    )
+  spoiled = mounted.first_where(
+    held => changes_hand or planning.mismatch(held.setup, corrected) is not none
+  )
+  if spoiled is some(held) {
+    fail refusals.in_the_way(:order, held.id, held.setup.machine.name)
   }
 
   save(estimator, edit tx, before, after)
@@ -202,6 +214,11 @@ spec fn as_sent(id: Id<Orders>, new: NewOrder) -> Order {
   Order { id, customer, teeth, module_mm, angle_degrees, diameter_mm, helix }
 }
 
+spec fn stays_right(setup: Setup, stored: OrderRow, corrected: Order) -> Bool {
+  rules.is_right(setup, corrected) and stored.helix_hand == corrected.helix?.hand
+}
+
 fn remove_order(estimator: Estimator, edit tx: Tx, id: Id<Orders>) {
+  mounts.refuse_if_any(edit tx, :order, mount => mount.order_id == id)
   tx.must_change("delete from {access.orders_for_estimator(estimator)} where id = {id}")
 }

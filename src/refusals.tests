@@ -120,3 +120,28 @@ test "a change that loses a race with a mount names it too" {
     }
   })
 }
+
+test "a machine is named just as it was typed" {
+  with_server(() => {
+    tom = open_shop()
+    expect tom.put("/machines/2", machine_json(`\"Fr\u00e4se\"  {mount}`)).status() == 200
+    mount_spur_twice(tom)
+    expect tom.delete("/cutters/1").text_at("error")
+      == `That cutter is in use. The toolroom has to take mount 1 off "Fräse"  {mount} first.`
+  })
+}
+
+test "a mount doesn't stop a change that leaves it as it is, and isn't named to a second mount" {
+  with_server(() => {
+    tom = open_shop()
+    mount_spur_twice(tom)
+    expect tom.put("/machines/1", machine_json("Pfauter")).status() == 200
+    expect tom.put("/machines/1", machine_json("Lorenz")).text_at("code") == "name_taken"
+    for copies in [`{"copies":3}`, `{"copies":2}`] {
+      expect tom.put("/wheels/48", copies).status() == 200
+    }
+
+    expect mount_spur(tom, 1, 1).body
+      == `{"error":"That machine already has a setup on it.","code":"machine_in_use"}`
+  })
+}

@@ -34,6 +34,7 @@ data Count is Json { copies: Copies }
 data Stock is Json, Row { teeth: Wheel, copies: Copies }
 
 fn set_copies(toolroom: Toolroom, edit tx: Tx, teeth: Wheel, count: Count) -> Stock {
+  refuse_if_too_few(edit tx, teeth, count.copies)
   row.required(tx.execute_one<Stock>("""
     insert into {access.wheels_for_toolroom(toolroom)} (teeth, copies)
     values ({teeth}, {count.copies})
@@ -42,7 +43,14 @@ fn set_copies(toolroom: Toolroom, edit tx: Tx, teeth: Wheel, count: Count) -> St
 }
 
 fn remove_wheel(toolroom: Toolroom, edit tx: Tx, teeth: Wheel) {
+  refuse_if_too_few(edit tx, teeth, 0)
   tx.must_change("delete from {access.wheels_for_toolroom(toolroom)} where teeth = {teeth}")
+}
+
+fn refuse_if_too_few(edit tx: Tx, teeth: Wheel, copies: Int) {
+  if copies < mounts.load_all(edit tx).sum(mount => mount.copies_of(teeth)) {
+    mounts.refuse_if_any(edit tx, :wheel, mount => mount.copies_of(teeth) > 0)
+  }
 }
 
 pub fn load_shelf(edit tx: Tx) -> Shelf {

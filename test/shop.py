@@ -1,8 +1,10 @@
 #!/usr/bin/env python3
 """Runs the built server against a brute-force search, and then on the largest shops allowed."""
 import itertools
+import json
 import random
 import time
+import urllib.error
 from collections import Counter
 from concurrent.futures import ThreadPoolExecutor
 from fractions import Fraction
@@ -110,6 +112,14 @@ def widest_machine(number):
     return machine(f"Large {number}", Fraction(1), (1, 300), (2, 600), 0)
 
 
+def refusal(method, path, body=None):
+    try:
+        call(method, path, body)
+    except urllib.error.HTTPError as error:
+        return json.load(error)
+    raise AssertionError(f"{method} {path} wasn't refused")
+
+
 def corrects_an_order_on_every_machine(machine_ids):
     order_id, wheels = add_order(1), dict.fromkeys("abcd", 40)
     mounts = []
@@ -122,6 +132,19 @@ def corrects_an_order_on_every_machine(machine_ids):
     reply = call("PUT", f"/orders/{order_id}", order)
     print(f"a correction on {len(mounts)} machines: {time.monotonic() - began:.2f} s")
     assert reply == {"id": order_id, "angle_degrees": 20, **order}, reply
+
+    last, began = mounts[-1], time.monotonic()
+    for number, request in [
+        (0, ("PUT", f"/orders/{order_id}", {**order, "teeth": 2})),
+        (0, ("DELETE", f"/orders/{order_id}")),
+        (0, ("PUT", "/wheels/40", {"copies": 399})),
+        (0, ("DELETE", "/wheels/40")),
+        (99, ("PUT", f"/machines/{last['machine_id']}", widest_machine(100))),
+        (99, ("DELETE", f"/machines/{last['machine_id']}")),
+        (99, ("DELETE", f"/cutters/{last['cutter_id']}")),
+    ]:
+        assert f"mount {mounts[number]['id']} off Large {number} " in refusal(*request)["error"]
+    print(f"seven refusals among {len(mounts)} mounts: {time.monotonic() - began:.2f} s")
 
     for mount in mounts:
         call("DELETE", f"/mounts/{mount['id']}")

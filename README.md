@@ -9,7 +9,9 @@ It needs Postgres 14 or later. This serves http://127.0.0.1:8080, on a developme
     export ADMIN_TOKEN=$(openssl rand -hex 16)
     kit/bin/with-database tmp/main &
 
-For a real database, set `DATABASE_URL` and run the program by itself. It makes its own tables. `HOST` and `PORT` say where it listens. Once it has run on a database, a build from before helical gears won't start on it. Stop any that's still running, since it would offer a helical order as a spur.
+For a real database, set `DATABASE_URL` and run the program by itself. It makes its own tables. `HOST` and `PORT` say where it listens. `GET /healthz` says only that the server is up, and not that it can reach the database.
+
+Stop every copy of an old build before you upgrade. One that's left running doesn't keep the newer rules: it may finish a write under an ended token, or offer a helical order as a spur. Once this build has run on a database, one from before helical gears won't start on it.
 
 Once it's up, record a shop, and ask about a gear with 37 teeth:
 
@@ -46,7 +48,7 @@ Account 1 is the exception: its only token is `ADMIN_TOKEN`, so both token route
 
 No two cutters may have the same name, and no two machines, so a twin gets 409 with `name_taken`. The comparison ignores case, the way that an umlaut was typed, white space at either end, and invisible characters such as the zero-width space, the soft hyphen and the byte order mark. Any run of white space counts as one space. Letters that merely look alike, such as a Latin and a Cyrillic H, aren't caught. A cutter's, machine's or account's name that has nothing but white space and invisible characters gets 400, with `field` `name`. A name is kept as it was typed, and only checked when it's given or changed, so stored ones stay.
 
-An order's `diameter_mm` has to be at least `teeth` × `module_mm`, or for a helical order that ÷ cos(helix), rounded to four places. A smaller one gets 400, with `field` `diameter_mm` and the least diameter in the message. A wrong diameter that's at or above this bound isn't noticed.
+An order's `diameter_mm` has to be at least `teeth` × `module_mm`, or for a helical order that ÷ cos(helix), rounded to four places. A smaller one gets 400, with `field` `diameter_mm` and the least diameter in the message. A wrong diameter that's at or above this bound isn't noticed, such as a pitch diameter given for the outside one.
 
 An order may also have a `customer` and an `angle_degrees`, and a constant a `denominator`. If a list has a `next`, pass that as `?after=` for the rest. A write that's sent again within a day with the same `Idempotency-Key` header is done once, except on `/accounts/:id/token`, where `POST` makes a new token and `DELETE` ends the current one each time, whatever the key.
 
@@ -70,7 +72,7 @@ Where several wheels would do, the wheel and its setup are chosen by these, in t
 With `missing_wheel` and `no_wheels`, `waiting_would_do` is true if the shop will have the wheels once its mounts are taken off.
 
 ## Correcting an order
-`PUT /orders/:id` takes the same body as `POST /orders`, checks it in the same way, and replaces the whole order. What's left out is as for a new order. The order keeps its number and its place in the list, and no history is kept.
+`PUT /orders/:id` takes the same body as `POST /orders`, checks it in the same way, and replaces the whole order. What's left out is as for a new order. The order keeps its number and its place in the list, and no history is kept. The last correction wins, even if it was made from an older copy of the order. A body that has an `id` gets 400, so leave that out of an order that you've read.
 
 A mounted order can be corrected too, so long as every setup that's mounted for it would still cut it. Otherwise the correction gets 409 with `order_in_use`, until the toolroom has taken that setup off. That happens with another tooth count, size or angle, a diameter that the machine doesn't take, another `hand`, a helix that's added or removed, or one whose tolerance the mounted wheels would miss.
 

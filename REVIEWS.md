@@ -37,6 +37,8 @@ No bug was found. This review looked hardest at helical gears and corrections, w
 ### For the owner to decide
 Each was seen on the built server. None counts as a bug, since a ticket, README.md or NOTES.md allows it. The costliest come first.
 
+The owner has since settled them all. A mounted order's hand can no longer be changed, and the rest stay as they are. README.md has the rules.
+
 | What happens | The alternative |
 |-|-|
 | **A mounted order's hand can be reversed with no warning.** An order for 15° right was mounted, and an estimator's correction to 15° left got 200. `GET /mounts` read as before. A machine that was set for the right hand would now scrap the blank, which is the harm that rule 17 is meant to stop. Only README.md's advice to read the hand again prevents it. | Give that correction 409 with `order_in_use`, as for another tooth count. Or record the hand in the mount. |
@@ -58,7 +60,7 @@ Whether the differential's formula is the one in the machines' manuals can't be 
 - Four slips at once in a scratch copy, to see what the claims permit. Mounted differential wheels were counted as free, a mount took other wheels than were sent, it saved two wheels swapped, and a correction saved nothing. Every claim was still proved. README.md now names each of those jobs as only tested.
 
 ## 2027-01-07, second review
-One bug was found, in tokens. No wrong setup or lost data was. This review looked where the last didn't: ending a token that's in use, a failing database, two copies of the server, and backups.
+One bug was found, in tokens, and is fixed. No wrong setup or lost data was. This review looked where the last didn't: ending a token that's in use, a failing database, two copies of the server, and backups.
 
 ### Bug: a token that was ended can still write, and can get itself a new one
 **Input.** After README.md's example, add a second admin. He starts a request for a new token, and finishes it a second after his token has been ended:
@@ -80,6 +82,8 @@ One bug was found, in tokens. No wrong setup or lost data was. This review looke
 
 ### For the owner to decide
 Each was seen on the built server, and none breaks a stated rule.
+
+The owner has since settled them all. The first two were changed as suggested, and `/healthz` stays as it is.
 
 | What happens | The alternative |
 |-|-|

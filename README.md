@@ -170,6 +170,6 @@ The largest shop has 100 machines and 300 sizes of wheel. With wheels of 20 to 1
 **Also only tested:** the JSON, `GET /wheels`, which cutter is offered if several match, which reason a refusal gives, the roles, tokens, names that are taken or blank, retries, and requests that race.
 
 - test/model.py makes random changes to shops with several machines, cutters and mounts, and both spur and helical orders, which it also corrects. After each, it compares the built server's shelf, orders, refusals and answers with a model that tries every train. slow/model.sh runs it on more shops, and isn't part of the gate.
-- src/tokens.tests holds a request to each route that writes while its token is ended or replaced. test/tokens.py races two copies of the built server, with a holder who renews his token in a loop or never stops writing.
+- src/tokens.tests holds a request to each route that writes while its token is ended or replaced. test/tokens.py races two copies of the built server, with a holder who renews his token in a loop or never stops writing. It needs `psql`.
 - src/database.tests tries to break each of the database's rules above with plain SQL.
 - test/shop.py compares one machine with brute force over a range of tooth counts, and runs the largest shop allowed, where it also corrects an order that's on every machine and tries each refusal that names a mount. It fails if a helical search in a shop of 20 machines takes 10 s.

@@ -12,17 +12,19 @@ with scenarios, Keys, KeyChecks = scenes.test_keys()
 
 fn set_up_shop(name: Str) -> Customer {
   (tom, eva) = (hire("{name} tom", "toolroom"), hire("{name} eva", "estimator"))
-  for (teeth, copies) in [(24, 4), (32, 4), (37, 4), (40, 8), (48, 6), (50, 1), (60, 1), (64, 6)] {
+  for (teeth, copies) in [(24, 6), (32, 4), (37, 6), (40, 12), (48, 6), (50, 1), (60, 1), (64, 6)] {
     _ = tom.put("/wheels/{teeth}", json.object().put("copies", copies).finish())
   }
 
-  for label in ["{name} one", "{name} two"] {
+  // One is taken off again, so that its request can be replayed.
+  for (label, stays) in [("{name} one", true), ("{name} two", true), ("{name} idle", false)] {
     mount = json.object()
       .put("order_id", add_order(eva, 37))
       .put("machine_id", tom.post("/machines", machine_json(label)).int_at("id"))
       .put("cutter_id", add_cutter(tom, label).int_at("id"))
       .put("wheels", trains.Train { a: 24, b: 37, c: 40, d: 40 })
-    expect tom.post("/mounts", mount.finish()).status() == 201
+    id = tom.post("/mounts", mount.finish()).int_at("id")
+    if not stays { expect tom.delete("/mounts/{id}").status() == 204 }
   }
 
   // These wheels cut 30 degrees exactly.

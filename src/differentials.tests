@@ -1,15 +1,10 @@
 import json
 import random { Rng }
 import ./helices { Degrees, Helix, Tolerance }
+import ./samples { choice_of, shelf_with }
 import ./scenes
-import ./shelf { Copies, Leeway }
+import ./shelf { Leeway }
 import ./trains { Constant, Differential }
-
-fn shelf_with(wheels: [Wheel], mounted: List<Train> = []) -> Shelf {
-  var owned = Map<Wheel, Copies>()
-  for wheel in wheels { owned[wheel] = wheels.count(each => each == wheel) }
-  Shelf(owned, mounted)
-}
 
 fn usual_goal(degrees: Degrees) -> Goal {
   differential = json.decode<Differential>(scenes.usual_differential)
@@ -23,10 +18,6 @@ test "the nearest wheels are chosen, of those that aren't held" {
   expect nearest(goal, stock, Supply { held: [75], leeway: :nothing })
     == Train { a: 37, b: 90, c: 85, d: 45 }
   expect nearest(goal, stock, Supply { held: [90], leeway: :nothing }) is none
-}
-
-fn choice_of(train: Train) -> List<Int> {
-  [min(train.a, train.c), max(train.a, train.c), min(train.b, train.d), max(train.b, train.d)]
 }
 
 const largest = 14

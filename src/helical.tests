@@ -3,8 +3,9 @@ import json
 import keys { KeyChecks }
 import tasks
 import server/scenarios { Reply, TestClient, kill, start }
+import ./samples { train }
 import ./scenes { add_order, enter_helical, hire, machine_json, stock_up, with_server }
-import ./trains { Train, Wheel }
+import ./trains { Train }
 
 with scenarios, Keys, KeyChecks = scenes.test_keys()
 
@@ -21,8 +22,8 @@ fn open_shop() -> TestClient {
 fn ask(client: TestClient, order: Int) -> Reply { client.get("/orders/{order}/setups") }
 
 fn choice_at(reply: Reply, path: Str) -> Text {
-  Train { a, b, c, d } = json.decode<Train>(reply.json_at(path))
-  "{min(a, c)}·{max(a, c)}/{min(b, d)}·{max(b, d)}"
+  teeth = samples.choice_of(json.decode<Train>(reply.json_at(path)))
+  "{teeth[0]}·{teeth[1]}/{teeth[2]}·{teeth[3]}"
 }
 
 fn setup_at(reply: Reply, path: Str) -> Text {
@@ -95,8 +96,6 @@ test "the missing wheel may belong to either train" {
     expect setup_at(ask(tom, helical), "setup") == "B 20·60/30·80 55·90/75·85 15.000266"
   })
 }
-
-fn train(a: Wheel, b: Wheel, c: Wheel, d: Wheel) -> Train { Train { a, b, c, d } }
 
 const machine_a = 1
 const machine_b = 2

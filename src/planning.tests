@@ -2,7 +2,7 @@ import server/row_ids { Id }
 import ./access { Cutters, Machines, Orders }
 import ./fields { Angle, Diameter, Module }
 import ./helices { Helix }
-import ./shelf { Copies }
+import ./samples
 import ./trains { Clearance, Constant, Differential, Term, ToothCount, Wheel }
 
 fn machine(id: Int, numerator: Term = 24, max_diameter_mm: Diameter = 400) -> Machine {
@@ -33,9 +33,8 @@ fn order(teeth: ToothCount, module_mm: Module = 2, diameter_mm: Diameter = 100) 
 }
 
 fn shop_with(wheels: [Wheel], mounted: List<Train> = []) -> Shop {
-  var owned = Map<Wheel, Copies>()
-  for wheel in wheels { owned[wheel] = wheels.count(each => each == wheel) }
-  Shop { cutters: [cutter(1)], machines: [machine(1)], shelf: Shelf(owned, mounted), mounts: [] }
+  stock = samples.shelf_with(wheels, mounted)
+  Shop { cutters: [cutter(1)], machines: [machine(1)], shelf: stock, mounts: [] }
 }
 
 fn listed(found: Plan) -> List<Setup> {

@@ -1,3 +1,5 @@
+import ./samples { choice_of }
+
 fn room_for(min_wheel: Wheel, max_wheel: Wheel, shaft_margin: Int) -> Clearance {
   Clearance {
     min_wheel,
@@ -21,10 +23,6 @@ test "wheels change places if that's the only way that they fit" {
   (drivers, driven) = (Pair { small: 20, large: 90 }, Pair { small: 30, large: 40 })
   expect arrange(drivers, driven, room) == Train { a: 90, b: 30, c: 20, d: 40 }
   expect arrange(drivers, driven, room_for(20, 100, 31)) is none
-}
-
-fn choice_of(train: Train) -> List<Int> {
-  [min(train.a, train.c), max(train.a, train.c), min(train.b, train.d), max(train.b, train.d)]
 }
 
 type Small = Int where 1 <= it <= 12

@@ -1,4 +1,4 @@
-fn train(a: Wheel, b: Wheel, c: Wheel, d: Wheel) -> Train { Train { a, b, c, d } }
+import ./samples { train }
 
 fn owned() -> Map<Wheel, Copies> { Map.of_pairs([(20, 1), (30, 1), (40, 2), (50, 1), (60, 1)]) }
 

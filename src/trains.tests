@@ -1,3 +1,5 @@
+import ./samples { train }
+
 const room = Clearance {
   min_wheel: 20,
   max_wheel: 100,
@@ -7,8 +9,6 @@ const room = Clearance {
   max_second_pair: 160,
   shaft_margin: 15,
 }
-
-fn train(a: Wheel, b: Wheel, c: Wheel, d: Wheel) -> Train { Train { a, b, c, d } }
 
 test "a train cuts only the count that its ratio gives exactly" {
   twenty_four = Constant { numerator: 24 }

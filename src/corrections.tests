@@ -3,18 +3,13 @@ import keys { KeyChecks }
 import sql
 import tasks
 import server/scenarios { Reply, TestClient, anonymous, kill, start }
+import ./requests {
+  ask, for_15_degrees, for_helical, for_spur, helical, machine_json, plus, put_on, spur,
+  spur_as_read, stock_up,
+}
 import ./scenes { hire, with_server }
 
 with scenarios, Keys, KeyChecks = scenes.test_keys()
-
-const spur: Text = `{"teeth":48,"module_mm":2,"diameter_mm":104}`
-const helical = plus(spur, `"helix":{"degrees":15,"hand":"right"}`)
-
-// The spur, as order 1.
-const spur_as_read: Str =
-  `{"id":1,"teeth":48,"module_mm":2.0000,"angle_degrees":20.0000,"diameter_mm":104.0000}`
-
-fn plus(order: Str, fields: Str) -> Text { order.trim_suffix("}") + ",{fields}}" }
 
 fn helical_within(tolerance: Str) -> Text {
   helical.replace(`"hand"`, "\"tolerance_degrees\":{tolerance},\"hand\"")
@@ -33,8 +28,6 @@ fn correct(client: TestClient, order: Str) -> Reply {
   expect reply.status() == 200 and client.get("/orders/1").body == reply.body
   reply
 }
-
-fn ask(client: TestClient, order: Int = 1) -> Reply { client.get("/orders/{order}/setups") }
 
 fn missing_wheel(reply: Reply) -> Int {
   expect reply.text_at("outcome") == "missing_wheel"
@@ -135,9 +128,6 @@ test "an order that was stored with too small a diameter is corrected only to on
 
 // ## Mounted orders
 
-const spur_on_a: Str =
-  `{"order_id":1,"machine_id":1,"cutter_id":1,"wheels":{"a":48,"b":80,"c":75,"d":90}}`
-
 fn equipment(client: TestClient) -> List<Text> {
   ["/mounts", "/wheels"].map(path => client.get(path).body)
 }
@@ -153,7 +143,7 @@ fn is_stopped_by_mount(client: TestClient, order: Str) -> Bool {
 test "a mounted order can be corrected if its setup is still right, and the mount stays as it is" {
   with_server(() => {
     (tom, eva) = open_shop_with(plus(spur, `"customer":"Krnaz"`))
-    expect tom.post("/mounts", spur_on_a).status() == 201
+    expect put_on(tom, for_spur).status() == 201
     before = equipment(eva)
     for _ in 0..2 {
       reply = correct(eva, plus(spur.replace("104", "106"), `"customer":"Kranz"`))
@@ -168,7 +158,7 @@ test "a mounted order can be corrected if its setup is still right, and the moun
 test "a correction that would make a mounted setup wrong waits until that's taken off" {
   with_server(() => {
     (tom, eva) = open_shop_with(spur)
-    expect tom.post("/mounts", spur_on_a).status() == 201
+    expect put_on(tom, for_spur).status() == 201
     spoilers = [
       spur.replace("48", "47"),
       spur.replace(":2,", ":2.0001,"),
@@ -188,14 +178,10 @@ test "a correction that would make a mounted setup wrong waits until that's take
   })
 }
 
-// The differential wheels cut 15.000266 degrees.
-const helical_on_b: Text = `{"order_id":1,"machine_id":2,"cutter_id":2,`
-  + `"wheels":{"a":30,"b":45,"c":60,"d":80},"differential_wheels":{"a":55,"b":75,"c":90,"d":85}}`
-
 test "a mounted helix can be corrected so long as its wheels are within the tolerance" {
   with_server(() => {
     (tom, eva) = open_shop_with(helical)
-    expect tom.post("/mounts", helical_on_b).status() == 201
+    expect put_on(tom, for_helical, for_15_degrees, machine: 2, cutter: 2).status() == 201
     before = equipment(eva)
     for (within, beyond) in [
       (helical_within("0.0003"), helical_within("0.0002")),
@@ -214,7 +200,7 @@ test "a mounted helix can be corrected so long as its wheels are within the tole
 test "a mounted order's hand can't be reversed until its setup is taken off" {
   with_server(() => {
     (tom, eva) = open_shop_with(helical)
-    expect tom.post("/mounts", helical_on_b).status() == 201
+    expect put_on(tom, for_helical, for_15_degrees, machine: 2, cutter: 2).status() == 201
     reversed = helical.replace("right", "left")
     expect is_stopped_by_mount(eva, reversed)
     expect correct(eva, plus(helical, `"customer":"Kranz"`)).text_at("helix.hand") == "right"
@@ -245,11 +231,12 @@ test "a correction has to suit every machine that the order is on" {
   (small, name) = each((1, "A"), (2, "B"))
   with_server(() => {
     (tom, eva) = open_shop_with(spur)
-    record = scenes.machine_json(name).replace("400", "200")
+    record = machine_json(name).replace("400", "200")
     expect tom.put("/machines/{small}", record).status() == 200
-    scenes.stock_up(tom, [48, 48, 75, 75, 80, 80, 90, 90])
-    spur_on_b = spur_on_a.replace(`1,"cutter_id":1`, `2,"cutter_id":2`)
-    for mount in [spur_on_a, spur_on_b] { expect tom.post("/mounts", mount).status() == 201 }
+    stock_up(tom, [48, 48, 75, 75, 80, 80, 90, 90])
+    for id in [1, 2] {
+      expect put_on(tom, for_spur, machine: id, cutter: id).status() == 201
+    }
 
     _ = correct(eva, spur.replace("104", "200"))
     expect is_stopped_by_mount(eva, spur.replace("104", "201"))
@@ -261,7 +248,7 @@ test "a correction has to suit every machine that the order is on" {
 test "a mounted order's mistyped diameter is corrected at once if its machine takes the gear" {
   scenes.with_rows_before_least_diameter(undersized_spur, () => {
     (tom, eva) = (scenes.open_shop_with_differential(), hire("eva", "estimator"))
-    expect tom.post("/mounts", spur_on_a).status() == 201
+    expect put_on(tom, for_spur).status() == 201
     expect correct(eva, spur).body == spur_as_read
   })
 }
@@ -283,7 +270,7 @@ test "of a mount and a correction that would spoil it, made at once, only one is
   with_server(() => {
     (tom, eva) = open_shop_with(spur)
     statuses = simulate(only: [], () => tasks.map_index(2, i => match i {
-      0 => tom.post("/mounts", spur_on_a).status()
+      0 => put_on(tom, for_spur).status()
       else => eva.put("/orders/1", spur.replace("48", "47")).status()
     }))
 

@@ -1,5 +1,6 @@
 import keys { KeyChecks }
 import server/scenarios
+import ./requests
 import ./scenes { hire, with_server }
 
 with scenarios, Keys, KeyChecks = scenes.test_keys()
@@ -7,8 +8,8 @@ with scenarios, Keys, KeyChecks = scenes.test_keys()
 test "the toolroom adds and removes cutters, and everyone sees them" {
   with_server(() => {
     (tom, eva) = (hire("tom", "toolroom"), hire("eva", "estimator"))
-    id = scenes.add_cutter(tom, "Hob 1", "1.75", "14.5").int_at("id")
-    expect scenes.add_cutter(tom, "Hob 1", "2", "20").text_at("code") == "name_taken"
+    id = requests.add_cutter(tom, "Hob 1", "1.75", "14.5").int_at("id")
+    expect requests.add_cutter(tom, "Hob 1", "2", "20").text_at("code") == "name_taken"
     expect eva.get("/cutters").json_at("items")
       == `[{"id":1,"name":"Hob 1","module_mm":1.7500,"angle_degrees":14.5000}]`
     expect eva.delete("/cutters/{id}").status() == 403
@@ -21,7 +22,7 @@ test "a size or an angle is refused rather than rounded" {
   with_server(() => {
     tom = hire("tom", "toolroom")
     for (size, angle) in [("2.00001", "20"), ("2", "20.00001"), ("0", "20"), ("2", "90")] {
-      expect scenes.add_cutter(tom, "Hob", size, angle).status() == 400
+      expect requests.add_cutter(tom, "Hob", size, angle).status() == 400
     }
   })
 }
@@ -29,7 +30,7 @@ test "a size or an angle is refused rather than rounded" {
 test "a cutter isn't recorded again because its umlaut was typed another way" {
   with_server(() => {
     tom = hire("tom", "toolroom")
-    expect scenes.add_cutter(tom, `Fr\u00e4ser`).status() == 201
-    expect scenes.add_cutter(tom, `Fra\u0308ser`).status() == 409
+    expect requests.add_cutter(tom, `Fr\u00e4ser`).status() == 201
+    expect requests.add_cutter(tom, `Fra\u0308ser`).status() == 409
   })
 }

@@ -4,7 +4,12 @@ import sql
 import server/db { Db }
 import server/scenarios
 import server/test_db
-import ./scenes { add_cutter, add_order, hire, machine_json, stock_up, with_server }
+import ./requests {
+  add_cutter, add_order, enter_helical, for_15_degrees, machine_json, stock_up, usual_differential,
+}
+import ./samples { train }
+import ./scenes { hire, with_server }
+import ./trains { Train }
 
 with scenarios, Keys, KeyChecks = scenes.test_keys()
 
@@ -16,15 +21,15 @@ fn verdict(statement: Sql) -> Text {
   }
 }
 
-fn insert_mount(machine: Int, cutter: Int, wheels: [Int; 4], order: Int = 1) -> Text {
+fn insert_mount(machine: Int, cutter: Int, wheels: Train, order: Int = 1) -> Text {
   verdict("""
     insert into mount (order_id, machine_id, cutter_id, a, b, c, d)
-    values ({order}, {machine}, {cutter}, {wheels[0]}, {wheels[1]}, {wheels[2]}, {wheels[3]})
+    values ({order}, {machine}, {cutter}, {wheels.a}, {wheels.b}, {wheels.c}, {wheels.d})
     """)
 }
 
-// Each place has a wheel of its own size.
-const for_37 = [24, 74, 80, 40]
+// These cut 37 teeth, and each place has a wheel of its own size.
+const four_sizes = Train { a: 24, b: 74, c: 80, d: 40 }
 
 // Makes machines 1 and 2, cutters 1 and 2, order 1, and two sets of the wheels for it.
 fn open_shop() {
@@ -41,43 +46,43 @@ fn open_shop() {
 const overdrawn: Str = "More copies of that wheel would be on machines than the shop owns."
 
 test "the database counts a wheel in each of the four places, over all mounts" {
-  teeth = for_37[each(0..4)]
+  teeth = four_sizes.wheels()[each(0..4)]
   with_server(() => {
     open_shop()
-    expect insert_mount(1, 1, for_37) == "saved"
+    expect insert_mount(1, 1, four_sizes) == "saved"
     expect verdict("delete from wheel where teeth = {teeth}").contains("_fkey")
 
     expect verdict("update wheel set copies = 1 where teeth = {teeth}") == "saved"
-    expect insert_mount(2, 2, for_37) == overdrawn
+    expect insert_mount(2, 2, four_sizes) == overdrawn
 
     expect verdict("update wheel set copies = 2 where teeth = {teeth}") == "saved"
-    expect insert_mount(2, 2, for_37) == "saved"
+    expect insert_mount(2, 2, four_sizes) == "saved"
     expect verdict("update wheel set copies = 1 where teeth = {teeth}") == overdrawn
   })
 }
 
 test "the database refuses a wheel that the shop doesn't own, in any place" {
-  teeth = for_37[each(0..4)]
+  teeth = four_sizes.wheels()[each(0..4)]
   with_server(() => {
     open_shop()
     expect verdict("delete from wheel where teeth = {teeth}") == "saved"
-    expect insert_mount(1, 1, for_37).contains("_fkey")
+    expect insert_mount(1, 1, four_sizes).contains("_fkey")
   })
 }
 
 test "the database has a machine or a cutter in one mount at a time" {
   with_server(() => {
     open_shop()
-    expect insert_mount(1, 1, for_37) == "saved"
-    expect insert_mount(1, 2, for_37).contains("mount_machine_id_key")
-    expect insert_mount(2, 1, for_37).contains("mount_cutter_id_key")
+    expect insert_mount(1, 1, four_sizes) == "saved"
+    expect insert_mount(1, 2, four_sizes).contains("mount_machine_id_key")
+    expect insert_mount(2, 1, four_sizes).contains("mount_cutter_id_key")
   })
 }
 
 test "the database keeps a mounted machine's record as it is" {
   with_server(() => {
     open_shop()
-    expect insert_mount(1, 1, for_37) == "saved"
+    expect insert_mount(1, 1, four_sizes) == "saved"
     expect verdict("update machine set max_wheel = 120 where id = 2") == "saved"
     expect verdict("update machine set max_wheel = 120 where id = 1")
       == "Take the setup off that machine before you change its record."
@@ -86,7 +91,7 @@ test "the database keeps a mounted machine's record as it is" {
 
 fn is_unsuitable(reason: Str) -> Bool { reason.contains("mount_suits_its_order") }
 
-// A machine's column, a value that for_37 just meets, and one that it doesn't.
+// A machine's column, a value that four_sizes just meets, and one that it doesn't.
 const limits: List<(Literal, Text, Text)> = [
   ("min_wheel", "24", "25"),
   ("max_wheel", "80", "79"),
@@ -110,8 +115,8 @@ test "the database mounts a setup at each of a machine's limits, and none past i
         == "saved"
     }
 
-    expect insert_mount(1, 1, for_37) == "saved"
-    expect is_unsuitable(insert_mount(2, 2, for_37))
+    expect insert_mount(1, 1, four_sizes) == "saved"
+    expect is_unsuitable(insert_mount(2, 2, four_sizes))
   })
 }
 
@@ -121,15 +126,15 @@ test "the database keeps b clear of d's shaft" {
     open_shop()
     expect verdict("update machine set shaft_margin = 58 where id = 1") == "saved"
     expect verdict("update machine set shaft_margin = 59 where id = 2") == "saved"
-    expect insert_mount(1, 1, [80, 40, 24, 74]) == "saved"
-    expect is_unsuitable(insert_mount(2, 2, [80, 40, 24, 74]))
+    expect insert_mount(1, 1, train(80, 40, 24, 74)) == "saved"
+    expect is_unsuitable(insert_mount(2, 2, train(80, 40, 24, 74)))
   })
 }
 
 test "the database lets nothing make a mounted setup wrong for its order" {
   with_server(() => {
     open_shop()
-    expect insert_mount(1, 1, for_37) == "saved"
+    expect insert_mount(1, 1, four_sizes) == "saved"
     expect is_unsuitable(verdict("update gear_order set teeth = 38"))
     expect is_unsuitable(verdict("update gear_order set diameter_mm = 400.0001"))
     expect is_unsuitable(verdict("update gear_order set angle_degrees = 14.5"))
@@ -166,8 +171,8 @@ test "the database mounts an order with a mistyped diameter only where its teeth
       """)
       == "saved"
 
-    expect insert_mount(2, 2, [24, 40, 40, 100]).contains("new_mount_takes_the_teeth")
-    expect insert_mount(1, 2, [24, 40, 40, 100]) == "saved"
+    expect insert_mount(2, 2, train(24, 40, 40, 100)).contains("new_mount_takes_the_teeth")
+    expect insert_mount(1, 2, train(24, 40, 40, 100)) == "saved"
     expect verdict("update mount set machine_id = 2").contains("moved_mount_takes_the_teeth")
   })
 }
@@ -188,7 +193,7 @@ test "a constant with large terms doesn't overflow the database's arithmetic" {
     open_shop()
     expect verdict("update machine set constant_numerator = 960000, constant_denominator = 40000")
       == "saved"
-    expect insert_mount(1, 1, for_37) == "saved"
+    expect insert_mount(1, 1, four_sizes) == "saved"
   })
 }
 
@@ -200,32 +205,29 @@ test "a machine that already shares its name can still be corrected" {
   })
 }
 
-// Each place has a wheel of its own size, and they cut 15.000266 degrees.
-const for_15_degrees = [55, 75, 90, 85]
-
 // As open_shop, with differentials and a helical order.
 fn open_helical_shop() {
   tom = hire("tom", "toolroom")
   for name in ["One", "Two"] {
-    _ = tom.post("/machines", machine_json(name, differential: scenes.usual_differential))
+    _ = tom.post("/machines", machine_json(name, differential: usual_differential))
     _ = add_cutter(tom, name)
   }
 
   for teeth in [30, 45, 55, 60, 75, 80, 85, 90] { stock_up(tom, [teeth, teeth]) }
-  _ = scenes.enter_helical(tom)
+  _ = enter_helical(tom)
 }
 
-fn insert_helical_mount(machine: Int, wheels: [Int; 4] = for_15_degrees) -> Text {
+fn insert_helical_mount(machine: Int, wheels: Train = for_15_degrees) -> Text {
   verdict("""
     insert into mount (order_id, machine_id, cutter_id, a, b, c, d,
       differential_a, differential_b, differential_c, differential_d)
     values (1, {machine}, {machine}, 30, 45, 60, 80,
-      {wheels[0]}, {wheels[1]}, {wheels[2]}, {wheels[3]})
+      {wheels.a}, {wheels.b}, {wheels.c}, {wheels.d})
     """)
 }
 
 test "the database counts a wheel in each place of a differential" {
-  teeth = for_15_degrees[each(0..4)]
+  teeth = for_15_degrees.wheels()[each(0..4)]
   with_server(() => {
     open_helical_shop()
     expect insert_helical_mount(1) == "saved"
@@ -271,8 +273,8 @@ test "the database keeps a differential's b clear of d's shaft" {
   with_server(() => {
     open_helical_shop()
     expect verdict("update machine set differential_shaft_margin = 44 + id") == "saved"
-    expect insert_helical_mount(1, [90, 85, 55, 75]) == "saved"
-    expect misses_helix(insert_helical_mount(2, [90, 85, 55, 75]))
+    expect insert_helical_mount(1, train(90, 85, 55, 75)) == "saved"
+    expect misses_helix(insert_helical_mount(2, train(90, 85, 55, 75)))
   })
 }
 
@@ -302,7 +304,7 @@ test "the database lets nothing make a mounted helix wrong for its order" {
 test "the database keeps a mounted order's hand, and no other's" {
   with_server(() => {
     open_helical_shop()
-    _ = scenes.enter_helical(scenes.admin())
+    _ = enter_helical(scenes.admin())
     expect insert_helical_mount(1) == "saved"
     expect verdict("update gear_order set helix_hand = 'left' where id = 1")
       .contains("mounted_order_keeps_its_hand")

@@ -1,13 +1,13 @@
 import json
 import random { Rng }
 import ./helices { Degrees, Helix, Tolerance }
+import ./requests { usual_differential }
 import ./samples { choice_of, shelf_with }
-import ./scenes
 import ./shelf { Leeway }
 import ./trains { Constant, Differential }
 
 fn usual_goal(degrees: Degrees) -> Goal {
-  differential = json.decode<Differential>(scenes.usual_differential)
+  differential = json.decode<Differential>(usual_differential)
   Goal { helix: Helix { degrees, hand: :right }, module_mm: 2, differential }
 }
 

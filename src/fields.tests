@@ -3,7 +3,8 @@ import keys { KeyChecks }
 import sql
 import tasks
 import server/scenarios { Reply, TestClient }
-import ./scenes { add_cutter, hire, machine_json, with_server }
+import ./requests { add_cutter, machine_json, plus, spur }
+import ./scenes { hire, with_server }
 
 with scenarios, Keys, KeyChecks = scenes.test_keys()
 
@@ -89,12 +90,10 @@ test "a cutter, a machine or an account can't be named with nothing that shows" 
     tom = hire("tom", "toolroom")
     for kind in Equipment.all { expect is_blank(record(tom, kind, typed)) }
     expect is_blank(add_account(typed))
-    expect tom.post("/orders", plain_order(typed)).status() == 201  // A customer's name is free.
-  })
-}
 
-fn plain_order(customer: Str) -> Text {
-  "\{\"customer\":\"{customer}\",\"teeth\":48,\"module_mm\":2,\"diameter_mm\":104}"
+    // A customer's name is free.
+    expect tom.post("/orders", plus(spur, "\"customer\":\"{typed}\"")).status() == 201
+  })
 }
 
 test "blank names and twins that an older build stored stay as they were typed" {

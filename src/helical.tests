@@ -3,23 +3,25 @@ import json
 import keys { KeyChecks }
 import tasks
 import server/scenarios { Reply, TestClient, kill, start }
+import ./requests {
+  ask, enter_helical, for_15_degrees, for_helical, for_spur, machine_json, put_on, spur,
+  spur_as_read, stock_up, usual_clearance, usual_differential, usual_helix,
+}
 import ./samples { train }
-import ./scenes { add_order, enter_helical, hire, machine_json, stock_up, with_server }
+import ./scenes { hire, with_server }
 import ./trains { Train }
 
 with scenarios, Keys, KeyChecks = scenes.test_keys()
 
-const spur = 1
-const helical = 2
+const spur_id = 1
+const helical_id = 2
 
 fn open_shop() -> TestClient {
   tom = scenes.open_shop_with_differential()
-  expect add_order(tom, 48, "104") == spur
-  expect enter_helical(tom).int_at("id") == helical
+  expect tom.post("/orders", spur).int_at("id") == spur_id
+  expect enter_helical(tom).int_at("id") == helical_id
   tom
 }
-
-fn ask(client: TestClient, order: Int) -> Reply { client.get("/orders/{order}/setups") }
 
 fn choice_at(reply: Reply, path: Str) -> Text {
   teeth = samples.choice_of(json.decode<Train>(reply.json_at(path)))
@@ -43,24 +45,24 @@ const second: Text = "B 30·60/48·75 37·85/45·90 15.001702"
 test "a helical order has the spur's index wheels, where they leave differential wheels" {
   with_server(() => {
     tom = open_shop()
-    expect ask(tom, spur).int_at("total") == 6
-    expect listed(ask(tom, spur)) == ["A", "B"].flat_map(name => {
+    expect ask(tom, spur_id).int_at("total") == 6
+    expect listed(ask(tom, spur_id)) == ["A", "B"].flat_map(name => {
       ["30·60/45·80", "30·60/48·75", "48·75/80·90"].map(choice => "{name} {choice}")
     })
 
-    expect ask(tom, helical).int_at("total") == 2
-    expect listed(ask(tom, helical)) == [first, second]
+    expect ask(tom, helical_id).int_at("total") == 2
+    expect listed(ask(tom, helical_id)) == [first, second]
 
-    short = tom.get("/orders/{helical}/setups?per_machine=1")
+    short = tom.get("/orders/{helical_id}/setups?per_machine=1")
     expect short.int_at("total") == 2 and listed(short) == [first]
 
     _ = tom.put("/machines/2", machine_json("B"))
-    expect ask(tom, helical).body == `{"outcome":"no_machine"}`
+    expect ask(tom, helical_id).body == `{"outcome":"no_machine"}`
   })
 }
 
 fn ask_within(client: TestClient, tolerance: Str) -> Reply {
-  helix = scenes.usual_helix.replace("}", ",\"tolerance_degrees\":{tolerance}}")
+  helix = usual_helix.replace("}", ",\"tolerance_degrees\":{tolerance}}")
   ask(client, enter_helical(client, helix).int_at("id"))
 }
 
@@ -72,8 +74,8 @@ test "a tighter tolerance leaves fewer setups, and a second copy of a wheel make
     expect ask_within(tom, "0.0002").body == `{"outcome":"no_wheels","waiting_would_do":false}`
 
     stock_up(tom, [90, 90])
-    expect ask(tom, helical).int_at("total") == 3
-    expect listed(ask(tom, helical))[2] == "B 48·75/80·90 37·85/45·90 15.001702"
+    expect ask(tom, helical_id).int_at("total") == 3
+    expect listed(ask(tom, helical_id))[2] == "B 48·75/80·90 37·85/45·90 15.001702"
   })
 }
 
@@ -87,42 +89,29 @@ test "the missing wheel may belong to either train" {
   with_server(() => {
     tom = open_shop()
     _ = tom.delete("/wheels/90")
-    expect missing(ask(tom, helical)) == "40 0 0 false"
-    expect setup_at(ask(tom, helical), "setup") == "B 30·60/45·80 48·55/40·85 15.000266"
+    expect missing(ask(tom, helical_id)) == "40 0 0 false"
+    expect setup_at(ask(tom, helical_id), "setup") == "B 30·60/45·80 48·55/40·85 15.000266"
 
     stock_up(tom, [90])
     _ = tom.delete("/wheels/45")
-    expect missing(ask(tom, helical)) == "20 0 0 false"
-    expect setup_at(ask(tom, helical), "setup") == "B 20·60/30·80 55·90/75·85 15.000266"
+    expect missing(ask(tom, helical_id)) == "20 0 0 false"
+    expect setup_at(ask(tom, helical_id), "setup") == "B 20·60/30·80 55·90/75·85 15.000266"
   })
 }
 
 const machine_a = 1
 const machine_b = 2
 
+fn mount_spur(client: TestClient) -> Reply { put_on(client, for_spur, order: spur_id) }
+
 // Each machine is given the cutter that has its id.
-fn put_on(
+fn mount_helical(
   client: TestClient,
-  order: Int,
-  machine: Int,
-  index: Train,
-  differential: Train? = none,
+  index: Train = for_helical,
+  differential: Train? = for_15_degrees,
+  machine: Int = machine_b,
 ) -> Reply {
-  var body = json.object()
-    .put("order_id", order)
-    .put("machine_id", machine)
-    .put("cutter_id", machine)
-    .put("wheels", index)
-  if differential is some(wheels) { body = body.put("differential_wheels", wheels) }
-  client.post("/mounts", body.finish())
-}
-
-fn mount_spur(client: TestClient) -> Reply {
-  put_on(client, spur, machine_a, train(48, 80, 75, 90))
-}
-
-fn mount_helical(client: TestClient) -> Reply {
-  put_on(client, helical, machine_b, train(30, 45, 60, 80), train(55, 75, 90, 85))
+  put_on(client, index, differential, helical_id, machine, cutter: machine)
 }
 
 test "a differential wheel that's in use is named before one to buy" {
@@ -130,8 +119,8 @@ test "a differential wheel that's in use is named before one to buy" {
     tom = open_shop()
     stock_up(tom, [75, 75, 80, 80])
     expect mount_spur(tom).status() == 201
-    expect missing(ask(tom, helical)) == "90 1 1 true"
-    expect setup_at(ask(tom, helical), "setup") == first
+    expect missing(ask(tom, helical_id)) == "90 1 1 true"
+    expect setup_at(ask(tom, helical_id), "setup") == first
   })
 }
 
@@ -139,8 +128,8 @@ test "a mount needs differential wheels that meet the rules, and only for a heli
   with_server(() => {
     (tom, index, good) = (open_shop(), train(30, 48, 60, 75), train(37, 90, 85, 45))
     for refused in [
-      put_on(tom, helical, machine_b, index),
-      put_on(tom, spur, machine_b, index, good),
+      mount_helical(tom, index, none),
+      put_on(tom, index, good, spur_id, machine_b, cutter: 2),
     ] {
       expect (refused.status(), refused.text_at("field")) == (400, "differential_wheels")
     }
@@ -149,14 +138,14 @@ test "a mount needs differential wheels that meet the rules, and only for a heli
       (machine_b, train(55, 80, 90, 85), "wrong_helix"),
       (machine_b, train(90, 37, 85, 45), "wrong_helix"),  // Its sine would be above 1.
       (machine_b, train(37, 45, 85, 90), "no_clearance"),
-      (machine_b, train(55, 75, 90, 85), "wheels_not_free"),
+      (machine_b, for_15_degrees, "wheels_not_free"),
       (machine_a, good, "no_differential"),
     ] {
-      refused = put_on(tom, helical, machine, index, differential)
+      refused = mount_helical(tom, index, differential, machine)
       expect refused.status() == 409 and refused.text_at("code") == code
     }
 
-    expect put_on(tom, helical, machine_b, index, good).status() == 201
+    expect mount_helical(tom, index, good).status() == 201
   })
 }
 
@@ -164,9 +153,8 @@ test "differential wheels may be mounted though they aren't the nearest" {
   with_server(() => {
     tom = open_shop()
     stock_up(tom, [45, 45])
-    expect listed(ask(tom, helical)).has(first)
-    expect put_on(tom, helical, machine_b, train(30, 45, 60, 80), train(37, 90, 85, 45)).status()
-      == 201
+    expect listed(ask(tom, helical_id)).has(first)
+    expect mount_helical(tom, differential: train(37, 90, 85, 45)).status() == 201
   })
 }
 
@@ -179,8 +167,8 @@ test "differential wheels are in use until their mount is taken off" {
     kill()
     start([])
 
-    expect mounted.json_at("wheels") == json.encode(train(30, 45, 60, 80))
-    expect mounted.json_at("differential_wheels") == json.encode(train(55, 75, 90, 85))
+    expect mounted.json_at("wheels") == json.encode(for_helical)
+    expect mounted.json_at("differential_wheels") == json.encode(for_15_degrees)
     expect tom.get("/mounts").json_at("items.0") == mounted.body
     shelf = tom.get("/wheels")
     for at in 0..10 {
@@ -189,7 +177,7 @@ test "differential wheels are in use until their mount is taken off" {
 
     expect tom.delete("/wheels/55").status() == 409
     expect tom.put("/machines/{machine_b}", machine_json("B")).status() == 409
-    expect ask(tom, spur).body == must_wait and ask(tom, helical).body == must_wait
+    expect ask(tom, spur_id).body == must_wait and ask(tom, helical_id).body == must_wait
 
     stock_up(tom, [80, 80])
     expect mount_spur(tom).text_at("code") == "wheels_not_free"
@@ -228,18 +216,17 @@ test "a shop that was recorded before helical gears reads as it did, and can be 
       expect tom.get("/machines").json_at("items.{at}")
         == "\{\"id\":{at + 1},\"name\":\"{name}\","
           + `"constant":{"numerator":24,"denominator":1},"clearance":`
-          + scenes.usual_clearance
+          + usual_clearance
           + `,"max_diameter_mm":400.0000,"max_module_mm":5.0000}`
     }
 
-    expect tom.get("/orders/{spur}").body
-      == `{"id":1,"teeth":48,"module_mm":2.0000,"angle_degrees":20.0000,"diameter_mm":104.0000}`
+    expect tom.get("/orders/{spur_id}").body == spur_as_read
     expect tom.get("/mounts").json_at("items.0")
       == `{"id":1,"order_id":1,"machine_id":1,"cutter_id":1,"wheels":{"a":48,"b":80,"c":75,"d":90}}`
-    expect missing(ask(tom, spur)) == "80 1 1 true"
-    expect setup_at(ask(tom, spur), "setup") == "B 30·60/45·80"
+    expect missing(ask(tom, spur_id)) == "80 1 1 true"
+    expect setup_at(ask(tom, spur_id), "setup") == "B 30·60/45·80"
 
-    with_differential = machine_json("B", differential: scenes.usual_differential)
+    with_differential = machine_json("B", differential: usual_differential)
     expect tom.put("/machines/{machine_b}", with_differential).status() == 200
     expect ask(tom, enter_helical(tom).int_at("id")).body == must_wait
   })

@@ -1,10 +1,10 @@
-import ./scenes
+import ./requests { usual_differential }
 
 fn goal(degrees: Degrees, tolerance_degrees: Tolerance = 0.002) -> Goal {
   Goal {
     helix: Helix { degrees, hand: :left, tolerance_degrees },
     module_mm: 2,
-    differential: json.decode<Differential>(scenes.usual_differential),
+    differential: json.decode<Differential>(usual_differential),
   }
 }
 

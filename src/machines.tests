@@ -1,7 +1,8 @@
 import keys { KeyChecks }
 import tasks
 import server/scenarios
-import ./scenes { hire, machine_json, with_server }
+import ./requests { machine_json, usual_differential }
+import ./scenes { hire, with_server }
 
 with scenarios, Keys, KeyChecks = scenes.test_keys()
 
@@ -67,7 +68,7 @@ test "a differential reads back, and a PUT without it removes it" {
     expect not tom.put("/machines/1", machine_json("B")).contains("differential")
     expect not tom.get("/machines").contains("differential")
 
-    _ = tom.put("/machines/1", machine_json("B", differential: scenes.usual_differential))
+    _ = tom.put("/machines/1", machine_json("B", differential: usual_differential))
     expect tom.get("/machines").json_at("items.0.differential.constant")
       == `{"numerator":6,"denominator":1}`
   })
@@ -82,7 +83,7 @@ test "a differential has the same limits as its machine" {
       (":6}", ":0}"),
       (":6}", ":1000001}"),
     ] {
-      differential = scenes.usual_differential.replace(good, bad)
+      differential = usual_differential.replace(good, bad)
       expect tom.post("/machines", machine_json("B", 24, differential)).status() == 400
     }
 

@@ -5,8 +5,11 @@ import server/access_test { Customer }
 import server/request_search
 import server/scenarios
 import server/test_db
-import ./scenes { add_cutter, add_order, admin, hire, machine_json, with_server }
-import ./trains
+import ./requests {
+  add_cutter, add_order, enter_helical, for_37, machine_json, put_on, usual_differential,
+}
+import ./samples { train }
+import ./scenes { admin, hire, with_server }
 
 with scenarios, Keys, KeyChecks = scenes.test_keys()
 
@@ -18,31 +21,27 @@ fn set_up_shop(name: Str) -> Customer {
 
   // One is taken off again, so that its request can be replayed.
   for (label, stays) in [("{name} one", true), ("{name} two", true), ("{name} idle", false)] {
-    mount = json.object()
-      .put("order_id", add_order(eva, 37))
-      .put("machine_id", tom.post("/machines", machine_json(label)).int_at("id"))
-      .put("cutter_id", add_cutter(tom, label).int_at("id"))
-      .put("wheels", trains.Train { a: 24, b: 37, c: 40, d: 40 })
-    id = tom.post("/mounts", mount.finish()).int_at("id")
+    order = add_order(eva, 37)
+    machine = tom.post("/machines", machine_json(label)).int_at("id")
+    cutter = add_cutter(tom, label).int_at("id")
+    id = put_on(tom, for_37, none, order, machine, cutter).int_at("id")
     if not stays { expect tom.delete("/mounts/{id}").status() == 204 }
   }
 
   // These wheels cut 30 degrees exactly.
   helix = `{"degrees":30,"hand":"left","tolerance_degrees":0.01}`
-  machine = machine_json("{name} three", differential: scenes.usual_differential)
-  helical_mount = json.object()
-    .put("order_id", scenes.enter_helical(eva, helix, "120").int_at("id"))
-    .put("machine_id", tom.post("/machines", machine).int_at("id"))
-    .put("cutter_id", add_cutter(tom, "{name} three").int_at("id"))
-    .put("wheels", trains.Train { a: 32, b: 64, c: 48, d: 48 })
-    .put("differential_wheels", trains.Train { a: 48, b: 32, c: 64, d: 64 })
-  expect tom.post("/mounts", helical_mount.finish()).status() == 201
+  record = machine_json("{name} three", differential: usual_differential)
+  order = enter_helical(eva, helix, "120").int_at("id")
+  machine = tom.post("/machines", record).int_at("id")
+  cutter = add_cutter(tom, "{name} three").int_at("id")
+  (index, differential) = (train(32, 64, 48, 48), train(48, 32, 64, 64))
+  expect put_on(tom, index, differential, order, machine, cutter).status() == 201
 
   _ = tom.get("/mounts?after={tom.get("/mounts?limit=1").text_at("next")}")
 
   // These aren't mounted, so they can be changed and removed.
   spare = tom.post("/machines", machine_json("{name} spare")).int_at("id")
-  _ = tom.put("/machines/{spare}", machine_json("{name} spare", 48, scenes.usual_differential))
+  _ = tom.put("/machines/{spare}", machine_json("{name} spare", 48, usual_differential))
   _ = add_cutter(tom, "{name} spare")
   _ = eva.put("/orders/{add_order(eva, 41)}", `{"teeth":43,"module_mm":2,"diameter_mm":90}`)
   _ = tom.delete("/wheels/60")

@@ -1,6 +1,7 @@
 import keys { KeyChecks }
 import server/scenarios
-import ./scenes { enter_helical, enter_order, hire, open_shop_a_and_b, with_server }
+import ./requests { ask, enter_helical, enter_order, usual_helix }
+import ./scenes { hire, open_shop_a_and_b, with_server }
 
 with scenarios, Keys, KeyChecks = scenes.test_keys()
 
@@ -50,7 +51,7 @@ test "a diameter that's too small for the teeth is refused, and the least one is
 
     entered = enter_order(tom, 100, "5", "500")
     expect entered.status() == 201
-    expect tom.get("/orders/{entered.int_at("id")}/setups").body == `{"outcome":"no_machine"}`
+    expect ask(tom, entered.int_at("id")).body == `{"outcome":"no_machine"}`
   })
 }
 
@@ -92,7 +93,7 @@ test "a helical gear's least diameter is over the cosine, and rounded" {
 
     // At 15 degrees it was rounded down, and at 20 it's rounded up.
     for (degrees, least, too_small) in [("60", "192", "191.9999"), ("20", "102.1611", "102.161")] {
-      helix = scenes.usual_helix.replace("15", degrees)
+      helix = usual_helix.replace("15", degrees)
       expect enter_helical(eva, helix, least).status() == 201
       expect enter_helical(eva, helix, too_small).status() == 400
     }

@@ -2,37 +2,30 @@
 import keys { KeyChecks }
 import tasks
 import server/scenarios { Reply, TestClient }
-import ./scenes { hire, machine_json, with_server }
+import ./requests {
+  add_cutter, enter_helical, for_15_degrees, for_helical, for_spur, helical, machine_json, put_on,
+  spur, stock_up, usual_differential,
+}
+import ./scenes { hire, with_server }
 
 with scenarios, Keys, KeyChecks = scenes.test_keys()
-
-const spur: Str = `{"teeth":48,"module_mm":2,"diameter_mm":104}`
 
 // Pfauter is machine 1, and Lorenz is machine 2.
 fn open_shop() -> TestClient {
   tom = hire("Tom", "toolroom")
   _ = tom.post("/machines", machine_json("Pfauter"))
-  _ = tom.post("/machines", machine_json("Lorenz", differential: scenes.usual_differential))
-  for name in ["Hob m2", "Spare m2"] { _ = scenes.add_cutter(tom, name) }
-  scenes.stock_up(tom, [30, 37, 45, 48, 55, 60, 75, 80, 85, 90])
+  _ = tom.post("/machines", machine_json("Lorenz", differential: usual_differential))
+  for name in ["Hob m2", "Spare m2"] { _ = add_cutter(tom, name) }
+  stock_up(tom, [30, 37, 45, 48, 55, 60, 75, 80, 85, 90])
   tom
-}
-
-fn mount_spur(tom: TestClient, machine: Int, cutter: Int) -> Reply {
-  tom.post(
-    "/mounts",
-    """
-      \{"order_id":1,"machine_id":{machine},"cutter_id":{cutter},
-      "wheels":\{"a":48,"b":80,"c":75,"d":90}}
-      """,
-  )
 }
 
 // Mount 1 is on Lorenz with cutter 1, and mount 2 on Pfauter with cutter 2.
 fn mount_spur_twice(tom: TestClient) {
-  scenes.stock_up(tom, [48, 48, 75, 75, 80, 80, 90, 90])
+  stock_up(tom, [48, 48, 75, 75, 80, 80, 90, 90])
   _ = tom.post("/orders", spur)
-  expect mount_spur(tom, 2, 1).int_at("id") == 1 and mount_spur(tom, 1, 2).int_at("id") == 2
+  expect put_on(tom, for_spur, machine: 2, cutter: 1).int_at("id") == 1
+  expect put_on(tom, for_spur, machine: 1, cutter: 2).int_at("id") == 2
 }
 
 fn expect_in_the_way(reply: Reply, code: Str, mount: Int, machine: Str) {
@@ -77,16 +70,10 @@ test "a correction's refusal passes over an older mount that would still be righ
 test "a helical mount is named for its hand and for its differential wheels" {
   with_server(() => {
     (tom, eva) = (open_shop(), hire("Eva", "estimator"))
-    _ = scenes.enter_helical(eva)
-    _ = tom.post(
-      "/mounts",
-      """
-        \{"order_id":1,"machine_id":2,"cutter_id":1,"wheels":\{"a":30,"b":45,"c":60,"d":80},
-        "differential_wheels":\{"a":55,"b":75,"c":90,"d":85}}
-        """,
-    )
+    _ = enter_helical(eva)
+    _ = put_on(tom, for_helical, for_15_degrees, machine: 2)
 
-    left = spur.replace("}", `,"helix":{"degrees":15,"hand":"left"}}`)
+    left = helical.replace("right", "left")
     expect_in_the_way(eva.put("/orders/1", left), "order_in_use", 1, "Lorenz")
     expect_in_the_way(tom.delete("/wheels/55"), "wheel_in_use", 1, "Lorenz")
   })
@@ -110,7 +97,7 @@ test "a change that loses a race with a mount names it too" {
     (tom, uwe) = (open_shop(), hire("Uwe", "toolroom"))
     _ = tom.post("/orders", spur)
     (mounted, changed) = simulate(only: [], () => {
-      tasks.all(() => mount_spur(tom, 1, 1), () => uwe.call(method, path, body))
+      tasks.all(() => put_on(tom, for_spur), () => uwe.call(method, path, body))
     })
 
     if mounted.status() == 201 {
@@ -141,7 +128,7 @@ test "a mount doesn't stop a change that leaves it as it is, and isn't named to 
       expect tom.put("/wheels/48", copies).status() == 200
     }
 
-    expect mount_spur(tom, 1, 1).body
+    expect put_on(tom, for_spur).body
       == `{"error":"That machine already has a setup on it.","code":"machine_in_use"}`
   })
 }

@@ -7,6 +7,7 @@ import server/scenarios { Reply, TestClient, as_user }
 import server/test_db
 import ./database
 import ./main
+import ./requests { add_cutter, machine_json, stock_up, usual_differential }
 
 const admin_token: Str = "the admin's token for tests"
 
@@ -28,40 +29,6 @@ pub fn hire(name: Str, role: Str) -> TestClient {
     .post("/accounts", json.object().put("name", name).put("role", role).finish())
     .int_at("id")
   with_token(name, admin().post("/accounts/{id}/token", "").text_at("token"))
-}
-
-pub fn add_cutter(client: TestClient, name: Str, size: Str = "2", angle: Str = "20") -> Reply {
-  client.post("/cutters", "\{\"name\":\"{name}\",\"module_mm\":{size},\"angle_degrees\":{angle}}")
-}
-
-pub const usual_clearance: Text = `{"min_wheel":20,"max_wheel":127,"min_first_pair":50,`
-  + `"max_first_pair":180,"min_second_pair":60,"max_second_pair":200,"shaft_margin":15}`
-
-pub const usual_differential: Text =
-  `{"constant":{"numerator":6},"clearance":` + usual_clearance + "}"
-
-pub fn machine_json(name: Str, constant: Int = 24, differential: Str? = none) -> Text {
-  more = if differential is some(fields) { ",\"differential\":{fields}" } else { "" }
-  """
-    \{"name":"{name}","constant":\{"numerator":{constant}},"max_diameter_mm":400,"max_module_mm":5,
-    "clearance":{usual_clearance}{more}}
-    """
-}
-
-// Records one copy of a wheel for each time that it's listed.
-pub fn stock_up(client: TestClient, wheels: [Int]) {
-  for teeth in wheels {
-    copies = json.object().put("copies", wheels.count(each => each == teeth)).finish()
-    expect client.put("/wheels/{teeth}", copies).status() == 200
-  }
-}
-
-pub fn add_order(client: TestClient, teeth: Int, diameter: Str = "100") -> Int {
-  enter_order(client, teeth, "2", diameter).int_at("id")
-}
-
-pub fn enter_order(client: TestClient, teeth: Int, size: Str, diameter: Str) -> Reply {
-  client.post("/orders", "\{\"teeth\":{teeth},\"module_mm\":{size},\"diameter_mm\":{diameter}}")
 }
 
 // For 37 teeth, machine A lacks only a 24, and machine B only a 31. Cutter 1 is of module 2, and
@@ -101,16 +68,6 @@ pub fn with_mistyped_order(scene: fn()) {
 pub fn with_rows_before_least_diameter(stored: Sql, scene: fn()) {
   earlier_steps = database.Migrations.steps[..steps_before_least_diameter]
   test_db.run(main.main, earlier_steps, inserts: [stored], scene)
-}
-
-pub const usual_helix: Str = `{"degrees":15,"hand":"right"}`
-
-// The gear has 48 teeth of module 2.
-pub fn enter_helical(client: TestClient, helix: Str = usual_helix, diameter: Str = "104") -> Reply {
-  client.post(
-    "/orders",
-    "\{\"teeth\":48,\"module_mm\":2,\"diameter_mm\":{diameter},\"helix\":{helix}}",
-  )
 }
 
 // Machine A is the older, and only B has a differential. There's one copy of each wheel.

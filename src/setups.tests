@@ -1,6 +1,9 @@
 import keys { KeyChecks }
 import server/scenarios { Reply, TestClient }
-import ./scenes { add_cutter, add_order, enter_order, hire, machine_json, stock_up, with_server }
+import ./requests {
+  add_cutter, add_order, ask, enter_order, for_37, machine_json, put_on, stock_up,
+}
+import ./scenes { hire, with_server }
 
 with scenarios, Keys, KeyChecks = scenes.test_keys()
 
@@ -70,32 +73,23 @@ test "an order that isn't for 20 degrees gets the cutter of its own angle and si
     expect (found.int_at("total"), found.text_at("setups.0.cutter")) == (1, "Old English")
 
     // The toolroom can mount what was listed, but not with any of the other cutters.
-    mount = json.object()
-      .put("order_id", 1)
-      .put("machine_id", 1)
-      .put("wheels", Train { a: 24, b: 37, c: 40, d: 40 })
     for cutter in 1..=3 {
-      expect tom.post("/mounts", mount.put("cutter_id", cutter).finish()).text_at("code")
-        == "wrong_cutter"
+      expect put_on(tom, for_37, cutter: cutter).text_at("code") == "wrong_cutter"
     }
 
     listed = found.int_at("setups.0.cutter_id")
-    expect tom.post("/mounts", mount.put("cutter_id", listed).finish()).status() == 201
+    expect put_on(tom, for_37, cutter: listed).status() == 201
   })
 }
 
-// Enters an order of module 5, and mounts it.
-fn mount_on_a(client: TestClient, teeth: Int, diameter: Str, train: Train) {
-  mount = json.object()
-    .put("order_id", enter_order(client, teeth, "5", diameter).int_at("id"))
-    .put("machine_id", 1)
-    .put("cutter_id", 2)
-    .put("wheels", train)
-  expect client.post("/mounts", mount.finish()).status() == 201
+// Enters an order of module 5, and mounts it on machine A.
+fn keep_a_busy(client: TestClient, teeth: Int, diameter: Str, wheels: Train) {
+  order = enter_order(client, teeth, "5", diameter).int_at("id")
+  expect put_on(client, wheels, order: order, cutter: 2).status() == 201
 }
 
 fn missing_for_37(client: TestClient) -> Reply {
-  reply = client.get("/orders/{add_order(client, 37, "78")}/setups")
+  reply = ask(client, add_order(client, 37, "78"))
   expect reply.text_at("outcome") == "missing_wheel"
   reply
 }
@@ -111,7 +105,7 @@ test "in an idle shop, the missing wheel is for the oldest machine's first setup
 test "a wheel to buy is for a free machine before a busy one" {
   with_server(() => {
     tom = scenes.open_shop_a_and_b()
-    mount_on_a(tom, 24, "130", Train { a: 53, b: 53, c: 53, d: 53 })
+    keep_a_busy(tom, 24, "130", Train { a: 53, b: 53, c: 53, d: 53 })
 
     missing = missing_for_37(tom)
     expect (missing.int_at("teeth"), missing.text_at("setup.machine")) == (31, "B")
@@ -125,7 +119,7 @@ test "a wheel that's in use, for a busy machine, comes before one to buy for a f
   with_server(() => {
     tom = scenes.open_shop_a_and_b()
     stock_up(tom, [24, 24])
-    mount_on_a(tom, 24, "130", Train { a: 24, b: 53, c: 53, d: 24 })
+    keep_a_busy(tom, 24, "130", Train { a: 24, b: 53, c: 53, d: 24 })
 
     missing = missing_for_37(tom)
     expect (missing.int_at("teeth"), missing.text_at("setup.machine")) == (24, "A")
@@ -137,7 +131,7 @@ test "of two wheels that are in use, the one for a free machine is named" {
   with_server(() => {
     tom = scenes.open_shop_a_and_b()
     stock_up(tom, [24, 31])
-    mount_on_a(tom, 31, "165", Train { a: 53, b: 31, c: 24, d: 53 })
+    keep_a_busy(tom, 31, "165", Train { a: 53, b: 31, c: 24, d: 53 })
 
     missing = missing_for_37(tom)
     expect (missing.int_at("teeth"), missing.text_at("setup.machine")) == (31, "B")

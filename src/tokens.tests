@@ -3,7 +3,8 @@ import keys { KeyChecks }
 import tasks
 import server/scenarios { Reply, TestClient, wait }
 import server/test_db
-import ./scenes { admin, hire, machine_json, with_server, with_token }
+import ./requests { add_order, for_spur, machine_json, mount_json, put_on, spur, stock_up }
+import ./scenes { admin, hire, with_server, with_token }
 
 with scenarios, Keys, KeyChecks = scenes.test_keys()
 
@@ -52,8 +53,8 @@ test "an ended token can't finish changing a wheel or an order, or adding an adm
   with_server(() => {
     (max, tom, eva) =
       (hire("Max", "admin"), scenes.open_shop_with_differential(), hire("Eva", "estimator"))
-    _ = scenes.add_order(eva, 48, "104")
-    correction = `{"teeth":47,"module_mm":2,"diameter_mm":104}`
+    _ = eva.post("/orders", spur)
+    correction = spur.replace("48", "47")
     for (id, client, write) in [
       (3, tom, Write { method: "PUT", path: "/wheels/48", body: `{"copies":9}` }),
       (4, eva, Write { method: "PUT", path: "/orders/1", body: correction }),
@@ -81,21 +82,16 @@ test "a stored token still gets 413 for a body that's too large" {
 // numbered 2 are free.
 fn open_shop() -> TestClient {
   (max, tom) = (hire("Max", "admin"), scenes.open_shop_with_differential())
-  for _ in 0..2 { _ = scenes.add_order(tom, 48) }
-  scenes.stock_up(tom, [48, 48, 75, 75, 80, 80, 90, 90])
-  expect tom.post("/mounts", mount_json(1)).status() == 201
+  for _ in 0..2 { _ = add_order(tom, 48) }
+  stock_up(tom, [48, 48, 75, 75, 80, 80, 90, 90])
+  expect put_on(tom, for_spur).status() == 201
   max
-}
-
-fn mount_json(id: Int) -> Text {
-  """
-    \{"order_id":{id},"machine_id":{id},"cutter_id":{id},"wheels":\{"a":48,"b":80,"c":75,"d":90}}
-    """
 }
 
 // Each would change that shop.
 fn writes() -> List<Write> {
-  order = `{"teeth":47,"module_mm":2,"diameter_mm":104}`
+  order = spur.replace("48", "47")
+  mount = mount_json(for_spur, order: 2, machine: 2, cutter: 2)
   cutter = `{"name":"New","module_mm":2,"angle_degrees":20}`
   [
     Write { method: "POST", path: "/accounts", body: `{"name":"Mo","role":"admin"}` },
@@ -111,7 +107,7 @@ fn writes() -> List<Write> {
     Write { method: "POST", path: "/orders", body: order },
     Write { method: "PUT", path: "/orders/2", body: order },
     Write { method: "DELETE", path: "/orders/2" },
-    Write { method: "POST", path: "/mounts", body: mount_json(2) },
+    Write { method: "POST", path: "/mounts", body: mount },
     Write { method: "DELETE", path: "/mounts/1" },
   ]
 }

@@ -1,5 +1,6 @@
 import keys { KeyChecks }
 import server/scenarios
+import ./requests { stock_up }
 import ./scenes { hire, with_server }
 
 with scenarios, Keys, KeyChecks = scenes.test_keys()
@@ -18,7 +19,7 @@ test "the toolroom records how many copies of a wheel it has" {
 test "the shelf is listed by size, and a size can be removed" {
   with_server(() => {
     tom = hire("tom", "toolroom")
-    scenes.stock_up(tom, [50, 40, 40, 30])
+    stock_up(tom, [50, 40, 40, 30])
     expect tom.delete("/wheels/30").status() == 204
     expect tom.delete("/wheels/30").status() == 404
     expect hire("eva", "estimator").get("/wheels").json_at("items")

@@ -1,9 +1,6 @@
 import keys { KeyChecks }
-import server/db { Schema }
+import sql
 import server/scenarios { anonymous }
-import server/test_db
-import ./database
-import ./main
 import ./scenes { admin, hire, with_server, with_token }
 
 with scenarios, Keys, KeyChecks = scenes.test_keys()
@@ -51,13 +48,12 @@ test "the admin is never told that ADMIN_TOKEN was ended or replaced" {
 }
 
 test "a token that an older build stored for the first admin stops working" {
-  old_steps = database.Migrations.steps[..11]  // Those before first_admin_has_no_stored_token.
-  old_rows: [Sql] = [
-    "update account set token_hash = sha256('first')",
-    "insert into account (name, role, token_hash) values ('ada', 'admin', sha256('second'))",
-  ]
+  stored: Sql = """
+    update account set token_hash = sha256('first');
+    insert into account (name, role, token_hash) values ('ada', 'admin', sha256('second'))
+    """
 
-  test_db.run(main.main, old_steps, inserts: old_rows, () => {
+  scenes.with_old_rows(:before_fixed_admin_token, stored, () => {
     expect with_token("first", "first").get("/accounts").status() == 401
     expect with_token("ada", "second").get("/accounts").status() == 200
     expect admin().get("/accounts").status() == 200

@@ -8,6 +8,7 @@ import ./requests {
   spur_as_read, stock_up,
 }
 import ./scenes { hire, with_server }
+import ./shops { lorenz, pfauter }
 
 with scenarios, Keys, KeyChecks = scenes.test_keys()
 
@@ -16,8 +17,8 @@ fn helical_within(tolerance: Str) -> Text {
 }
 
 // Returns the toolroom and an estimator, who has entered this as order 1.
-fn open_shop_with(order: Str) -> (TestClient, TestClient) {
-  (tom, eva) = (scenes.open_shop_with_differential(), hire("eva", "estimator"))
+fn shop_with_order(order: Str) -> (TestClient, TestClient) {
+  (tom, eva) = (shops.pfauter_and_lorenz(), hire("eva", "estimator"))
   expect eva.post("/orders", order).int_at("id") == 1
   (tom, eva)
 }
@@ -37,7 +38,7 @@ fn missing_wheel(reply: Reply) -> Int {
 test "a corrected order keeps its number and its place, and one just like it stays as it was" {
   with_server(() => {
     mistyped = spur.replace("48", "47")
-    (_, eva) = open_shop_with(mistyped)
+    (_, eva) = shop_with_order(mistyped)
     twin = eva.post("/orders", mistyped)
     expect missing_wheel(ask(eva, 1)) == 47 and missing_wheel(ask(eva, 2)) == 47
 
@@ -53,10 +54,10 @@ test "a corrected order keeps its number and its place, and one just like it sta
 
 test "a spur can become a helical gear, with any tolerance, and a spur again" {
   with_server(() => {
-    (_, eva) = open_shop_with(spur)
+    (_, eva) = shop_with_order(spur)
     expect correct(eva, helical).json_at("helix.tolerance_degrees") == "0.0020"
     expect ask(eva).int_at("total") == 2
-    for at in 0..2 { expect ask(eva).text_at("setups.{at}.machine") == "B" }
+    for at in 0..2 { expect ask(eva).text_at("setups.{at}.machine") == "Lorenz" }
 
     _ = correct(eva, helical_within("0.0017"))
     expect ask(eva).int_at("total") == 1
@@ -73,7 +74,7 @@ test "a spur can become a helical gear, with any tolerance, and a spur again" {
 
 test "what a correction leaves out is as for a new order, and it can be sent again" {
   with_server(() => {
-    (_, eva) = open_shop_with(plus(spur, `"customer":"Kranz","angle_degrees":14.5`))
+    (_, eva) = shop_with_order(plus(spur, `"customer":"Kranz","angle_degrees":14.5`))
     expect ask(eva).text_at("outcome") == "no_cutter"
     for _ in 0..2 {
       expect correct(eva, spur).body == spur_as_read
@@ -84,7 +85,7 @@ test "what a correction leaves out is as for a new order, and it can be sent aga
 
 test "a correction is refused just as a new order is, and then changes nothing" {
   with_server(() => {
-    (_, eva) = open_shop_with(spur)
+    (_, eva) = shop_with_order(spur)
     too_small = [(spur.replace("48", "60"), "120"), (helical.replace("104", "99.3864"), "99.3865")]
     for (order, least) in too_small {
       refused = eva.put("/orders/1", order)
@@ -116,8 +117,8 @@ const undersized_spur: Sql =
   "insert into gear_order (teeth, module_mm, angle_degrees, diameter_mm) values (48, 2, 20, 10.4)"
 
 test "an order that was stored with too small a diameter is corrected only to one that's accepted" {
-  scenes.with_rows_before_least_diameter(undersized_spur, () => {
-    _ = scenes.open_shop_with_differential()
+  scenes.with_old_rows(:before_least_diameter, undersized_spur, () => {
+    _ = shops.pfauter_and_lorenz()
     eva = hire("eva", "estimator")
     refused = eva.put("/orders/1", spur.replace("104", "10.4"))
     expect (refused.status(), refused.text_at("field")) == (400, "diameter_mm")
@@ -142,7 +143,7 @@ fn is_stopped_by_mount(client: TestClient, order: Str) -> Bool {
 
 test "a mounted order can be corrected if its setup is still right, and the mount stays as it is" {
   with_server(() => {
-    (tom, eva) = open_shop_with(plus(spur, `"customer":"Krnaz"`))
+    (tom, eva) = shop_with_order(plus(spur, `"customer":"Krnaz"`))
     expect put_on(tom, for_spur).status() == 201
     before = equipment(eva)
     for _ in 0..2 {
@@ -157,7 +158,7 @@ test "a mounted order can be corrected if its setup is still right, and the moun
 
 test "a correction that would make a mounted setup wrong waits until that's taken off" {
   with_server(() => {
-    (tom, eva) = open_shop_with(spur)
+    (tom, eva) = shop_with_order(spur)
     expect put_on(tom, for_spur).status() == 201
     spoilers = [
       spur.replace("48", "47"),
@@ -180,8 +181,8 @@ test "a correction that would make a mounted setup wrong waits until that's take
 
 test "a mounted helix can be corrected so long as its wheels are within the tolerance" {
   with_server(() => {
-    (tom, eva) = open_shop_with(helical)
-    expect put_on(tom, for_helical, for_15_degrees, machine: 2, cutter: 2).status() == 201
+    (tom, eva) = shop_with_order(helical)
+    expect put_on(tom, for_helical, for_15_degrees, machine: lorenz, cutter: 2).status() == 201
     before = equipment(eva)
     for (within, beyond) in [
       (helical_within("0.0003"), helical_within("0.0002")),
@@ -199,8 +200,8 @@ test "a mounted helix can be corrected so long as its wheels are within the tole
 
 test "a mounted order's hand can't be reversed until its setup is taken off" {
   with_server(() => {
-    (tom, eva) = open_shop_with(helical)
-    expect put_on(tom, for_helical, for_15_degrees, machine: 2, cutter: 2).status() == 201
+    (tom, eva) = shop_with_order(helical)
+    expect put_on(tom, for_helical, for_15_degrees, machine: lorenz, cutter: 2).status() == 201
     reversed = helical.replace("right", "left")
     expect is_stopped_by_mount(eva, reversed)
     expect correct(eva, plus(helical, `"customer":"Kranz"`)).text_at("helix.hand") == "right"
@@ -220,7 +221,7 @@ test "a mount that an older build recorded keeps its order's hand too" {
     insert into mount values (1, 1, 1, 1, 30, 45, 60, 80, 55, 75, 90, 85)
     """
 
-  scenes.with_rows_before_kept_hands(stored, () => {
+  scenes.with_old_rows(:before_kept_hands, stored, () => {
     eva = hire("eva", "estimator")
     expect is_stopped_by_mount(eva, helical)
     _ = correct(eva, helical.replace("right", "left"))
@@ -228,9 +229,9 @@ test "a mount that an older build recorded keeps its order's hand too" {
 }
 
 test "a correction has to suit every machine that the order is on" {
-  (small, name) = each((1, "A"), (2, "B"))
+  (small, name) = each((pfauter, "Pfauter"), (lorenz, "Lorenz"))
   with_server(() => {
-    (tom, eva) = open_shop_with(spur)
+    (tom, eva) = shop_with_order(spur)
     record = machine_json(name).replace("400", "200")
     expect tom.put("/machines/{small}", record).status() == 200
     stock_up(tom, [48, 48, 75, 75, 80, 80, 90, 90])
@@ -246,15 +247,15 @@ test "a correction has to suit every machine that the order is on" {
 }
 
 test "a mounted order's mistyped diameter is corrected at once if its machine takes the gear" {
-  scenes.with_rows_before_least_diameter(undersized_spur, () => {
-    (tom, eva) = (scenes.open_shop_with_differential(), hire("eva", "estimator"))
+  scenes.with_old_rows(:before_least_diameter, undersized_spur, () => {
+    (tom, eva) = (shops.pfauter_and_lorenz(), hire("eva", "estimator"))
     expect put_on(tom, for_spur).status() == 201
     expect correct(eva, spur).body == spur_as_read
   })
 }
 
 test "a mount stops a mistyped diameter's correction if the gear is too large for its machine" {
-  scenes.with_mistyped_order(() => {
+  shops.with_mistyped_order(() => {
     (tom, eva) = (hire("tom", "toolroom"), hire("eva", "estimator"))
     true_size = `{"teeth":100,"module_mm":5,"diameter_mm":510}`
     expect is_stopped_by_mount(eva, true_size)
@@ -268,7 +269,7 @@ test "a mount stops a mistyped diameter's correction if the gear is too large fo
 
 test "of a mount and a correction that would spoil it, made at once, only one is done" {
   with_server(() => {
-    (tom, eva) = open_shop_with(spur)
+    (tom, eva) = shop_with_order(spur)
     statuses = simulate(only: [], () => tasks.map_index(2, i => match i {
       0 => put_on(tom, for_spur).status()
       else => eva.put("/orders/1", spur.replace("48", "47")).status()
@@ -283,7 +284,7 @@ test "of a mount and a correction that would spoil it, made at once, only one is
 test "two corrections at once leave one of them whole, and an answer is never of a mix" {
   orders = [plus(spur.replace("48", "47"), `"customer":"Kranz"`), helical]
   with_server(() => {
-    (tom, eva) = open_shop_with(spur)
+    (tom, eva) = shop_with_order(spur)
     afresh = orders.map(order => ask(eva, eva.post("/orders", order).int_at("id")).body)
     at_first = ask(eva).body
     replies = simulate(only: [], () => tasks.map_index(3, i => match i {
@@ -301,7 +302,7 @@ test "two corrections at once leave one of them whole, and an answer is never of
 
 test "a correction doesn't bring back an order that's being removed" {
   with_server(() => {
-    (tom, eva) = open_shop_with(spur)
+    (tom, eva) = shop_with_order(spur)
     statuses = simulate(only: [], () => tasks.map_index(2, i => match i {
       0 => tom.delete("/orders/1").status()
       else => eva.put("/orders/1", helical).status()

@@ -4,11 +4,10 @@ import sql
 import server/db { Db }
 import server/scenarios
 import server/test_db
-import ./requests {
-  add_cutter, add_order, enter_helical, for_15_degrees, machine_json, stock_up, usual_differential,
-}
+import ./requests { enter_helical, for_15_degrees, for_helical, machine_json, usual_differential }
 import ./samples { train }
 import ./scenes { hire, with_server }
+import ./shops
 import ./trains { Train }
 
 with scenarios, Keys, KeyChecks = scenes.test_keys()
@@ -31,16 +30,9 @@ fn insert_mount(machine: Int, cutter: Int, wheels: Train, order: Int = 1) -> Tex
 // These cut 37 teeth, and each place has a wheel of its own size.
 const four_sizes = Train { a: 24, b: 74, c: 80, d: 40 }
 
-// Makes machines 1 and 2, cutters 1 and 2, order 1, and two sets of the wheels for it.
-fn open_shop() {
-  tom = hire("tom", "toolroom")
-  for name in ["One", "Two"] {
-    _ = tom.post("/machines", machine_json(name))
-    _ = add_cutter(tom, name)
-  }
-
-  stock_up(tom, [24, 24, 40, 40, 74, 74, 80, 80])
-  _ = add_order(tom, 37)
+// Order 1 has 37 teeth, and the shop has two sets of those wheels.
+fn record_spur_twins() {
+  _ = shops.twins_for_37(four_sizes.wheels()[..] + four_sizes.wheels())
 }
 
 const overdrawn: Str = "More copies of that wheel would be on machines than the shop owns."
@@ -48,7 +40,7 @@ const overdrawn: Str = "More copies of that wheel would be on machines than the 
 test "the database counts a wheel in each of the four places, over all mounts" {
   teeth = four_sizes.wheels()[each(0..4)]
   with_server(() => {
-    open_shop()
+    record_spur_twins()
     expect insert_mount(1, 1, four_sizes) == "saved"
     expect verdict("delete from wheel where teeth = {teeth}").contains("_fkey")
 
@@ -64,7 +56,7 @@ test "the database counts a wheel in each of the four places, over all mounts" {
 test "the database refuses a wheel that the shop doesn't own, in any place" {
   teeth = four_sizes.wheels()[each(0..4)]
   with_server(() => {
-    open_shop()
+    record_spur_twins()
     expect verdict("delete from wheel where teeth = {teeth}") == "saved"
     expect insert_mount(1, 1, four_sizes).contains("_fkey")
   })
@@ -72,7 +64,7 @@ test "the database refuses a wheel that the shop doesn't own, in any place" {
 
 test "the database has a machine or a cutter in one mount at a time" {
   with_server(() => {
-    open_shop()
+    record_spur_twins()
     expect insert_mount(1, 1, four_sizes) == "saved"
     expect insert_mount(1, 2, four_sizes).contains("mount_machine_id_key")
     expect insert_mount(2, 1, four_sizes).contains("mount_cutter_id_key")
@@ -81,7 +73,7 @@ test "the database has a machine or a cutter in one mount at a time" {
 
 test "the database keeps a mounted machine's record as it is" {
   with_server(() => {
-    open_shop()
+    record_spur_twins()
     expect insert_mount(1, 1, four_sizes) == "saved"
     expect verdict("update machine set max_wheel = 120 where id = 2") == "saved"
     expect verdict("update machine set max_wheel = 120 where id = 1")
@@ -109,7 +101,7 @@ const limits: List<(Literal, Text, Text)> = [
 test "the database mounts a setup at each of a machine's limits, and none past it" {
   (column, at_limit, past_it) = each(limits)
   with_server(() => {
-    open_shop()
+    record_spur_twins()
     for (id, value) in [(1, at_limit), (2, past_it)] {
       expect verdict("update machine set {Sql.name(column)} = {value}::numeric where id = {id}")
         == "saved"
@@ -123,7 +115,7 @@ test "the database mounts a setup at each of a machine's limits, and none past i
 // The last test's margin is the one between c and a's shaft.
 test "the database keeps b clear of d's shaft" {
   with_server(() => {
-    open_shop()
+    record_spur_twins()
     expect verdict("update machine set shaft_margin = 58 where id = 1") == "saved"
     expect verdict("update machine set shaft_margin = 59 where id = 2") == "saved"
     expect insert_mount(1, 1, train(80, 40, 24, 74)) == "saved"
@@ -133,7 +125,7 @@ test "the database keeps b clear of d's shaft" {
 
 test "the database lets nothing make a mounted setup wrong for its order" {
   with_server(() => {
-    open_shop()
+    record_spur_twins()
     expect insert_mount(1, 1, four_sizes) == "saved"
     expect is_unsuitable(verdict("update gear_order set teeth = 38"))
     expect is_unsuitable(verdict("update gear_order set diameter_mm = 400.0001"))
@@ -163,7 +155,7 @@ test "the database lets no order be given a diameter that's too small for its te
 }
 
 test "the database mounts an order with a mistyped diameter only where its teeth fit" {
-  scenes.with_mistyped_order(() => {
+  shops.with_mistyped_order(() => {
     expect verdict("delete from mount") == "saved"
     expect verdict("update machine set max_diameter_mm = 500 where id = 1") == "saved"
     expect verdict("""
@@ -178,7 +170,7 @@ test "the database mounts an order with a mistyped diameter only where its teeth
 }
 
 test "a mount with a mistyped diameter can be corrected, but no other can be given its order" {
-  scenes.with_mistyped_order(() => {
+  shops.with_mistyped_order(() => {
     expect verdict("update mount set a = c, c = a") == "saved"
 
     expect insert_order(100, "2", "204") == "saved"
@@ -190,7 +182,7 @@ test "a mount with a mistyped diameter can be corrected, but no other can be giv
 
 test "a constant with large terms doesn't overflow the database's arithmetic" {
   with_server(() => {
-    open_shop()
+    record_spur_twins()
     expect verdict("update machine set constant_numerator = 960000, constant_denominator = 40000")
       == "saved"
     expect insert_mount(1, 1, four_sizes) == "saved"
@@ -199,22 +191,16 @@ test "a constant with large terms doesn't overflow the database's arithmetic" {
 
 test "a machine that already shares its name can still be corrected" {
   with_server(() => {
-    open_shop()
+    record_spur_twins()
     expect verdict("update machine set name = 'ONE' where id = 2") == "saved"
     expect hire("tim", "toolroom").put("/machines/2", machine_json("ONE", 48)).status() == 200
   })
 }
 
-// As open_shop, with differentials and a helical order.
-fn open_helical_shop() {
-  tom = hire("tom", "toolroom")
-  for name in ["One", "Two"] {
-    _ = tom.post("/machines", machine_json(name, differential: usual_differential))
-    _ = add_cutter(tom, name)
-  }
-
-  for teeth in [30, 45, 55, 60, 75, 80, 85, 90] { stock_up(tom, [teeth, teeth]) }
-  _ = enter_helical(tom)
+// Order 1 is helical, and the shop has two sets of the wheels for it.
+fn record_helical_twins() {
+  one_set = for_helical.wheels()[..] + for_15_degrees.wheels()
+  _ = enter_helical(shops.twins(one_set + one_set, usual_differential))
 }
 
 fn insert_helical_mount(machine: Int, wheels: Train = for_15_degrees) -> Text {
@@ -229,7 +215,7 @@ fn insert_helical_mount(machine: Int, wheels: Train = for_15_degrees) -> Text {
 test "the database counts a wheel in each place of a differential" {
   teeth = for_15_degrees.wheels()[each(0..4)]
   with_server(() => {
-    open_helical_shop()
+    record_helical_twins()
     expect insert_helical_mount(1) == "saved"
     expect verdict("delete from wheel where teeth = {teeth}").contains("_fkey")
 
@@ -259,7 +245,7 @@ const differential_limits: List<(Literal, Int, Int)> = [
 test "the database mounts differential wheels at each of their limits, and none past it" {
   (column, at_limit, past_it) = each(differential_limits)
   with_server(() => {
-    open_helical_shop()
+    record_helical_twins()
     for (id, value) in [(1, at_limit), (2, past_it)] {
       expect verdict("update machine set {Sql.name(column)} = {value} where id = {id}") == "saved"
     }
@@ -271,7 +257,7 @@ test "the database mounts differential wheels at each of their limits, and none 
 
 test "the database keeps a differential's b clear of d's shaft" {
   with_server(() => {
-    open_helical_shop()
+    record_helical_twins()
     expect verdict("update machine set differential_shaft_margin = 44 + id") == "saved"
     expect insert_helical_mount(1, train(90, 85, 55, 75)) == "saved"
     expect misses_helix(insert_helical_mount(2, train(90, 85, 55, 75)))
@@ -280,7 +266,7 @@ test "the database keeps a differential's b clear of d's shaft" {
 
 test "the database lets nothing make a mounted helix wrong for its order" {
   with_server(() => {
-    open_helical_shop()
+    record_helical_twins()
     expect insert_helical_mount(1) == "saved"
     for (within, beyond) in [("15.0022", "15.0023"), ("14.9983", "14.9982")] {
       expect verdict("update gear_order set helix_degrees = {within}::numeric") == "saved"
@@ -303,7 +289,7 @@ test "the database lets nothing make a mounted helix wrong for its order" {
 
 test "the database keeps a mounted order's hand, and no other's" {
   with_server(() => {
-    open_helical_shop()
+    record_helical_twins()
     _ = enter_helical(scenes.admin())
     expect insert_helical_mount(1) == "saved"
     expect verdict("update gear_order set helix_hand = 'left' where id = 1")
@@ -317,7 +303,7 @@ test "the database keeps a mounted order's hand, and no other's" {
 
 test "the database refuses part of a helix or a differential, and a blank too small for its helix" {
   with_server(() => {
-    open_helical_shop()
+    record_helical_twins()
     expect insert_helical_mount(1) == "saved"
     expect verdict("update gear_order set helix_hand = null").contains("helix_is_whole")
     expect verdict("update mount set differential_d = null").contains("differential_train_is_whole")

@@ -106,7 +106,7 @@ test "blank names and twins that an older build stored stay as they were typed" 
     insert into account (name, role) values (' ', 'estimator')
     """
 
-  scenes.with_rows_before_kept_hands(stored, () => {
+  scenes.with_old_rows(:before_visible_names, stored, () => {
     tom = hire("tom", "toolroom")
     for at, name in ["Hob m2", " ", "Hob  m2"] {
       expect tom.get("/cutters").text_at("items.{at}.name") == name

@@ -1,6 +1,7 @@
 // Helical orders, from the answer to the mount.
 import json
 import keys { KeyChecks }
+import sql
 import tasks
 import server/scenarios { Reply, TestClient, kill, start }
 import ./requests {
@@ -9,6 +10,7 @@ import ./requests {
 }
 import ./samples { train }
 import ./scenes { hire, with_server }
+import ./shops { lorenz, pfauter }
 import ./trains { Train }
 
 with scenarios, Keys, KeyChecks = scenes.test_keys()
@@ -16,8 +18,8 @@ with scenarios, Keys, KeyChecks = scenes.test_keys()
 const spur_id = 1
 const helical_id = 2
 
-fn open_shop() -> TestClient {
-  tom = scenes.open_shop_with_differential()
+fn shop_with_both_orders() -> TestClient {
+  tom = shops.pfauter_and_lorenz()
   expect tom.post("/orders", spur).int_at("id") == spur_id
   expect enter_helical(tom).int_at("id") == helical_id
   tom
@@ -39,14 +41,14 @@ fn listed(reply: Reply) -> List<Text> {
   List.filled_by(reply.int_at("setups.size"), at => setup_at(reply, "setups.{at}"))
 }
 
-const first: Text = "B 30·60/45·80 55·90/75·85 15.000266"
-const second: Text = "B 30·60/48·75 37·85/45·90 15.001702"
+const first: Text = "Lorenz 30·60/45·80 55·90/75·85 15.000266"
+const second: Text = "Lorenz 30·60/48·75 37·85/45·90 15.001702"
 
 test "a helical order has the spur's index wheels, where they leave differential wheels" {
   with_server(() => {
-    tom = open_shop()
+    tom = shop_with_both_orders()
     expect ask(tom, spur_id).int_at("total") == 6
-    expect listed(ask(tom, spur_id)) == ["A", "B"].flat_map(name => {
+    expect listed(ask(tom, spur_id)) == ["Pfauter", "Lorenz"].flat_map(name => {
       ["30·60/45·80", "30·60/48·75", "48·75/80·90"].map(choice => "{name} {choice}")
     })
 
@@ -56,7 +58,7 @@ test "a helical order has the spur's index wheels, where they leave differential
     short = tom.get("/orders/{helical_id}/setups?per_machine=1")
     expect short.int_at("total") == 2 and listed(short) == [first]
 
-    _ = tom.put("/machines/2", machine_json("B"))
+    _ = tom.put("/machines/{lorenz}", machine_json("Lorenz"))
     expect ask(tom, helical_id).body == `{"outcome":"no_machine"}`
   })
 }
@@ -68,14 +70,14 @@ fn ask_within(client: TestClient, tolerance: Str) -> Reply {
 
 test "a tighter tolerance leaves fewer setups, and a second copy of a wheel makes more" {
   with_server(() => {
-    tom = open_shop()
+    tom = shop_with_both_orders()
     expect listed(ask_within(tom, "0.0018")) == [first, second]
     expect listed(ask_within(tom, "0.0017")) == [first]
     expect ask_within(tom, "0.0002").body == `{"outcome":"no_wheels","waiting_would_do":false}`
 
     stock_up(tom, [90, 90])
     expect ask(tom, helical_id).int_at("total") == 3
-    expect listed(ask(tom, helical_id))[2] == "B 48·75/80·90 37·85/45·90 15.001702"
+    expect listed(ask(tom, helical_id))[2] == "Lorenz 48·75/80·90 37·85/45·90 15.001702"
   })
 }
 
@@ -87,20 +89,17 @@ fn missing(reply: Reply) -> Text {
 
 test "the missing wheel may belong to either train" {
   with_server(() => {
-    tom = open_shop()
+    tom = shop_with_both_orders()
     _ = tom.delete("/wheels/90")
     expect missing(ask(tom, helical_id)) == "40 0 0 false"
-    expect setup_at(ask(tom, helical_id), "setup") == "B 30·60/45·80 48·55/40·85 15.000266"
+    expect setup_at(ask(tom, helical_id), "setup") == "Lorenz 30·60/45·80 48·55/40·85 15.000266"
 
     stock_up(tom, [90])
     _ = tom.delete("/wheels/45")
     expect missing(ask(tom, helical_id)) == "20 0 0 false"
-    expect setup_at(ask(tom, helical_id), "setup") == "B 20·60/30·80 55·90/75·85 15.000266"
+    expect setup_at(ask(tom, helical_id), "setup") == "Lorenz 20·60/30·80 55·90/75·85 15.000266"
   })
 }
-
-const machine_a = 1
-const machine_b = 2
 
 fn mount_spur(client: TestClient) -> Reply { put_on(client, for_spur, order: spur_id) }
 
@@ -109,14 +108,14 @@ fn mount_helical(
   client: TestClient,
   index: Train = for_helical,
   differential: Train? = for_15_degrees,
-  machine: Int = machine_b,
+  machine: Int = lorenz,
 ) -> Reply {
   put_on(client, index, differential, helical_id, machine, cutter: machine)
 }
 
 test "a differential wheel that's in use is named before one to buy" {
   with_server(() => {
-    tom = open_shop()
+    tom = shop_with_both_orders()
     stock_up(tom, [75, 75, 80, 80])
     expect mount_spur(tom).status() == 201
     expect missing(ask(tom, helical_id)) == "90 1 1 true"
@@ -126,20 +125,20 @@ test "a differential wheel that's in use is named before one to buy" {
 
 test "a mount needs differential wheels that meet the rules, and only for a helical order" {
   with_server(() => {
-    (tom, index, good) = (open_shop(), train(30, 48, 60, 75), train(37, 90, 85, 45))
+    (tom, index, good) = (shop_with_both_orders(), train(30, 48, 60, 75), train(37, 90, 85, 45))
     for refused in [
       mount_helical(tom, index, none),
-      put_on(tom, index, good, spur_id, machine_b, cutter: 2),
+      put_on(tom, index, good, spur_id, lorenz, cutter: 2),
     ] {
       expect (refused.status(), refused.text_at("field")) == (400, "differential_wheels")
     }
 
     for (machine, differential, code) in [
-      (machine_b, train(55, 80, 90, 85), "wrong_helix"),
-      (machine_b, train(90, 37, 85, 45), "wrong_helix"),  // Its sine would be above 1.
-      (machine_b, train(37, 45, 85, 90), "no_clearance"),
-      (machine_b, for_15_degrees, "wheels_not_free"),
-      (machine_a, good, "no_differential"),
+      (lorenz, train(55, 80, 90, 85), "wrong_helix"),
+      (lorenz, train(90, 37, 85, 45), "wrong_helix"),  // Its sine would be above 1.
+      (lorenz, train(37, 45, 85, 90), "no_clearance"),
+      (lorenz, for_15_degrees, "wheels_not_free"),
+      (pfauter, good, "no_differential"),
     ] {
       refused = mount_helical(tom, index, differential, machine)
       expect refused.status() == 409 and refused.text_at("code") == code
@@ -151,7 +150,7 @@ test "a mount needs differential wheels that meet the rules, and only for a heli
 
 test "differential wheels may be mounted though they aren't the nearest" {
   with_server(() => {
-    tom = open_shop()
+    tom = shop_with_both_orders()
     stock_up(tom, [45, 45])
     expect listed(ask(tom, helical_id)).has(first)
     expect mount_helical(tom, differential: train(37, 90, 85, 45)).status() == 201
@@ -162,7 +161,7 @@ const must_wait: Str = `{"outcome":"no_wheels","waiting_would_do":true}`
 
 test "differential wheels are in use until their mount is taken off" {
   with_server(() => {
-    tom = open_shop()
+    tom = shop_with_both_orders()
     mounted = mount_helical(tom)
     kill()
     start([])
@@ -176,7 +175,7 @@ test "differential wheels are in use until their mount is taken off" {
     }
 
     expect tom.delete("/wheels/55").status() == 409
-    expect tom.put("/machines/{machine_b}", machine_json("B")).status() == 409
+    expect tom.put("/machines/{lorenz}", machine_json("Lorenz")).status() == 409
     expect ask(tom, spur_id).body == must_wait and ask(tom, helical_id).body == must_wait
 
     stock_up(tom, [80, 80])
@@ -188,7 +187,7 @@ test "differential wheels are in use until their mount is taken off" {
 
 test "a wheel's copies can't go below what the trains of all mounts use" {
   with_server(() => {
-    tom = open_shop()
+    tom = shop_with_both_orders()
     stock_up(tom, [75, 75, 80, 80, 90, 90])
     expect mount_spur(tom).status() == 201 and mount_helical(tom).status() == 201
     expect tom.put("/wheels/90", `{"copies":1}`).status() == 409
@@ -198,7 +197,7 @@ test "a wheel's copies can't go below what the trains of all mounts use" {
 test "of a helical mount and a rival for a differential wheel, made at once, only one is done" {
   is_removal = each(false, true)
   with_server(() => {
-    (tom, uwe) = (open_shop(), hire("uwe", "toolroom"))
+    (tom, uwe) = (shop_with_both_orders(), hire("uwe", "toolroom"))
     stock_up(tom, [80, 80])
     statuses = simulate(only: [], () => tasks.map_index(2, i => match i {
       0 => mount_helical(tom).status()
@@ -210,9 +209,23 @@ test "of a helical mount and a rival for a differential wheel, made at once, onl
 }
 
 test "a shop that was recorded before helical gears reads as it did, and can be given a differential" {
-  scenes.with_shop_before_helices(() => {
+  // The spur is mounted on Pfauter.
+  stored: Sql = """
+    insert into machine (name, constant_numerator, constant_denominator, max_diameter_mm,
+        max_module_mm, min_wheel, max_wheel, min_first_pair, max_first_pair, min_second_pair,
+        max_second_pair, shaft_margin)
+      values ('Pfauter', 24, 1, 400, 5, 20, 127, 50, 180, 60, 200, 15),
+        ('Lorenz', 24, 1, 400, 5, 20, 127, 50, 180, 60, 200, 15);
+    insert into cutter (name, module_mm, angle_degrees) values ('One', 2, 20), ('Two', 2, 20);
+    insert into wheel (teeth, copies)
+      select unnest(array[30, 37, 45, 48, 55, 60, 75, 80, 85, 90]), 1;
+    insert into gear_order (teeth, module_mm, angle_degrees, diameter_mm) values (48, 2, 20, 104);
+    insert into mount (order_id, machine_id, cutter_id, a, b, c, d) values (1, 1, 1, 48, 80, 75, 90)
+    """
+
+  scenes.with_old_rows(:before_helices, stored, () => {
     tom = hire("tom", "toolroom")
-    for at, name in ["A", "B"] {
+    for at, name in ["Pfauter", "Lorenz"] {
       expect tom.get("/machines").json_at("items.{at}")
         == "\{\"id\":{at + 1},\"name\":\"{name}\","
           + `"constant":{"numerator":24,"denominator":1},"clearance":`
@@ -224,10 +237,10 @@ test "a shop that was recorded before helical gears reads as it did, and can be 
     expect tom.get("/mounts").json_at("items.0")
       == `{"id":1,"order_id":1,"machine_id":1,"cutter_id":1,"wheels":{"a":48,"b":80,"c":75,"d":90}}`
     expect missing(ask(tom, spur_id)) == "80 1 1 true"
-    expect setup_at(ask(tom, spur_id), "setup") == "B 30·60/45·80"
+    expect setup_at(ask(tom, spur_id), "setup") == "Lorenz 30·60/45·80"
 
-    with_differential = machine_json("B", differential: usual_differential)
-    expect tom.put("/machines/{machine_b}", with_differential).status() == 200
+    with_differential = machine_json("Lorenz", differential: usual_differential)
+    expect tom.put("/machines/{lorenz}", with_differential).status() == 200
     expect ask(tom, enter_helical(tom).int_at("id")).body == must_wait
   })
 }

@@ -3,25 +3,13 @@ import tasks
 import server/scenarios { Reply, TestClient, kill, start }
 import ./requests { add_cutter, add_order, ask, for_37, machine_json, put_on, stock_up }
 import ./scenes { hire, with_server }
+import ./shops
 
 with scenarios, Keys, KeyChecks = scenes.test_keys()
 
-// Makes machines 1 and 2, cutters 1 and 2, order 1, and the wheels for one setup.
-fn open_shop() -> TestClient {
-  tom = hire("tom", "toolroom")
-  for name in ["One", "Two"] {
-    _ = tom.post("/machines", machine_json(name))
-    _ = add_cutter(tom, name)
-  }
-
-  stock_up(tom, [24, 37, 40, 40])
-  _ = add_order(tom, 37)
-  tom
-}
-
 test "mounted wheels aren't offered or mounted again until they're taken off" {
   with_server(() => {
-    tom = open_shop()
+    tom = shops.twins_for_37()
     id = put_on(tom, for_37).int_at("id")
     kill()
     start([])
@@ -48,7 +36,7 @@ fn free_copies(client: TestClient, sizes: Int) -> List<Int> {
 
 test "the wheels of two mounts are both counted, even if their trains are the same" {
   with_server(() => {
-    tom = open_shop()
+    tom = shops.twins_for_37()
     stock_up(tom, [24, 24, 24, 37, 37, 37, 40, 40, 40, 40, 40])
     first = put_on(tom, for_37).int_at("id")
     expect put_on(tom, for_37, machine: 2, cutter: 2).status() == 201
@@ -71,7 +59,7 @@ test "the wheels of two mounts are both counted, even if their trains are the sa
 
 test "a wheel is held whichever place it's in, and whichever order it's mounted for" {
   with_server(() => {
-    tom = open_shop()
+    tom = shops.twins_for_37()
     stock_up(tom, [24, 24, 37, 37, 40, 40, 40, 74, 80])
     expect put_on(tom, Train { a: 24, b: 40, c: 40, d: 37 }).status() == 201
 
@@ -85,7 +73,7 @@ test "a wheel is held whichever place it's in, and whichever order it's mounted 
 
 test "a setup that's wrong for the order can't be mounted" {
   with_server(() => {
-    tom = open_shop()
+    tom = shops.twins_for_37()
     wrong_angle = add_cutter(tom, "Old", angle: "14.5").int_at("id")
     too_big = tom.post("/orders", `{"teeth":37,"module_mm":2,"diameter_mm":401}`).int_at("id")
     stock_up(tom, [120, 120])
@@ -102,7 +90,7 @@ test "a setup that's wrong for the order can't be mounted" {
 
 test "a machine or a cutter is in one setup at a time" {
   with_server(() => {
-    tom = open_shop()
+    tom = shops.twins_for_37()
     stock_up(tom, [24, 24, 37, 37, 40, 40, 40, 40])
     expect put_on(tom, for_37).status() == 201
     expect put_on(tom, for_37, cutter: 2).text_at("code") == "machine_in_use"
@@ -113,7 +101,7 @@ test "a machine or a cutter is in one setup at a time" {
 
 test "when two setters want the same wheels at once, only one gets them" {
   with_server(() => {
-    setters = [open_shop(), hire("uwe", "toolroom")]
+    setters = [shops.twins_for_37(), hire("uwe", "toolroom")]
     statuses =
       tasks.map_index(2, i => put_on(setters[i], for_37, machine: i + 1, cutter: i + 1).status())
     expect statuses.sorted() == [201, 409]
@@ -133,7 +121,7 @@ fn changes_to_mounted_things(tom: TestClient) -> List<Reply> {
 
 test "nothing that a mounted setup relies on can be changed or removed" {
   with_server(() => {
-    tom = open_shop()
+    tom = shops.twins_for_37()
     id = put_on(tom, for_37).int_at("id")
     for reply in changes_to_mounted_things(tom) { expect reply.status() == 409 }
 
@@ -147,7 +135,7 @@ test "of a mount and a change that would spoil it, made at once, only one is don
   (path, body) =
     each(("/wheels/40", Text(`{"copies":1}`)), ("/machines/1", machine_json("One", 48)))
   with_server(() => {
-    (tom, uwe) = (open_shop(), hire("uwe", "toolroom"))
+    (tom, uwe) = (shops.twins_for_37(), hire("uwe", "toolroom"))
     statuses = simulate(only: [], () => tasks.map_index(2, i => {
       if i == 0 { put_on(tom, for_37).status() } else { uwe.put(path, body).status() }
     }))
@@ -158,7 +146,7 @@ test "of a mount and a change that would spoil it, made at once, only one is don
 
 test "a listed setup has a free cutter if there's one, and says what's busy" {
   with_server(() => {
-    tom = open_shop()
+    tom = shops.twins_for_37()
     stock_up(tom, [24, 24, 24, 37, 37, 37, 40, 40, 40, 40, 40, 40])
     _ = put_on(tom, for_37)
     found = ask(tom)
@@ -174,7 +162,7 @@ test "a listed setup has a free cutter if there's one, and says what's busy" {
 
 test "an estimator can't mount a setup, take one off or remove a wheel" {
   with_server(() => {
-    (tom, eva) = (open_shop(), hire("eva", "estimator"))
+    (tom, eva) = (shops.twins_for_37(), hire("eva", "estimator"))
     expect eva.delete("/wheels/24").status() == 403
     expect put_on(eva, for_37).status() == 403
     expect eva.delete("/mounts/{put_on(tom, for_37).int_at("id")}").status() == 403
@@ -184,7 +172,7 @@ test "an estimator can't mount a setup, take one off or remove a wheel" {
 test "an answer shows the shop before a change to the mounts or after it, and never a mix" {
   is_taken_off = each(false, true)
   with_server(() => {
-    (tom, eva) = (open_shop(), hire("eva", "estimator"))
+    (tom, eva) = (shops.twins_for_37(), hire("eva", "estimator"))
     stock_up(tom, [24, 24, 37, 37, 40, 40, 40])
     idle = ask(eva).body
     id = put_on(tom, for_37).int_at("id")
@@ -202,7 +190,7 @@ test "an answer shows the shop before a change to the mounts or after it, and ne
 }
 
 test "a stored order with too small a diameter stays mounted, but only a large machine takes it" {
-  scenes.with_mistyped_order(() => {
+  shops.with_mistyped_order(() => {
     tom = hire("tom", "toolroom")
     for_100 = Train { a: 24, b: 40, c: 40, d: 100 }
     expect tom.get("/orders/1").json_at("diameter_mm") == "51.0000"

@@ -1,7 +1,8 @@
 import keys { KeyChecks }
 import server/scenarios
 import ./requests { ask, enter_helical, enter_order, usual_helix }
-import ./scenes { hire, open_shop_a_and_b, with_server }
+import ./scenes { hire, with_server }
+import ./shops
 
 with scenarios, Keys, KeyChecks = scenes.test_keys()
 
@@ -39,7 +40,7 @@ test "a retry doesn't enter an order twice, even if a reply is lost" {
 
 test "a diameter that's too small for the teeth is refused, and the least one is given" {
   with_server(() => {
-    tom = open_shop_a_and_b()
+    tom = shops.one_wheel_short()
     for diameter in ["51", "499.9999"] {
       refused = enter_order(tom, 100, "5", diameter)
       expect refused.status() == 400

@@ -3,29 +3,20 @@ import keys { KeyChecks }
 import tasks
 import server/scenarios { Reply, TestClient }
 import ./requests {
-  add_cutter, enter_helical, for_15_degrees, for_helical, for_spur, helical, machine_json, put_on,
-  spur, stock_up, usual_differential,
+  enter_helical, for_15_degrees, for_helical, for_spur, helical, machine_json, put_on, spur,
+  stock_up,
 }
 import ./scenes { hire, with_server }
+import ./shops { lorenz, pfauter }
 
 with scenarios, Keys, KeyChecks = scenes.test_keys()
-
-// Pfauter is machine 1, and Lorenz is machine 2.
-fn open_shop() -> TestClient {
-  tom = hire("Tom", "toolroom")
-  _ = tom.post("/machines", machine_json("Pfauter"))
-  _ = tom.post("/machines", machine_json("Lorenz", differential: usual_differential))
-  for name in ["Hob m2", "Spare m2"] { _ = add_cutter(tom, name) }
-  stock_up(tom, [30, 37, 45, 48, 55, 60, 75, 80, 85, 90])
-  tom
-}
 
 // Mount 1 is on Lorenz with cutter 1, and mount 2 on Pfauter with cutter 2.
 fn mount_spur_twice(tom: TestClient) {
   stock_up(tom, [48, 48, 75, 75, 80, 80, 90, 90])
   _ = tom.post("/orders", spur)
-  expect put_on(tom, for_spur, machine: 2, cutter: 1).int_at("id") == 1
-  expect put_on(tom, for_spur, machine: 1, cutter: 2).int_at("id") == 2
+  expect put_on(tom, for_spur, machine: lorenz, cutter: 1).int_at("id") == 1
+  expect put_on(tom, for_spur, machine: pfauter, cutter: 2).int_at("id") == 2
 }
 
 fn expect_in_the_way(reply: Reply, code: Str, mount: Int, machine: Str) {
@@ -40,7 +31,7 @@ fn everything(client: TestClient) -> List<Text> {
 
 test "a refusal has a code, and names the oldest mount that's in the way and its machine" {
   with_server(() => {
-    (tom, eva) = (open_shop(), hire("Eva", "estimator"))
+    (tom, eva) = (shops.pfauter_and_lorenz(), hire("Eva", "estimator"))
     mount_spur_twice(tom)
     before = everything(tom)
     expect_in_the_way(eva.delete("/orders/1"), "order_in_use", 1, "Lorenz")
@@ -59,7 +50,7 @@ test "a refusal has a code, and names the oldest mount that's in the way and its
 
 test "a correction's refusal passes over an older mount that would still be right" {
   with_server(() => {
-    (tom, eva) = (open_shop(), hire("Eva", "estimator"))
+    (tom, eva) = (shops.pfauter_and_lorenz(), hire("Eva", "estimator"))
     expect tom.put("/machines/1", machine_json("Pfauter").replace("400", "200")).status() == 200
     mount_spur_twice(tom)
     refused = eva.put("/orders/1", spur.replace("104", "300"))
@@ -69,9 +60,9 @@ test "a correction's refusal passes over an older mount that would still be righ
 
 test "a helical mount is named for its hand and for its differential wheels" {
   with_server(() => {
-    (tom, eva) = (open_shop(), hire("Eva", "estimator"))
+    (tom, eva) = (shops.pfauter_and_lorenz(), hire("Eva", "estimator"))
     _ = enter_helical(eva)
-    _ = put_on(tom, for_helical, for_15_degrees, machine: 2)
+    _ = put_on(tom, for_helical, for_15_degrees, machine: lorenz)
 
     left = helical.replace("right", "left")
     expect_in_the_way(eva.put("/orders/1", left), "order_in_use", 1, "Lorenz")
@@ -94,7 +85,7 @@ fn spoilers() -> List<(Text, Text, Text, Text)> {
 test "a change that loses a race with a mount names it too" {
   (method, path, body, code) = each(spoilers())
   with_server(() => {
-    (tom, uwe) = (open_shop(), hire("Uwe", "toolroom"))
+    (tom, uwe) = (shops.pfauter_and_lorenz(), hire("Uwe", "toolroom"))
     _ = tom.post("/orders", spur)
     (mounted, changed) = simulate(only: [], () => {
       tasks.all(() => put_on(tom, for_spur), () => uwe.call(method, path, body))
@@ -110,7 +101,7 @@ test "a change that loses a race with a mount names it too" {
 
 test "a machine is named just as it was typed" {
   with_server(() => {
-    tom = open_shop()
+    tom = shops.pfauter_and_lorenz()
     expect tom.put("/machines/2", machine_json(`\"Fr\u00e4se\"  {mount}`)).status() == 200
     mount_spur_twice(tom)
     expect tom.delete("/cutters/1").text_at("error")
@@ -120,7 +111,7 @@ test "a machine is named just as it was typed" {
 
 test "a mount doesn't stop a change that leaves it as it is, and isn't named to a second mount" {
   with_server(() => {
-    tom = open_shop()
+    tom = shops.pfauter_and_lorenz()
     mount_spur_twice(tom)
     expect tom.put("/machines/1", machine_json("Pfauter")).status() == 200
     expect tom.put("/machines/1", machine_json("Lorenz")).text_at("code") == "name_taken"

@@ -4,6 +4,7 @@ import ./requests {
   add_cutter, add_order, ask, enter_order, for_37, machine_json, put_on, stock_up,
 }
 import ./scenes { hire, with_server }
+import ./shops
 
 with scenarios, Keys, KeyChecks = scenes.test_keys()
 
@@ -96,7 +97,7 @@ fn missing_for_37(client: TestClient) -> Reply {
 
 test "in an idle shop, the missing wheel is for the oldest machine's first setup" {
   with_server(() => {
-    missing = missing_for_37(scenes.open_shop_a_and_b())
+    missing = missing_for_37(shops.one_wheel_short())
     expect (missing.int_at("teeth"), missing.text_at("setup.machine")) == (24, "A")
     expect missing.json_at("setup.wheels") == `{"a":24,"b":37,"c":40,"d":40}`
   })
@@ -104,7 +105,7 @@ test "in an idle shop, the missing wheel is for the oldest machine's first setup
 
 test "a wheel to buy is for a free machine before a busy one" {
   with_server(() => {
-    tom = scenes.open_shop_a_and_b()
+    tom = shops.one_wheel_short()
     keep_a_busy(tom, 24, "130", Train { a: 53, b: 53, c: 53, d: 53 })
 
     missing = missing_for_37(tom)
@@ -117,7 +118,7 @@ test "a wheel to buy is for a free machine before a busy one" {
 
 test "a wheel that's in use, for a busy machine, comes before one to buy for a free machine" {
   with_server(() => {
-    tom = scenes.open_shop_a_and_b()
+    tom = shops.one_wheel_short()
     stock_up(tom, [24, 24])
     keep_a_busy(tom, 24, "130", Train { a: 24, b: 53, c: 53, d: 24 })
 
@@ -129,7 +130,7 @@ test "a wheel that's in use, for a busy machine, comes before one to buy for a f
 
 test "of two wheels that are in use, the one for a free machine is named" {
   with_server(() => {
-    tom = scenes.open_shop_a_and_b()
+    tom = shops.one_wheel_short()
     stock_up(tom, [24, 31])
     keep_a_busy(tom, 31, "165", Train { a: 53, b: 31, c: 24, d: 53 })
 

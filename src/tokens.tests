@@ -5,6 +5,7 @@ import server/scenarios { Reply, TestClient, wait }
 import server/test_db
 import ./requests { add_order, for_spur, machine_json, mount_json, put_on, spur, stock_up }
 import ./scenes { admin, hire, with_server, with_token }
+import ./shops
 
 with scenarios, Keys, KeyChecks = scenes.test_keys()
 
@@ -51,8 +52,7 @@ test "an admin whose token is ended or replaced can't finish renewing it" {
 
 test "an ended token can't finish changing a wheel or an order, or adding an admin" {
   with_server(() => {
-    (max, tom, eva) =
-      (hire("Max", "admin"), scenes.open_shop_with_differential(), hire("Eva", "estimator"))
+    (max, tom, eva) = (hire("Max", "admin"), shops.pfauter_and_lorenz(), hire("Eva", "estimator"))
     _ = eva.post("/orders", spur)
     correction = spur.replace("48", "47")
     for (id, client, write) in [
@@ -80,8 +80,8 @@ test "a stored token still gets 413 for a body that's too large" {
 
 // Returns Max, an admin whose account is 2. Order, machine and cutter 1 are in mount 1, and those
 // numbered 2 are free.
-fn open_shop() -> TestClient {
-  (max, tom) = (hire("Max", "admin"), scenes.open_shop_with_differential())
+fn shop_with_a_mount() -> TestClient {
+  (max, tom) = (hire("Max", "admin"), shops.pfauter_and_lorenz())
   for _ in 0..2 { _ = add_order(tom, 48) }
   stock_up(tom, [48, 48, 75, 75, 80, 80, 90, 90])
   expect put_on(tom, for_spur).status() == 201
@@ -142,7 +142,7 @@ test "no write that was begun under an earlier token is done" {
   (write, ending) = (each(writes()), each("DELETE", "POST"))
   with_server(() => {
     var when_told = List<List<Text?>>()
-    (_, held) = hold(open_shop(), write, () => {
+    (_, held) = hold(shop_with_a_mount(), write, () => {
       reply = admin().call(ending, "/accounts/2/token", "")
       expect reply.status() < 300
       when_told = all_rows()

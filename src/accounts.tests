@@ -1,6 +1,6 @@
 import keys { KeyChecks }
 import sql
-import server/scenarios { anonymous }
+import server/scenarios { Reply, anonymous }
 import ./scenes { admin, hire, with_server, with_token }
 
 with scenarios, Keys, KeyChecks = scenes.test_keys()
@@ -97,5 +97,34 @@ test "a token works until the admin is told that it was ended or replaced" (step
         }
       }
     }
+  })
+}
+
+test "accounts are listed a page at a time" {
+  with_server(() => {
+    for name in ["Max", "Tom", "Eva"] { _ = hire(name, "estimator") }
+    first = admin().get("/accounts?limit=3")
+    expect names_in(first) == ["admin", "Max", "Tom"]
+
+    rest = admin().get("/accounts?limit=3&after={first.text_at("next")}")
+    expect names_in(rest) == ["Eva"] and not rest.contains(`"next"`)
+  })
+}
+
+fn names_in(page: Reply) -> List<Text> {
+  List.filled_by(page.int_at("items.size"), at => page.text_at("items.{at}.name"))
+}
+
+test "an account that doesn't exist has no token to end or replace" {
+  with_server(() => {
+    expect admin().delete("/accounts/99/token").status() == 404
+    expect admin().post("/accounts/99/token", "").status() == 404
+  })
+}
+
+test "a caller with no token is only told that the server is up" {
+  with_server(() => {
+    expect anonymous().get("/healthz").status() == 200
+    expect anonymous().get("/wheels").status() == 401
   })
 }

@@ -2,6 +2,7 @@ import keys { KeyChecks }
 import server/scenarios
 import ./requests
 import ./scenes { hire, with_server }
+import ./shops
 
 with scenarios, Keys, KeyChecks = scenes.test_keys()
 
@@ -32,5 +33,18 @@ test "a cutter isn't recorded again because its umlaut was typed another way" {
     tom = hire("tom", "toolroom")
     expect requests.add_cutter(tom, `Fr\u00e4ser`).status() == 201
     expect requests.add_cutter(tom, `Fra\u0308ser`).status() == 409
+  })
+}
+
+test "a page has 1 to 300 cutters, and only starts after a real cursor" {
+  with_server(() => {
+    tom = shops.pfauter_and_lorenz()
+    expect tom.get("/cutters?limit=300").status() == 200
+    for limit in [0, 301] {
+      refused = tom.get("/cutters?limit={limit}")
+      expect (refused.status(), refused.text_at("field")) == (400, "limit")
+    }
+
+    expect tom.get("/cutters?after=x").status() == 400
   })
 }

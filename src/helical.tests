@@ -5,8 +5,8 @@ import sql
 import tasks
 import server/scenarios { Reply, TestClient, kill, start }
 import ./requests {
-  ask, enter_helical, for_15_degrees, for_helical, for_spur, machine_json, put_on, spur,
-  spur_as_read, stock_up, usual_clearance, usual_differential, usual_helix,
+  ask, enter_helical, for_15_degrees, for_helical, for_spur, machine_json, mount_json, plus, put_on,
+  spur, spur_as_read, stock_up, usual_clearance, usual_differential, usual_helix,
 }
 import ./samples { train }
 import ./scenes { hire, with_server }
@@ -242,5 +242,21 @@ test "a shop that was recorded before helical gears reads as it did, and can be 
     with_differential = machine_json("Lorenz", differential: usual_differential)
     expect tom.put("/machines/{lorenz}", with_differential).status() == 200
     expect ask(tom, enter_helical(tom).int_at("id")).body == must_wait
+  })
+}
+
+test "a helix, a differential or differential wheels that are null count as left out" {
+  with_server(() => {
+    tom = shops.pfauter_and_lorenz()
+    expect tom.post("/orders", plus(spur, `"helix":null`)).status() == 201
+    expect tom.get("/orders/1").body == spur_as_read and ask(tom).int_at("total") == 6
+
+    record = machine_json("Lorenz", differential: "null")
+    expect tom.put("/machines/{lorenz}", record).status() == 200
+    expect not tom.get("/machines").contains("differential")
+
+    mounted = tom.post("/mounts", plus(mount_json(for_spur), `"differential_wheels":null`))
+    expect mounted.status() == 201 and not mounted.contains("differential")
+    expect tom.get("/mounts").json_at("items.0") == mounted.body
   })
 }

@@ -3,6 +3,7 @@ import tasks
 import server/scenarios
 import ./requests { machine_json, usual_differential }
 import ./scenes { hire, with_server }
+import ./shops
 
 with scenarios, Keys, KeyChecks = scenes.test_keys()
 
@@ -89,5 +90,23 @@ test "a differential has the same limits as its machine" {
 
     expect tom.post("/machines", machine_json("B", 24, `{"constant":{"numerator":6}}`)).status()
       == 400
+  })
+}
+
+test "a change to a machine with several faults is told the first of them" {
+  with_server(() => {
+    tom = shops.spur_on_pfauter()
+    expect tom.put("/machines/9", machine_json("")).status() == 400
+    expect tom.put("/machines/9", machine_json(" ")).status() == 404
+
+    blank = tom.put("/machines/1", machine_json(" "))
+    expect (blank.status(), blank.text_at("field")) == (400, "name")
+    taken = tom.put("/machines/1", machine_json("lorenz"))
+    expect (taken.status(), taken.text_at("code")) == (409, "name_taken")
+
+    mounted = tom.put("/machines/1", machine_json("PFAUTER"))
+    expect (mounted.status(), mounted.text_at("code")) == (409, "machine_in_use")
+    expect mounted.text_at("error")
+      == "That machine is in use. The toolroom has to take mount 1 off Pfauter first."
   })
 }

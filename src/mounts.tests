@@ -1,9 +1,11 @@
 import keys { KeyChecks }
 import tasks
 import server/scenarios { Reply, TestClient, kill, start }
-import ./requests { add_cutter, add_order, ask, for_37, machine_json, put_on, stock_up }
+import ./requests {
+  add_cutter, add_order, ask, for_15_degrees, for_37, machine_json, put_on, stock_up,
+}
 import ./scenes { hire, with_server }
-import ./shops
+import ./shops { lorenz, pfauter }
 
 with scenarios, Keys, KeyChecks = scenes.test_keys()
 
@@ -213,5 +215,23 @@ test "a stored order with too small a diameter stays mounted, but only a large m
 
     expect tom.delete("/mounts/{put_on(tom, for_100, cutter: 2).int_at("id")}").status() == 204
     expect tom.delete("/orders/1").status() == 204
+  })
+}
+
+test "a mount with several faults is told the first of them" {
+  with_server(() => {
+    (tom, wrong) = (shops.spur_on_pfauter(), Train { a: 30, b: 37, c: 45, d: 48 })
+    expect put_on(tom, wrong, for_15_degrees, cutter: 9).status() == 404
+    refused = put_on(tom, wrong, for_15_degrees)
+    expect (refused.status(), refused.text_at("field")) == (400, "differential_wheels")
+
+    for (machine, cutter, code) in [
+      (pfauter, 1, "machine_in_use"),
+      (lorenz, 1, "cutter_in_use"),
+      (lorenz, 2, "wrong_ratio"),
+    ] {
+      reply = put_on(tom, wrong, machine: machine, cutter: cutter)
+      expect reply.status() == 409 and reply.text_at("code") == code
+    }
   })
 }

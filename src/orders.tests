@@ -1,6 +1,6 @@
 import keys { KeyChecks }
 import server/scenarios
-import ./requests { ask, enter_helical, enter_order, usual_helix }
+import ./requests { ask, enter_helical, enter_order, spur, usual_helix }
 import ./scenes { hire, with_server }
 import ./shops
 
@@ -35,6 +35,19 @@ test "a retry doesn't enter an order twice, even if a reply is lost" {
     _ = simulate(only: [:lost_reply], () => eva.post("/orders", plain_order))
     expect eva.post("/orders", plain_order).status() == 201
     expect eva.get("/orders").int_at("items.size") == 1
+  })
+}
+
+test "an Idempotency-Key gives its order again, and can't be used for another" {
+  with_server(() => {
+    eva = hire("eva", "estimator").with_header("idempotency-key", "o")
+    for _ in 0..2 {
+      reply = eva.post("/orders", spur)
+      expect (reply.status(), reply.int_at("id")) == (201, 1)
+    }
+
+    refused = eva.post("/orders", spur.replace("48", "47"))
+    expect (refused.status(), refused.text_at("code")) == (409, "key_reused")
   })
 }
 

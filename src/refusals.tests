@@ -123,3 +123,34 @@ test "a mount doesn't stop a change that leaves it as it is, and isn't named to 
       == `{"error":"That machine already has a setup on it.","code":"machine_in_use"}`
   })
 }
+
+test "a wheel's refusal names one mount after another, whichever train has the wheel" {
+  with_server(() => {
+    tom = shops.pfauter_and_lorenz()
+    stock_up(tom, [75, 75, 80, 80, 90, 90])
+    _ = enter_helical(tom)
+    expect put_on(tom, for_helical, for_15_degrees, machine: lorenz).status() == 201
+    _ = tom.post("/orders", spur)
+    expect put_on(tom, for_spur, order: 2, cutter: 2).status() == 201
+
+    expect_in_the_way(tom.delete("/wheels/90"), "wheel_in_use", 1, "Lorenz")
+    expect tom.delete("/mounts/1").status() == 204
+    expect_in_the_way(tom.delete("/wheels/90"), "wheel_in_use", 2, "Pfauter")
+    expect tom.put("/wheels/90", `{"copies":1}`).status() == 200
+    expect tom.get("/wheels").json_at("items.9") == `{"teeth":90,"copies":1,"free":0}`
+  })
+}
+
+test "a refused change can be sent again under its Idempotency-Key, and is then done once" {
+  with_server(() => {
+    tom = shops.spur_on_pfauter()
+    keyed = tom.with_header("idempotency-key", "k")
+    expect_in_the_way(keyed.delete("/wheels/48"), "wheel_in_use", 1, "Pfauter")
+    expect tom.delete("/mounts/1").status() == 204
+    expect keyed.delete("/wheels/48").status() == 204
+
+    stock_up(tom, [48])
+    expect keyed.delete("/wheels/48").status() == 204
+    expect tom.get("/wheels").json_at("items.3") == `{"teeth":48,"copies":1,"free":1}`
+  })
+}

@@ -2,7 +2,9 @@
 // the toolroom.
 import sql
 import server/scenarios { TestClient }
-import ./requests { add_cutter, add_order, machine_json, stock_up, usual_differential }
+import ./requests {
+  add_cutter, add_order, for_spur, machine_json, put_on, spur, stock_up, usual_differential,
+}
 import ./scenes { hire }
 
 pub const pfauter = 1
@@ -16,6 +18,14 @@ pub fn pfauter_and_lorenz() -> TestClient {
   _ = tom.post("/machines", machine_json("Lorenz", differential: usual_differential))
   for name in ["Hob m2", "Spare m2"] { _ = add_cutter(tom, name) }
   stock_up(tom, [30, 37, 45, 48, 55, 60, 75, 80, 85, 90])
+  tom
+}
+
+// That shop, with the spur as order 1, and mounted on Pfauter with cutter 1.
+pub fn spur_on_pfauter() -> TestClient {
+  tom = pfauter_and_lorenz()
+  _ = tom.post("/orders", spur)
+  expect put_on(tom, for_spur).status() == 201
   tom
 }
 

@@ -8,7 +8,8 @@ import server/http { Created }
 import server/row
 import server/verbs { Verbs }
 import ./access { Admin, Bearer, Role }
-import ./fields { Name, Paging }
+import ./fields { Paging }
+import ./names { Name }
 
 pub fn add_routes(edit router: http.Router<Bearer>) {
   router.read("GET /accounts", list_accounts)
@@ -30,7 +31,7 @@ data NewAccount is Json { name: Name, role: Role }
 data Added is Json, Row { id: Int }
 
 fn add_account(admin: Admin, edit tx: Tx, new: NewAccount) -> Created<Added> {
-  fields.check_not_blank(new.name)
+  names.check_not_blank(new.name)
   Created(row.required(tx.execute_one<Added>("""
     insert into {access.accounts_for_admin(admin)} (name, role) values ({new.name}, {new.role})
     returning *

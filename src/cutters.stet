@@ -1,5 +1,4 @@
 // The shop's cutters. Each row is one tool.
-import error
 import json { Json }
 import sql { Row }
 import server/db { Page, Tx }
@@ -8,8 +7,9 @@ import server/row
 import server/row_ids { Id }
 import server/verbs { Verbs }
 import ./access { Bearer, Cutters, Employee, Toolroom }
-import ./fields { Angle, Module, Name, Paging }
+import ./fields { Angle, Module, Paging }
 import ./mounts
+import ./names { Name }
 
 pub fn add_routes(edit router: http.Router<Bearer>) {
   router.read("GET /cutters", list_cutters)
@@ -31,10 +31,9 @@ fn list_cutters(_: Employee, paging: Paging) -> Page<Cutter> {
 data NewCutter is Json { name: Name, module_mm: Module, angle_degrees: Angle }
 
 fn add_cutter(toolroom: Toolroom, edit tx: Tx, new: NewCutter) -> Created<Cutter> {
-  fields.check_not_blank(new.name)
-  if fields.is_among(new.name, tx.all<Text>("select name from {access.cutters()}")) {
-    fail error.conflict("Another cutter has that name.", code: "name_taken")
-  }
+  names.check_available(:cutter, new.name, () => {
+    tx.all<Text>("select name from {access.cutters()}")
+  })
 
   Created(row.required(tx.execute_one<Cutter>("""
     insert into {access.cutters_for_toolroom(toolroom)} (name, module_mm, angle_degrees)

@@ -10,7 +10,6 @@ test "the toolroom adds and removes cutters, and everyone sees them" {
   with_server(() => {
     (tom, eva) = (hire("tom", "toolroom"), hire("eva", "estimator"))
     id = requests.add_cutter(tom, "Hob 1", "1.75", "14.5").int_at("id")
-    expect requests.add_cutter(tom, "Hob 1", "2", "20").text_at("code") == "name_taken"
     expect eva.get("/cutters").json_at("items")
       == `[{"id":1,"name":"Hob 1","module_mm":1.7500,"angle_degrees":14.5000}]`
     expect eva.delete("/cutters/{id}").status() == 403
@@ -25,14 +24,6 @@ test "a size or an angle is refused rather than rounded" {
     for (size, angle) in [("2.00001", "20"), ("2", "20.00001"), ("0", "20"), ("2", "90")] {
       expect requests.add_cutter(tom, "Hob", size, angle).status() == 400
     }
-  })
-}
-
-test "a cutter isn't recorded again because its umlaut was typed another way" {
-  with_server(() => {
-    tom = hire("tom", "toolroom")
-    expect requests.add_cutter(tom, `Fr\u00e4ser`).status() == 201
-    expect requests.add_cutter(tom, `Fra\u0308ser`).status() == 409
   })
 }
 

@@ -189,14 +189,6 @@ test "a constant with large terms doesn't overflow the database's arithmetic" {
   })
 }
 
-test "a machine that already shares its name can still be corrected" {
-  with_server(() => {
-    record_spur_twins()
-    expect verdict("update machine set name = 'ONE' where id = 2") == "saved"
-    expect hire("tim", "toolroom").put("/machines/2", machine_json("ONE", 48)).status() == 200
-  })
-}
-
 // Order 1 is helical, and the shop has two sets of the wheels for it.
 fn record_helical_twins() {
   one_set = for_helical.wheels()[..] + for_15_degrees.wheels()

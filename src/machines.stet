@@ -8,8 +8,9 @@ import server/row
 import server/row_ids { Id }
 import server/verbs { Verbs }
 import ./access { Bearer, Employee, Machines, Toolroom }
-import ./fields { Diameter, Module, Name, Paging }
+import ./fields { Diameter, Module, Paging }
 import ./mounts
+import ./names { Name }
 import ./trains { Clearance, Constant, Differential, Margin, PairTeeth, Term, Wheel }
 
 pub fn add_routes(edit router: http.Router<Bearer>) {
@@ -112,21 +113,14 @@ fn list_machines(_: Employee, paging: Paging) -> Page<Machine> {
   Page { items: page.items.map(MachineRow.machine), next: page.next }
 }
 
-fn check_name(name: Name, others: [Text]) {
-  fields.check_not_blank(name)
-  if fields.is_among(name, others) {
-    fail error.conflict("Another machine has that name.", code: "name_taken")
-  }
-}
-
 fn refuse_if_mounted(edit tx: Tx, id: Id<Machines>) {
   mounts.refuse_if_any(edit tx, :machine, mount => mount.machine_id == id)
 }
 
 fn add_machine(toolroom: Toolroom, edit tx: Tx, new: NewMachine) -> Created<Machine> {
-  names = tx.all<Text>("select name from {access.machines()}")
-  check_name(new.name, names)
-  if names.size >= max_machines {
+  others = tx.all<Text>("select name from {access.machines()}")
+  names.check_available(:machine, new.name, () => others)
+  if others.size >= max_machines {
     fail error.conflict("The shop has as many machines as it may.", code: "too_many_machines")
   }
 
@@ -138,7 +132,9 @@ fn add_machine(toolroom: Toolroom, edit tx: Tx, new: NewMachine) -> Created<Mach
 fn replace_machine(toolroom: Toolroom, edit tx: Tx, id: Id<Machines>, new: NewMachine) -> Machine {
   before = error.found(tx.find<MachineRow>(access.machines(), id))
   if new.name != before.columns.name {
-    check_name(new.name, tx.all<Text>("select name from {access.machines()} where id <> {id}"))
+    names.check_available(:machine, new.name, () => {
+      tx.all<Text>("select name from {access.machines()} where id <> {id}")
+    })
   }
 
   after = MachineRow { id, columns: new.columns() }

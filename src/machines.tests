@@ -22,17 +22,6 @@ test "the toolroom adds, corrects and removes a machine" {
   })
 }
 
-test "no two machines have one name" {
-  with_server(() => {
-    tom = hire("tom", "toolroom")
-    statuses = tasks.map_index(2, _ => tom.post("/machines", machine_json("Pfauter")).status())
-    expect statuses.sorted() == [201, 409]
-
-    id = tom.post("/machines", machine_json("Lorenz")).int_at("id")
-    expect tom.put("/machines/{id}", machine_json("Pfauter")).text_at("code") == "name_taken"
-  })
-}
-
 test "a minimum can't be above its maximum, and a constant can't be zero" {
   with_server(() => {
     tom = hire("tom", "toolroom")

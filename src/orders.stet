@@ -10,9 +10,10 @@ import server/row_ids { Id }
 import server/verbs { Verbs }
 import ./access { Bearer, Employee, Estimator, Orders }
 import ./angles
-import ./fields { Angle, Diameter, Millimeters, Module, Name, Paging }
+import ./fields { Angle, Diameter, Millimeters, Module, Paging }
 import ./helices { Degrees, Hand, Helix, Tolerance }
 import ./mounts
+import ./names { Name }
 import ./planning { Setup }
 import ./refusals
 import ./rules

@@ -15,13 +15,40 @@ const spellings: [[Str; 4]; 3] = [
   [`Frase 1`, `frase 1`, `Frase 1 `, `\tFrase 1`],
 ]
 
-type Equipment = cutter | machine
-
 fn record(client: TestClient, kind: Equipment, name: Str) -> Reply {
   match kind {
     :cutter => add_cutter(client, name)
     :machine => client.post("/machines", machine_json(name))
   }
+}
+
+test "no two cutters have one name, even if their teeth differ" {
+  with_server(() => {
+    tom = hire("tom", "toolroom")
+    _ = add_cutter(tom, "Hob 1", "1.75", "14.5")
+    expect add_cutter(tom, "Hob 1", "2", "20").body
+      == `{"error":"Another cutter has that name.","code":"name_taken"}`
+  })
+}
+
+test "no two machines have one name" {
+  with_server(() => {
+    tom = hire("tom", "toolroom")
+    statuses = tasks.map_index(2, _ => tom.post("/machines", machine_json("Pfauter")).status())
+    expect statuses.sorted() == [201, 409]
+
+    id = tom.post("/machines", machine_json("Lorenz")).int_at("id")
+    expect tom.put("/machines/{id}", machine_json("Pfauter")).body
+      == `{"error":"Another machine has that name.","code":"name_taken"}`
+  })
+}
+
+test "a cutter isn't recorded again because its umlaut was typed another way" {
+  with_server(() => {
+    tom = hire("tom", "toolroom")
+    expect add_cutter(tom, `Fr\u00e4ser`).status() == 201
+    expect add_cutter(tom, `Fra\u0308ser`).status() == 409
+  })
 }
 
 test "a name is refused exactly when it's taken, however either was typed" {
@@ -119,6 +146,18 @@ test "blank names and twins that an older build stored stay as they were typed" 
 
     expect scenes.admin().get("/accounts").text_at("items.1.name") == " "
     expect tom.delete("/cutters/2").status() == 204
+  })
+}
+
+test "a machine that already shares its name can still be corrected" {
+  stored: Sql = """
+    insert into machine
+      select id, name, 24, 1, 20, 127, 50, 180, 60, 200, 15, 400, 5
+      from unnest(array['One', 'ONE']) with ordinality as typed (name, id)
+    """
+
+  scenes.with_old_rows(:before_visible_names, stored, () => {
+    expect hire("tom", "toolroom").put("/machines/2", machine_json("ONE", 48)).status() == 200
   })
 }
 

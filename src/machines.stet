@@ -124,9 +124,12 @@ fn add_machine(toolroom: Toolroom, edit tx: Tx, new: NewMachine) -> Created<Mach
     fail error.conflict("The shop has as many machines as it may.", code: "too_many_machines")
   }
 
-  tx.insert(access.machines_for_toolroom(toolroom), new.columns())
-  added = tx.one<MachineRow>("select * from {access.machines()} where name = {new.name}")
-  Created(row.required(added).machine())
+  columns = new.columns()
+  tx.insert(access.machines_for_toolroom(toolroom), columns)
+
+  // An insert by record returns nothing, so this asks for the id that it was given.
+  id = row.required(tx.one<Id<Machines>>("select currval('machine_id_seq')"))
+  Created(MachineRow { id, columns }.machine())
 }
 
 fn replace_machine(toolroom: Toolroom, edit tx: Tx, id: Id<Machines>, new: NewMachine) -> Machine {

@@ -41,8 +41,7 @@ pub data Order is Json {
 
 // A row can't hold an optional record, so a helix is stored as columns that are all null, or none
 // of them.
-data OrderRow is Row {
-  id: Id<Orders>,
+data Columns is Row {
   customer: Name?,
   teeth: ToothCount,
   module_mm: Module,
@@ -53,7 +52,7 @@ data OrderRow is Row {
   helix_tolerance_degrees: Tolerance?,
 }
 
-fn OrderRow.helix(self) -> Helix? {
+fn Columns.helix(self) -> Helix? {
   Helix {
     degrees: try @helix_degrees,
     hand: try @helix_hand,
@@ -61,9 +60,12 @@ fn OrderRow.helix(self) -> Helix? {
   }
 }
 
+data OrderRow is Row { id: Id<Orders>, columns: Columns }
+
 fn OrderRow.order(self) -> Order {
-  OrderRow { id, customer, teeth, module_mm, angle_degrees, diameter_mm, .. } = self
-  Order { id, customer, teeth, module_mm, angle_degrees, diameter_mm, helix: @helix() }
+  Columns { customer, teeth, module_mm, angle_degrees, diameter_mm, .. } = @columns
+  helix = @columns.helix()
+  Order { id: @id, customer, teeth, module_mm, angle_degrees, diameter_mm, helix }
 }
 
 fn load_row(edit tx: Tx, id: Id<Orders>) -> OrderRow {
@@ -100,9 +102,8 @@ data NewOrder is Json {
   helix: Helix? = none,
 }
 
-fn NewOrder.row(self, id: Id<Orders>) -> OrderRow {
-  OrderRow {
-    id,
+fn NewOrder.columns(self) -> Columns {
+  Columns {
     customer: @customer,
     teeth: @teeth,
     module_mm: @module_mm,
@@ -133,16 +134,12 @@ fn add_order(estimator: Estimator, edit tx: Tx, new: NewOrder) -> Created<Order>
   claim if succeeds { new.diameter_mm.units >= new.teeth * new.module_mm.units }
 
   check_diameter(new)
-  added = tx.execute_one<OrderRow>("""
-    insert into {access.orders_for_estimator(estimator)}
-      (customer, teeth, module_mm, angle_degrees, diameter_mm,
-        helix_degrees, helix_hand, helix_tolerance_degrees)
-    values ({new.customer}, {new.teeth}, {new.module_mm}, {new.angle_degrees}, {new.diameter_mm},
-      {new.helix?.degrees}, {new.helix?.hand}, {new.helix?.tolerance_degrees})
-    returning *
-    """)
+  columns = new.columns()
+  tx.insert(access.orders_for_estimator(estimator), columns)
 
-  Created(row.required(added).order())
+  // An insert by record returns nothing, so this asks for the id that it was given.
+  id = row.required(tx.one<Id<Orders>>("select currval('gear_order_id_seq')"))
+  Created(OrderRow { id, columns }.order())
 }
 
 fn correct_order(estimator: Estimator, edit tx: Tx, id: Id<Orders>, new: NewOrder) -> Order {
@@ -162,7 +159,7 @@ fn correct_order(estimator: Estimator, edit tx: Tx, id: Id<Orders>, new: NewOrde
   // Nor is one left set for the other hand, which its wheels don't show.
   claim before save(before: stored, after: saved) {
     load_row(_, id) returned stored and any mounts.load_setups(_, asked) returned setups {
-      asked == id and (setups.is_empty() or saved.helix_hand == stored.helix_hand)
+      asked == id and (setups.is_empty() or saved.columns.helix_hand == stored.columns.helix_hand)
     }
   }
 
@@ -189,12 +186,12 @@ fn correct_order(estimator: Estimator, edit tx: Tx, id: Id<Orders>, new: NewOrde
 
   check_diameter(new)
   before = load_row(edit tx, id)
-  after = new.row(id)
+  after = OrderRow { id, columns: new.columns() }
   corrected = after.order()
 
   // Such a setup would scrap the blank, and only the toolroom may take it off.
   mounted = mounts.load_setups(edit tx, id)
-  changes_hand = after.helix_hand != before.helix_hand
+  changes_hand = after.columns.helix_hand != before.columns.helix_hand
   spoiled = mounted.first_where(
     held => changes_hand or planning.mismatch(held.setup, corrected) is not none
   )
@@ -216,7 +213,7 @@ spec fn as_sent(id: Id<Orders>, new: NewOrder) -> Order {
 }
 
 spec fn stays_right(setup: Setup, stored: OrderRow, corrected: Order) -> Bool {
-  rules.is_right(setup, corrected) and stored.helix_hand == corrected.helix?.hand
+  rules.is_right(setup, corrected) and stored.columns.helix_hand == corrected.helix?.hand
 }
 
 fn remove_order(estimator: Estimator, edit tx: Tx, id: Id<Orders>) {

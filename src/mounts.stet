@@ -35,10 +35,12 @@ pub data Mount is Json {
   differential_wheels: Train? = none,
 }
 
-// Counts both trains.
+pub fn Mount.trains(self) -> List<Train> {
+  if @differential_wheels is some(differential) { [@wheels, differential] } else { [@wheels] }
+}
+
 pub fn Mount.copies_of(self, wheel: Wheel) -> Int {
-  shelf.copies_in(@wheels, wheel)
-    + (@differential_wheels.map(train => shelf.copies_in(train, wheel)) else 0)
+  @trains().sum(train => shelf.copies_in(train, wheel))
 }
 
 // A row can't hold an optional record, so differential wheels are stored as columns that are all
@@ -148,7 +150,7 @@ fn mount(toolroom: Toolroom, edit tx: Tx, new: NewMount) -> Created<Mount> {
     fail error.conflict("That cutter is on another machine.", code: "cutter_in_use")
   }
 
-  stock = wheels.load_shelf(edit tx)
+  stock = wheels.load_shelf(edit tx, current)
   if planning.fault(setup, order, stock) is some(fault) {
     fail error.conflict(fault.message, code: fault.code)
   }

@@ -71,12 +71,13 @@ fn load(edit tx: Tx, id: Id<Orders>) -> (Order, Shop) {
     order by exists (select 1 from {access.mounts()} where mount.cutter_id = cutter.id), id
     """)
 
+  current = mounts.load_all(edit tx)
   shop = Shop {
     cutters: of_its_size,
     machines: tx.all<MachineRow>("select * from {access.machines()} order by id")
       .map(MachineRow.machine),
-    shelf: wheels.load_shelf(edit tx),
-    mounts: mounts.load_all(edit tx),
+    shelf: wheels.load_shelf(edit tx, current),
+    mounts: current,
   }
 
   (order, shop)

@@ -6,7 +6,7 @@ import server/http
 import server/row
 import server/verbs { Verbs }
 import ./access { Bearer, Employee, Toolroom }
-import ./mounts
+import ./mounts { Mount }
 import ./shelf { Copies, Shelf }
 import ./trains { Wheel }
 
@@ -20,7 +20,8 @@ data Availability { teeth: Wheel, copies: Copies, free: Int }
 data Inventory is Json { items: List<Availability> }
 
 fn list_wheels(_: Employee, edit tx: Tx) -> Inventory {
-  stock = load_shelf(edit tx)
+  current = mounts.load_all(edit tx)
+  stock = load_shelf(edit tx, current)
   Inventory {
     items: stock.owned.map((teeth, copies) => Availability {
       teeth,
@@ -53,10 +54,8 @@ fn refuse_if_too_few(edit tx: Tx, teeth: Wheel, copies: Int) {
   }
 }
 
-pub fn load_shelf(edit tx: Tx) -> Shelf {
+// `current` has to be all of the mounts, since a wheel that's on none of them counts as free.
+pub fn load_shelf(edit tx: Tx, current: [Mount]) -> Shelf {
   owned = tx.all<Stock>("select * from {access.wheels()} order by teeth")
-  current = mounts.load_all(edit tx)
-  mounted =
-    current.map(mount => mount.wheels) + current.filter_map(mount => mount.differential_wheels)
-  Shelf(Map.of(owned, stock => (stock.teeth, stock.copies)), mounted)
+  Shelf(Map.of(owned, stock => (stock.teeth, stock.copies)), current.flat_map(Mount.trains))
 }

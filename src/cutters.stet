@@ -42,6 +42,7 @@ fn add_cutter(toolroom: Toolroom, edit tx: Tx, new: NewCutter) -> Created<Cutter
 }
 
 fn remove_cutter(toolroom: Toolroom, edit tx: Tx, id: Id<Cutters>) {
-  mounts.refuse_if_any(edit tx, :cutter, mount => mount.cutter_id == id)
+  in_the_way = mounts.load_all(edit tx).filter(mount => mount.cutter_id == id)
+  mounts.refuse_if_any(edit tx, :cutter, in_the_way)
   tx.must_change("delete from {access.cutters_for_toolroom(toolroom)} where id = {id}")
 }

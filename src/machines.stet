@@ -114,7 +114,8 @@ fn list_machines(_: Employee, paging: Paging) -> Page<Machine> {
 }
 
 fn refuse_if_mounted(edit tx: Tx, id: Id<Machines>) {
-  mounts.refuse_if_any(edit tx, :machine, mount => mount.machine_id == id)
+  in_the_way = mounts.load_all(edit tx).filter(mount => mount.machine_id == id)
+  mounts.refuse_if_any(edit tx, :machine, in_the_way)
 }
 
 fn add_machine(toolroom: Toolroom, edit tx: Tx, new: NewMachine) -> Created<Machine> {

@@ -10,11 +10,12 @@ import server/row_ids { Id }
 import server/verbs { Verbs }
 import ./access { Bearer, Cutters, Employee, Machines, Mounts, Orders, Toolroom }
 import ./cutters { Cutter }
-import ./fields { Paging }
+import ./fields { Angle, Module, Paging }
 import ./machines { Machine, MachineRow }
+import ./names { Name }
 import ./orders { Order }
 import ./planning { Setup }
-import ./refusals { Held }
+import ./refusals { RecordKind }
 import ./rules
 import ./shelf { Shelf }
 import ./trains { Gearing, Train, Wheel }
@@ -82,44 +83,56 @@ fn list_mounts(_: Employee, paging: Paging) -> Page<Mount> {
   Page { items: page.items.map(MountRow.mount), next: page.next }
 }
 
-// The oldest comes first. There's at most one for each machine.
+// There's at most one for each machine.
 pub fn load_all(edit tx: Tx) -> List<Mount> {
   tx.all<MountRow>("select * from {access.mounts()} order by id").map(MountRow.mount)
 }
 
-// Fails if any mount is in the way, and names the oldest that is.
-pub fn refuse_if_any(edit tx: Tx, held: Held, is_in_the_way: fn(Mount) -> Bool) {
-  current = load_all(edit tx)
-  oldest = current.first_where(is_in_the_way) else return
-  fail refusals.in_the_way(held, oldest.id, load_machine(edit tx, oldest.machine_id).name)
+// Refuses a change to this kind of record if any mount is in its way, and names the oldest.
+pub fn refuse_if_any(edit tx: Tx, kind: RecordKind, in_the_way: [Mount]) {
+  claim fails == not in_the_way.is_empty()
+
+  oldest = in_the_way.min_by(mount => mount.id.value) else return
+  fail refusals.in_the_way(kind, oldest.id, load_machine(edit tx, oldest.machine_id).name)
 }
 
-pub data Mounted { id: Id<Mounts>, setup: Setup }
-
-// Returns what's mounted for this order, oldest first. It may be on several machines.
-pub fn load_setups(edit tx: Tx, order_id: Id<Orders>) -> List<Mounted> {
-  rows = tx.all<MountRow>("select * from {access.mounts()} where order_id = {order_id} order by id")
-  rows.map(held => {
-    gearing = Gearing { index: held.wheels, differential: held.differential_wheels() }
-    Mounted { id: held.id, setup: load_setup(edit tx, held.machine_id, held.cutter_id, gearing) }
-  })
-}
-
-fn load_machine(edit tx: Tx, id: Id<Machines>) -> Machine {
+pub fn load_machine(edit tx: Tx, id: Id<Machines>) -> Machine {
   error.found(tx.find<MachineRow>(access.machines(), id)).machine()
 }
 
+// Returns each of this order's mounts, with its setup. An order may be on several machines.
+pub fn load_setups(edit tx: Tx, order_id: Id<Orders>) -> List<(Mount, Setup)> {
+  rows = tx.all<MountRow>("select * from {access.mounts()} where order_id = {order_id} order by id")
+  rows.map(MountRow.mount).map(mount => {
+    gearing = Gearing { index: mount.wheels, differential: mount.differential_wheels }
+    (mount, load_setup(edit tx, mount.machine_id, mount.cutter_id, gearing))
+  })
+}
+
+data MachineAndCutter is Row {
+  machine: MachineRow,
+  cutter_name: Name,
+  module_mm: Module,
+  angle_degrees: Angle,
+}
+
+// This is one statement, since a correction sends it for each machine that its order is on.
 fn load_setup(
   edit tx: Tx,
   machine_id: Id<Machines>,
   cutter_id: Id<Cutters>,
   gearing: Gearing,
 ) -> Setup {
-  Setup {
-    machine: load_machine(edit tx, machine_id),
-    cutter: error.found(tx.find<Cutter>(access.cutters(), cutter_id)),
-    gearing,
-  }
+  found = tx.one<MachineAndCutter>("""
+    select * from {access.machines()},
+      (select name as cutter_name, module_mm, angle_degrees from {access.cutters()}
+        where id = {cutter_id}) tool
+    where id = {machine_id}
+    """)
+
+  MachineAndCutter { machine, cutter_name, module_mm, angle_degrees } = error.found(found)
+  cutter = Cutter { id: cutter_id, name: cutter_name, module_mm, angle_degrees }
+  Setup { machine: machine.machine(), cutter, gearing }
 }
 
 data NewMount is Json {

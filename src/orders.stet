@@ -152,7 +152,7 @@ fn correct_order(estimator: Estimator, edit tx: Tx, id: Id<Orders>, new: NewOrde
   // No machine is left set up for a gear that's no longer the one ordered.
   claim before save(after: saved) {
     any mounts.load_setups(_, asked) returned setups {
-      asked == id and every held in setups { rules.is_right(held.setup, saved.order()) }
+      asked == id and every (_, setup) in setups { rules.is_right(setup, saved.order()) }
     }
   }
 
@@ -167,18 +167,20 @@ fn correct_order(estimator: Estimator, edit tx: Tx, id: Id<Orders>, new: NewOrde
   claim save called
     or not (any load_row(_, _) returned stored {
       any mounts.load_setups(_, _) returned setups {
-        every held in setups { stays_right(held.setup, stored, as_sent(id, new)) }
+        every (_, setup) in setups { stays_right(setup, stored, as_sent(id, new)) }
       }
     })
 
-  // The mount that a refusal names really is in the way.
+  // The mount that a refusal names really is in the way, and is on the machine that it names.
   claim before refusals.in_the_way(_, named, machine_name) {
     any load_row(_, _) returned stored {
       any mounts.load_setups(_, _) returned setups {
-        any held in setups {
-          held.id == named
-            and held.setup.machine.name == machine_name
-            and not stays_right(held.setup, stored, as_sent(id, new))
+        any (mount, setup) in setups {
+          mount.id == named
+            and not stays_right(setup, stored, as_sent(id, new))
+            and any mounts.load_machine(_, asked) returned machine {
+              asked == mount.machine_id and machine.name == machine_name
+            }
         }
       }
     }
@@ -190,14 +192,10 @@ fn correct_order(estimator: Estimator, edit tx: Tx, id: Id<Orders>, new: NewOrde
   corrected = after.order()
 
   // Such a setup would scrap the blank, and only the toolroom may take it off.
-  mounted = mounts.load_setups(edit tx, id)
   changes_hand = after.columns.helix_hand != before.columns.helix_hand
-  spoiled = mounted.first_where(
-    held => changes_hand or planning.mismatch(held.setup, corrected) is not none
-  )
-  if spoiled is some(held) {
-    fail refusals.in_the_way(:order, held.id, held.setup.machine.name)
-  }
+  spoiled = mounts.load_setups(edit tx, id)
+    .filter(((_, setup)) => changes_hand or planning.mismatch(setup, corrected) is not none)
+  mounts.refuse_if_any(edit tx, :order, spoiled.map(((mount, _)) => mount))
 
   save(estimator, edit tx, before, after)
   corrected
@@ -217,6 +215,7 @@ spec fn stays_right(setup: Setup, stored: OrderRow, corrected: Order) -> Bool {
 }
 
 fn remove_order(estimator: Estimator, edit tx: Tx, id: Id<Orders>) {
-  mounts.refuse_if_any(edit tx, :order, mount => mount.order_id == id)
+  in_the_way = mounts.load_all(edit tx).filter(mount => mount.order_id == id)
+  mounts.refuse_if_any(edit tx, :order, in_the_way)
   tx.must_change("delete from {access.orders_for_estimator(estimator)} where id = {id}")
 }

@@ -49,8 +49,9 @@ fn remove_wheel(toolroom: Toolroom, edit tx: Tx, teeth: Wheel) {
 }
 
 fn refuse_if_too_few(edit tx: Tx, teeth: Wheel, copies: Int) {
-  if copies < mounts.load_all(edit tx).sum(mount => mount.copies_of(teeth)) {
-    mounts.refuse_if_any(edit tx, :wheel, mount => mount.copies_of(teeth) > 0)
+  using = mounts.load_all(edit tx).filter(mount => mount.copies_of(teeth) > 0)
+  if copies < using.sum(mount => mount.copies_of(teeth)) {
+    mounts.refuse_if_any(edit tx, :wheel, using)
   }
 }
 

@@ -1,5 +1,8 @@
 // Who is calling, and what they may change. Everyone in the shop reads the same rows. A statement
 // takes each table from one of these functions, so a handler can't write without the right role.
+// tokens.stet has the locks that keep a token from ending in the middle of a change.
+
+part tokens
 
 import error
 import json { Json }
@@ -45,33 +48,6 @@ pub Admitted<least> is verbs.Caller<Bearer> {
     Admitted {}
   }
 }
-
-// Fails if the token has ended, and otherwise keeps it from ending until the commit. That takes a
-// lock on the row, since a plain read would let this commit after the admin had been answered.
-fn hold_token(edit tx: Tx, id: Int, hash: [u8; 32]) {
-  is_read_only = row.required(tx.one<Bool>("""
-    select current_setting('transaction_read_only')::boolean
-    from pg_advisory_xact_lock_shared({token_queue}::int, hashint8({id}))
-    """))
-
-  // A read is admitted in a snapshot, which can't lock a row. So is a body that's too large.
-  if is_read_only { return }
-
-  held = tx.one<Int>(
-    "select id from {Accounts.rows()} where id = {id} and token_hash = {hash} for share"
-  )
-
-  if held is none { fail error.new(401, "That token was ended or replaced.") }
-}
-
-// Waits for the account's changes that are under way, and keeps its later ones waiting. A row's
-// lock lets those jump the queue, so a steady stream of them could keep a token from ever ending.
-pub fn pause_account(_: Admin, edit tx: Tx, id: Int) {
-  tx.execute("select pg_advisory_xact_lock({token_queue}::int, hashint8({id}))")
-}
-
-// Any number would do that no other advisory lock has.
-const token_queue = 771_020_270
 
 // The first migration adds this account, and its only token is ADMIN_TOKEN.
 pub const first_admin_id = 1

@@ -46,7 +46,7 @@ fn replace_token(admin: Admin, edit tx: Tx, id: Int) -> http.Response {
 
 fn revoke_token(admin: Admin, edit tx: Tx, id: Int) { set_token(admin, edit tx, id, none) }
 
-// The account's last token stops working. `must_change` fails with 404 if no row matches.
+// The account's last token stops working.
 fn set_token(admin: Admin, edit tx: Tx, id: Int, hash: [u8; 32]?) {
   // No request can end ADMIN_TOKEN, so none may seem to.
   if id == access.first_admin_id {
@@ -56,8 +56,5 @@ fn set_token(admin: Admin, edit tx: Tx, id: Int, hash: [u8; 32]?) {
     )
   }
 
-  access.pause_account(admin, edit tx, id)
-  tx.must_change(
-    "update {access.accounts_for_admin(admin)} set token_hash = {hash} where id = {id}"
-  )
+  access.set_token_hash(admin, edit tx, id, hash)
 }

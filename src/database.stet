@@ -112,7 +112,7 @@ pub Migrations is db.Schema {
     ),
 
     // No request can break this today. It's for a later route that writes or edits one of these
-    // rows without asking planning.mismatch.
+    // rows without asking judging.mismatch.
     db_rules.always(
       "mount_suits_its_order",
       "mount",

@@ -11,10 +11,10 @@ import server/verbs { Verbs }
 import ./access { Bearer, Cutters, Employee, Machines, Mounts, Orders, Toolroom }
 import ./cutters { Cutter }
 import ./fields { Angle, Module, Paging }
+import ./judging { Setup }
 import ./machines { Machine, MachineRow }
 import ./names { Name }
 import ./orders { Order }
-import ./planning { Setup }
 import ./refusals { RecordKind }
 import ./rules
 import ./shelf { Shelf }
@@ -164,7 +164,7 @@ fn mount(toolroom: Toolroom, edit tx: Tx, new: NewMount) -> Created<Mount> {
   }
 
   stock = wheels.load_shelf(edit tx, current)
-  if planning.fault(setup, order, stock) is some(fault) {
+  if judging.fault(setup, order, stock) is some(fault) {
     fail error.conflict(fault.message, code: fault.code)
   }
 

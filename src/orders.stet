@@ -12,9 +12,9 @@ import ./access { Bearer, Employee, Estimator, Orders }
 import ./angles
 import ./fields { Angle, Diameter, Millimeters, Module, Paging }
 import ./helices { Degrees, Hand, Helix, Tolerance }
+import ./judging { Setup }
 import ./mounts
 import ./names { Name }
-import ./planning { Setup }
 import ./refusals
 import ./rules
 import ./trains { ToothCount }
@@ -194,7 +194,7 @@ fn correct_order(estimator: Estimator, edit tx: Tx, id: Id<Orders>, new: NewOrde
   // Such a setup would scrap the blank, and only the toolroom may take it off.
   changes_hand = after.columns.helix_hand != before.columns.helix_hand
   spoiled = mounts.load_setups(edit tx, id)
-    .filter(((_, setup)) => changes_hand or planning.mismatch(setup, corrected) is not none)
+    .filter(((_, setup)) => changes_hand or judging.mismatch(setup, corrected) is not none)
   mounts.refuse_if_any(edit tx, :order, spoiled.map(((mount, _)) => mount))
 
   save(estimator, edit tx, before, after)

@@ -1,9 +1,7 @@
 // Decides how the shop can cut an order, from plain values.
-import error { Sentence }
-import ./angles { Microdegrees }
 import ./cutters { Cutter }
 import ./differentials
-import ./helices { Goal }
+import ./judging { Setup }
 import ./machines { Machine }
 import ./mounts { Mount }
 import ./orders { Order }
@@ -17,8 +15,6 @@ pub data Shop { cutters: List<Cutter>, machines: List<Machine>, shelf: Shelf, mo
 pub fn Shop.is_busy(self, machine: Machine) -> Bool {
   @mounts.any(mount => mount.machine_id == machine.id)
 }
-
-pub data Setup { machine: Machine, cutter: Cutter, gearing: Gearing }
 
 // `total` also counts the setups that the limit left out.
 pub data Listing { setups: List<Setup> = [], total: Int = 0 }
@@ -34,75 +30,6 @@ pub type Plan =
   | no_wheels  // No one wheel would be enough.
 
 pub type PerMachine = Int where 1 <= it <= 200
-
-fn matches(cutter: Cutter, order: Order) -> Bool {
-  cutter.module_mm == order.module_mm and cutter.angle_degrees == order.angle_degrees
-}
-
-fn is_large_enough(machine: Machine, order: Order) -> Bool {
-  order.diameter_mm <= machine.max_diameter_mm
-    and orders.pitch_diameter(order.teeth, order.module_mm) <= machine.max_diameter_mm
-    and order.module_mm <= machine.max_module_mm
-}
-
-fn takes(machine: Machine, order: Order) -> Bool {
-  is_large_enough(machine, order) and not lacks_differential(machine, order)
-}
-
-fn lacks_differential(machine: Machine, order: Order) -> Bool {
-  order.helix is not none and machine.differential is none
-}
-
-fn goal_for(order: Order, machine: Machine) -> Goal? {
-  claim result == rules.goal_of(order, machine)
-
-  (helix, differential) = (try order.helix, try machine.differential)
-  Goal { helix, module_mm: order.module_mm, differential }
-}
-
-pub fn Setup.helix_angle(self, order: Order) -> Microdegrees? {
-  (try goal_for(order, @machine)).angle_cut(try @gearing.differential)
-}
-
-pub table Fault   | code: Sentence    | message: Sentence {
-  wrong_cutter    | "wrong_cutter"    | "The cutter's tooth size or angle isn't the order's."
-  gear_too_large  | "gear_too_large"  | "The machine can't take that blank or tooth size."
-  no_differential | "no_differential" | "The machine has no differential, so it can't cut a helix."
-  wrong_ratio     | "wrong_ratio"     | "The wheels don't give the ratio exactly."
-  wrong_helix     | "wrong_helix"     | "The differential wheels miss the helix's tolerance."
-  no_clearance    | "no_clearance"    | "The wheels don't fit the machine."
-  wheels_not_free | "wheels_not_free" | "There aren't enough free copies of those wheels."
-}
-
-// Says what's wrong with a setup that someone proposes, if anything is.
-pub fn fault(setup: Setup, order: Order, stock: Shelf) -> Fault? {
-  claim (result is none)
-    == (rules.is_right(setup, order) and rules.is_on_shelf(setup.gearing, stock))
-
-  if mismatch(setup, order) is some(found) { return found }
-  if stock.shortage(setup.gearing) is not :nothing { return :wheels_not_free }
-  none
-}
-
-// Says why a setup wouldn't cut the order, wherever its wheels are now.
-pub fn mismatch(setup: Setup, order: Order) -> Fault? {
-  claim (result is none) == rules.is_right(setup, order)
-
-  if not matches(setup.cutter, order) { return :wrong_cutter }
-  if not is_large_enough(setup.machine, order) { return :gear_too_large }
-  if lacks_differential(setup.machine, order) { return :no_differential }
-  if not setup.gearing.index.cuts(order.teeth, setup.machine.constant) { return :wrong_ratio }
-  match (goal_for(order, setup.machine), setup.gearing.differential) {
-    (none, none) => {}
-    (some(goal), some(train)) if goal.is_met_by(train) => {
-      if not train.fits(goal.differential.clearance) { return :no_clearance }
-    }
-    else => return :wrong_helix
-  }
-
-  if not setup.gearing.index.fits(setup.machine.clearance) { return :no_clearance }
-  none
-}
 
 // Any cutter that matches would do as well as another, so every setup has the first of them.
 pub fn plan(order: Order, shop: Shop, limit: PerMachine) -> Plan {
@@ -187,8 +114,8 @@ pub fn plan(order: Order, shop: Shop, limit: PerMachine) -> Plan {
     == (rules.has_cutter(order, shop) and not rules.has_machine(order, shop))
   claim (result is :no_wheels) == rules.lacks_wheels(order, shop)
 
-  cutter = shop.cutters.first_where(each => matches(each, order)) else return :no_cutter
-  usable = shop.machines.filter(machine => takes(machine, order))
+  cutter = shop.cutters.first_where(each => judging.matches(each, order)) else return :no_cutter
+  usable = shop.machines.filter(machine => judging.takes(machine, order))
   if usable.is_empty() { return :no_machine }
   prove if rules.has_distinct_ids(shop.machines) { rules.has_distinct_ids(usable) }
 
@@ -227,7 +154,9 @@ pub fn owns_wheels_for(order: Order, shop: Shop) -> Bool {
     rules.is_on_shelf(gearing, all_free) == rules.is_owned(gearing, shop.shelf)
   }
 
-  shop.machines.any(machine => takes(machine, order) and has_setup(order, machine, all_free))
+  shop.machines.any(
+    machine => judging.takes(machine, order) and has_setup(order, machine, all_free)
+  )
 }
 
 fn has_setup(order: Order, machine: Machine, stock: Shelf) -> Bool {
@@ -351,7 +280,7 @@ fn gearings(
       .map(index => Gearing { index })
   }
 
-  goal = goal_for(order, machine) else return []
+  goal = judging.goal_for(order, machine) else return []
   found = differentials.pair_up(exact, goal, stock, leeway, limit)
   prove every index: Train, other: Gearing {
     if rules.cuts(other, order, machine)

@@ -6,9 +6,10 @@ import ./access { Machines }
 import ./angles
 import ./cutters { Cutter }
 import ./helices { Band, Goal }
+import ./judging { Setup }
 import ./machines { Machine }
 import ./orders { Order }
-import ./planning { Setup, Shop }
+import ./planning { Shop }
 import ./shelf { Copies, Shelf }
 import ./trains { Clearance, Constant, Gearing, Train, Wheel, largest_wheel }
 

@@ -6,10 +6,11 @@ import server/row_ids { Id }
 import server/verbs { Verbs }
 import ./access { Bearer, Cutters, Employee, Machines, Orders }
 import ./cutters { Cutter }
+import ./judging { Setup }
 import ./machines { Machine, MachineRow }
 import ./mounts
 import ./orders { Order }
-import ./planning { PerMachine, Setup, Shop }
+import ./planning { PerMachine, Shop }
 import ./rules
 import ./trains { Train, Wheel }
 import ./wheels

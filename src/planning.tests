@@ -3,7 +3,7 @@ import ./access { Cutters, Machines, Orders }
 import ./fields { Angle, Diameter, Module }
 import ./helices { Helix }
 import ./samples
-import ./trains { Clearance, Constant, Differential, Term, ToothCount, Wheel }
+import ./trains { Clearance, Constant, Differential, Term, ToothCount, Train, Wheel }
 
 fn machine(id: Int, numerator: Term = 24, max_diameter_mm: Diameter = 400) -> Machine {
   Machine {

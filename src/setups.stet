@@ -7,10 +7,11 @@ import server/verbs { Verbs }
 import ./access { Bearer, Cutters, Employee, Machines, Orders }
 import ./cutters { Cutter }
 import ./judging { Setup }
+import ./listings { PerMachine }
 import ./machines { Machine, MachineRow }
 import ./mounts
 import ./orders { Order }
-import ./planning { PerMachine, Shop }
+import ./planning { Shop }
 import ./rules
 import ./trains { Train, Wheel }
 import ./wheels

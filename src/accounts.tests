@@ -68,7 +68,7 @@ type TokenSteps = List<(Holder, TokenStep, Key)> where it.size <= 8
 test "a token works until the admin is told that it was ended or replaced" (steps: TokenSteps) {
   with_server(() => {
     // Each holder's tokens, oldest first. Their accounts are 1 to 4.
-    var held: List<List<scenarios.TestClient>> = [
+    var issued: List<List<scenarios.TestClient>> = [
       [admin()],
       [hire("ada", "admin")],
       [hire("tom", "toolroom")],
@@ -83,15 +83,15 @@ test "a token works until the admin is told that it was ended or replaced" (step
       path = "/accounts/{at + 1}/token"
       reply = if step == :replace { boss.post(path, "") } else { boss.delete(path) }
       if reply.status() < 300 {
-        ended[at] = held[at].size
+        ended[at] = issued[at].size
         if step == :replace {
-          held[at].push(with_token(holder.name, reply.text_at("token")))
+          issued[at].push(with_token(holder.name, reply.text_at("token")))
         }
       } else {
         expect holder == :first_admin and reply.status() == 409
       }
 
-      for account, tokens in held {
+      for account, tokens in issued {
         for age, client in tokens {
           expect client.get("/orders").status() == if age < ended[account] { 401 } else { 200 }
         }

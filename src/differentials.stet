@@ -17,7 +17,7 @@ pub fn pair_up(
   proved require rules.is_in_order(exact)
   claim rules.is_in_index_order(result)
   claim every gearing in result {
-    exact.has(gearing.index) and is_best(gearing, goal, stock, leeway)
+    exact.has(gearing.index) and is_best_completion(gearing, goal, stock, leeway)
   }
 
   claim every index in exact, train: Train {
@@ -48,7 +48,7 @@ pub fn pair_up(
   found
 }
 
-pub spec fn is_best(gearing: Gearing, goal: Goal, stock: Shelf, leeway: Leeway) -> Bool {
+pub spec fn is_best_completion(gearing: Gearing, goal: Goal, stock: Shelf, leeway: Leeway) -> Bool {
   gearing.differential is some(best)
     and completes(best, gearing.index, goal, stock, leeway)
     and every train: Train {
@@ -61,7 +61,7 @@ pub spec fn is_best(gearing: Gearing, goal: Goal, stock: Shelf, leeway: Leeway) 
 // Chooses differential wheels for one index train after another. A machine may have 200,000 of
 // those, but they need only a few dozen searches between them.
 type Chooser { goal: Goal, stock: Shelf, known: Map<Supply, Train?> }
-  claim every supply, found in @known { is_nearest(found, @goal, @stock, supply) }
+  claim every supply, found in @known { is_best_in_supply(found, @goal, @stock, supply) }
 
 fn Chooser.new(take goal: Goal, take stock: Shelf) -> Chooser {
   Chooser { goal, stock, known: Map() }
@@ -94,24 +94,27 @@ fn Chooser.choose(edit self, index: Train, leeway: Leeway) -> Train? {
 
 // Starts from the whole shelf, and only holds back an index wheel that the nearest train competes
 // for. Most index trains compete for none, and the rest for the same few.
-fn Chooser.nearest_beside(edit self, held: [Wheel], leeway: Leeway) -> Train? {
-  claim is_nearest(result, @goal, @stock, Supply { held, leeway })
+fn Chooser.nearest_beside(edit self, taken: [Wheel], leeway: Leeway) -> Train? {
+  claim is_best_in_supply(result, @goal, @stock, Supply { taken, leeway })
 
-  var supply = Supply { held: [], leeway }
+  var supply = Supply { taken: [], leeway }
   loop {
-    invariant every wheel: Wheel { @stock.left(wheel, held) <= @stock.left(wheel, supply.held) }
+    invariant every wheel: Wheel {
+      @stock.left(wheel, taken) <= @stock.left(wheel, supply.taken)
+    }
 
     best = try @search(supply)
     contested = best.wheels().first_where(wheel => {
-      @stock.left(wheel, held) < min(shelf.copies_in(best, wheel), @stock.left(wheel, supply.held))
+      @stock.left(wheel, taken)
+        < min(shelf.copies_in(best, wheel), @stock.left(wheel, supply.taken))
     }) else return best
 
-    supply.held.push(contested)
+    supply.taken.push(contested)
   }
 }
 
 fn Chooser.search(edit self, supply: Supply) -> Train? {
-  claim is_nearest(result, @goal, @stock, supply)
+  claim is_best_in_supply(result, @goal, @stock, supply)
 
   if @known.get(supply) is some(found) { return found }
   found = nearest(@goal, @stock, supply)
@@ -123,7 +126,8 @@ spec fn would_do(train: Train, goal: Goal, stock: Shelf, supply: Supply) -> Bool
   rules.meets(train, goal) and stock.covers(train, supply)
 }
 
-spec fn is_nearest(found: Train?, goal: Goal, stock: Shelf, supply: Supply) -> Bool {
+// No train that the supply covers cuts a nearer angle, and there's none only if no train would do.
+spec fn is_best_in_supply(found: Train?, goal: Goal, stock: Shelf, supply: Supply) -> Bool {
   (if found is some(best) { would_do(best, goal, stock, supply) }) and every train: Train {
     if would_do(train, goal, stock, supply) {
       found is some(best) and rules.distance(best, goal) <= rules.distance(train, goal)
@@ -176,7 +180,7 @@ spec fn comes_before(train: Train, small: Int, large: Int) -> Bool {
   (min(train.a, train.c), max(train.a, train.c)) < (small, large)
 }
 
-spec fn is_nearest_before(
+spec fn is_best_so_far(
   small: Int,
   large: Int,
   found: Train?,
@@ -201,16 +205,16 @@ spec fn reach_after(best: Train?, goal: Goal) -> Int {
 // Drivers are tried in the order that settles ties. So each find narrows the band to the angles
 // that are nearer still, and soon most drivers have no driven wheels to try.
 fn nearest(goal: Goal, stock: Shelf, supply: Supply) -> Train? {
-  claim is_nearest(result, goal, stock, supply)
+  claim is_best_in_supply(result, goal, stock, supply)
 
   (room, costs) = (goal.differential.clearance, Costs(stock, supply))
   var best: Train? = none, band = goal.band(goal.helix.tolerance())
   for small in room.min_wheel..room.max_wheel + 1 {
-    invariant is_nearest_before(small, small, best, goal, stock, supply)
+    invariant is_best_so_far(small, small, best, goal, stock, supply)
     invariant rules.is_band(band, reach_after(best, goal), goal)
 
     for large in small..room.max_wheel + 1 {
-      invariant is_nearest_before(small, large, best, goal, stock, supply)
+      invariant is_best_so_far(small, large, best, goal, stock, supply)
       invariant rules.is_band(band, reach_after(best, goal), goal)
 
       train = nearest_with(small, large, band, goal, stock, supply, costs) else continue

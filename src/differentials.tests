@@ -11,13 +11,13 @@ fn usual_goal(degrees: Degrees) -> Goal {
   Goal { helix: Helix { degrees, hand: :right }, module_mm: 2, differential }
 }
 
-test "the nearest wheels are chosen, of those that aren't held" {
+test "the nearest wheels are chosen, of those that aren't taken" {
   (goal, stock) = (usual_goal(15), shelf_with([30, 37, 45, 48, 55, 60, 75, 80, 85, 90]))
-  expect nearest(goal, stock, Supply { held: [], leeway: :nothing })
+  expect nearest(goal, stock, Supply { taken: [], leeway: :nothing })
     == Train { a: 55, b: 75, c: 90, d: 85 }
-  expect nearest(goal, stock, Supply { held: [75], leeway: :nothing })
+  expect nearest(goal, stock, Supply { taken: [75], leeway: :nothing })
     == Train { a: 37, b: 90, c: 85, d: 45 }
-  expect nearest(goal, stock, Supply { held: [90], leeway: :nothing }) is none
+  expect nearest(goal, stock, Supply { taken: [90], leeway: :nothing }) is none
 }
 
 const largest = 14
@@ -80,7 +80,7 @@ test "the search chooses what trying every train does" {
     (goal, stock) = (random_goal(edit rng), random_shelf(edit rng))
     all = by_trying_all(goal)
     for leeway in Leeway.all {
-      supply = Supply { held: [1 + rng.below(largest)], leeway }
+      supply = Supply { taken: [1 + rng.below(largest)], leeway }
       found = nearest(goal, stock, supply)
       expect found.map(choice_of)
         == all.first_where(train => stock.covers(train, supply)).map(choice_of)
@@ -107,7 +107,7 @@ test "each index train gets the nearest wheels that it leaves, whatever was aske
       )
       expect chooser.choose(index, leeway).map(choice_of) == expected.map(choice_of)
 
-      alone = all.first_where(train => stock.covers(train, Supply { held: [], leeway }))
+      alone = all.first_where(train => stock.covers(train, Supply { taken: [], leeway }))
       if expected is not none and expected != alone { displaced += 1 }
     }
   }

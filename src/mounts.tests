@@ -59,7 +59,7 @@ test "the wheels of two mounts are both counted, even if their trains are the sa
   })
 }
 
-test "a wheel is held whichever place it's in, and whichever order it's mounted for" {
+test "a wheel is in use whichever place it's in, and whichever order it's mounted for" {
   with_server(() => {
     tom = shops.twins_for_37()
     stock_up(tom, [24, 24, 37, 37, 40, 40, 40, 74, 80])

@@ -77,28 +77,28 @@ pub proof fn places_do_not_matter(one: Gearing, other: Gearing, stock: Shelf) {
   }
 }
 
-// What's left of a wheel once another train has taken those that are `held`.
-pub fn Shelf.left(self, wheel: Wheel, held: [Wheel]) -> Int {
-  @free(wheel) - held.count(each => each == wheel)
+// What's left of a wheel once another train has `taken` its own.
+pub fn Shelf.left(self, wheel: Wheel, taken: [Wheel]) -> Int {
+  @free(wheel) - taken.count(each => each == wheel)
 }
 
-fn Shelf.shortage_beside(self, train: Train, held: [Wheel]) -> Shortage {
+fn Shelf.shortage_beside(self, train: Train, taken: [Wheel]) -> Shortage {
   claim (result is :nothing) == every wheel: Wheel {
-    rules.copies_used(wheel, train) <= max(@left(wheel, held), 0)
+    rules.copies_used(wheel, train) <= max(@left(wheel, taken), 0)
   }
 
   claim if result is :one(wheel) {
-    rules.copies_used(wheel, train) == max(@left(wheel, held), 0) + 1 and every other: Wheel {
-      other == wheel or rules.copies_used(other, train) <= max(@left(other, held), 0)
+    rules.copies_used(wheel, train) == max(@left(wheel, taken), 0) + 1 and every other: Wheel {
+      other == wheel or rules.copies_used(other, train) <= max(@left(other, taken), 0)
     }
   }
 
   // Each place on the machine takes a copy, after the places before it have taken theirs.
   Train { a, b, c, d } = train
-  lacks_a = @left(a, held) < 1
-  lacks_b = @left(b, held) < 1 + Int(b == a)
-  lacks_c = @left(c, held) < 1 + Int(c == a) + Int(c == b)
-  lacks_d = @left(d, held) < 1 + Int(d == a) + Int(d == b) + Int(d == c)
+  lacks_a = @left(a, taken) < 1
+  lacks_b = @left(b, taken) < 1 + Int(b == a)
+  lacks_c = @left(c, taken) < 1 + Int(c == a) + Int(c == b)
+  lacks_d = @left(d, taken) < 1 + Int(d == a) + Int(d == b) + Int(d == c)
   match (lacks_a, lacks_b, lacks_c, lacks_d) {
     (false, false, false, false) => :nothing
     (true, false, false, false) => :one(a)
@@ -120,16 +120,16 @@ pub fn Shelf.allows(self, shortage: Shortage, leeway: Leeway) -> Bool {
   }
 }
 
-// What a differential may use: the free wheels, less those that the index train holds, and perhaps
-// one more.
-pub data Supply { held: List<Wheel>, leeway: Leeway }
+// What a differential may use: the free wheels, less those that the index train has taken, and
+// perhaps one more.
+pub data Supply { taken: List<Wheel>, leeway: Leeway }
 
 pub fn Shelf.covers(self, train: Train, supply: Supply) -> Bool {
-  @allows(@shortage_beside(train, supply.held), supply.leeway)
+  @allows(@shortage_beside(train, supply.taken), supply.leeway)
 }
 
 // A train whose wheels cost more than 1 in all isn't covered, so a search can give up on it early.
 pub fn Shelf.cost(self, wheel: Wheel, supply: Supply) -> Size {
-  if @left(wheel, supply.held) >= 1 { return 0 }
+  if @left(wheel, supply.taken) >= 1 { return 0 }
   if @allows(:one(wheel), supply.leeway) { 1 } else { 2 }
 }

@@ -4,18 +4,16 @@ compares the built server with a model. The model follows README.md and NOTES.md
 train. Its argument is the number of rounds, each of which has every kind of shop."""
 import functools
 import itertools
-import json
 import math
 import operator
 import random
 import re
 import sys
-import urllib.error
 from collections import Counter, defaultdict, namedtuple
 from decimal import Decimal
 from fractions import Fraction
 
-from client import call, running_server
+from client import call, refusal, running_server, send
 
 ROUNDS = int(sys.argv[1]) if len(sys.argv) > 1 else 2
 SIZES = range(6, 25)
@@ -187,7 +185,7 @@ def spoiled_by(mount, corrected):
     return {code for code, applies in faults.items() if applies}
 
 
-def refusal(mount, free):
+def first_fault(mount, free):
     faults = {
         "machine_in_use": is_held("machine_id", mount["machine_id"]),
         "cutter_in_use": is_held("cutter_id", mount["cutter_id"]),
@@ -298,21 +296,10 @@ def check_setups(order_id):
 
 # ## Changes
 
-def change(method, path, body=None, is_refused=False):
-    """Returns the reply, which has to be a 409 if the model refuses, and otherwise a success."""
-    try:
-        reply = call(method, path, body)
-    except urllib.error.HTTPError as error:
-        assert is_refused and error.code == 409, (method, path, body, error.read())
-        return json.load(error)
-    assert not is_refused, (method, path, body)
-    return reply
-
-
 def change_unless(in_the_way, code, method, path, body=None):
     """The change has to be refused exactly if any of these mounts is in the way, and then to name
     the oldest."""
-    reply = change(method, path, body, is_refused=bool(in_the_way))
+    reply = (refusal if in_the_way else call)(method, path, body)
     if in_the_way:
         oldest = min(in_the_way)
         assert reply.get("code") == code, (method, path, reply)
@@ -325,7 +312,7 @@ def change_unless(in_the_way, code, method, path, body=None):
 
 
 def add(path, record):
-    RECORDS[path][change("POST", path, record)["id"]] = record
+    RECORDS[path][call("POST", path, record)["id"]] = record
 
 
 def remove(path, id):
@@ -448,10 +435,10 @@ def random_mount():
 def try_mounts():
     """Sends a mount that's valid, if it finds one, after one of each kind that isn't."""
     free = owned - in_use()
-    by_refusal = {refusal(mount, free): mount for mount in (random_mount() for _ in range(800))}
-    valid = by_refusal.pop(None, None)
-    for code, mount in by_refusal.items():
-        assert change("POST", "/mounts", mount, is_refused=True)["code"] == code, mount
+    by_fault = {first_fault(mount, free): mount for mount in (random_mount() for _ in range(800))}
+    valid = by_fault.pop(None, None)
+    for code, mount in by_fault.items():
+        assert refusal("POST", "/mounts", mount)["code"] == code, mount
         seen[code] += 1
     if valid:
         add("/mounts", valid)
@@ -466,16 +453,13 @@ def try_order_near_least_diameter(is_helical):
         order = {**order, "teeth": order["teeth"] // 2, "helix": helix}
     least = least_diameter(order)
     diameter = least + rng.choice([-1, 0, 1]) * Decimal("0.0001")
-    try:
-        id = call("POST", "/orders", {**order, "diameter_mm": float(diameter)})["id"]
-    except urllib.error.HTTPError as error:
-        reply = json.load(error)
-        assert diameter < least and error.code == 400, (order, diameter, reply)
+    status, reply = send("POST", "/orders", {**order, "diameter_mm": float(diameter)})
+    assert status == (400 if diameter < least else 201), (order, diameter, reply)
+    if diameter < least:
         assert reply["field"] == "diameter_mm" and f" {least:.4f} " in reply["error"], reply
         seen["a diameter that's too small", is_helical] += 1
     else:
-        assert diameter >= least, (order, diameter)
-        call("DELETE", f"/orders/{id}")
+        call("DELETE", f"/orders/{reply['id']}")
         seen["the least diameter", is_helical] += diameter == least
     assert call("GET", "/orders")["items"] == []
 

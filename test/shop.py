@@ -1,15 +1,13 @@
 #!/usr/bin/env python3
 """Runs the built server against a brute-force search, and then on the largest shops allowed."""
 import itertools
-import json
 import random
 import time
-import urllib.error
 from collections import Counter
 from concurrent.futures import ThreadPoolExecutor
 from fractions import Fraction
 
-from client import call, running_server
+from client import call, refusal, running_server
 
 
 def machine(name, constant, wheels, pairs, margin):
@@ -110,14 +108,6 @@ def restock(sizes, copies):
 def widest_machine(number):
     # With a constant of 1, no pair of drivers is ruled out early, which is the slowest case.
     return machine(f"Large {number}", Fraction(1), (1, 300), (2, 600), 0)
-
-
-def refusal(method, path, body=None):
-    try:
-        call(method, path, body)
-    except urllib.error.HTTPError as error:
-        return json.load(error)
-    raise AssertionError(f"{method} {path} wasn't refused")
 
 
 def corrects_an_order_on_every_machine(machine_ids):

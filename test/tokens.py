@@ -7,10 +7,9 @@ import random
 import subprocess
 import threading
 import time
-import urllib.error
 from concurrent.futures import ThreadPoolExecutor
 
-from client import PORT, call, running_server
+from client import PORT, call, running_server, send
 
 OTHER_PORT = PORT + 1
 PATH = "/accounts/2/token"
@@ -19,10 +18,9 @@ rng = random.Random(1)
 
 def call_as(token, method, path, body=None):
     """Calls the other copy, and returns none for a 401."""
-    try:
-        return call(method, path, body, token, OTHER_PORT)
-    except urllib.error.HTTPError as error:
-        assert error.code == 401, (method, path, error.code, error.read())
+    reply = send(method, path, body, token, OTHER_PORT)
+    assert reply.status < 300 or reply.status == 401, (method, path, reply)
+    return None if reply.status == 401 else reply.body
 
 
 @contextlib.contextmanager
@@ -82,12 +80,9 @@ def a_stream_of_slow_writes_keeps_nobody_in():
     token = call("POST", PATH)["token"]
 
     def add_twin():
-        try:
-            call("POST", "/cutters", cutter, token, OTHER_PORT)
-        except urllib.error.HTTPError as error:
-            assert error.code in [401, 409], error.read()
-            return error.code == 409
-        raise AssertionError("a name was recorded twice")
+        reply = send("POST", "/cutters", cutter, token, OTHER_PORT)
+        assert reply.status in [401, 409], reply
+        return reply.status == 409
 
     with ended_during([add_twin] * 48, "DELETE", after=1):
         assert not call_as(token, "GET", "/wheels")

@@ -1,5 +1,6 @@
 #!/usr/bin/env python3
 """Runs the built server against a brute-force search, and then on the largest shops allowed."""
+import contextlib
 import itertools
 import random
 import time
@@ -110,22 +111,35 @@ def widest_machine(number):
     return machine(f"Large {number}", Fraction(1), (1, 300), (2, 600), 0)
 
 
-def corrects_an_order_on_every_machine(machine_ids):
+@contextlib.contextmanager
+def one_order_on_every_machine(machine_ids):
+    """Yields the order's id and its mounts, which are taken off afterwards."""
     order_id, wheels = add_order(1), dict.fromkeys("abcd", 40)
     mounts = []
     for id in machine_ids:
         ids = {"order_id": order_id, "machine_id": id, "cutter_id": add_cutter(f"Large {id}")}
         mounts.append(call("POST", "/mounts", {**ids, "wheels": wheels}))
 
-    order = {"customer": "ä" * 100, "teeth": 1, "module_mm": 2, "diameter_mm": 20000}
-    began = time.monotonic()
-    reply = call("PUT", f"/orders/{order_id}", order)
-    print(f"a correction on {len(mounts)} machines: {time.monotonic() - began:.2f} s")
-    assert reply == {"id": order_id, "angle_degrees": 20, **order}, reply
+    yield order_id, mounts
+    for mount in mounts:
+        call("DELETE", f"/mounts/{mount['id']}")
+        call("DELETE", f"/cutters/{mount['cutter_id']}")
 
+
+LARGEST_CORRECTION = {"customer": "ä" * 100, "teeth": 1, "module_mm": 2, "diameter_mm": 20000}
+
+
+def corrects_an_order_on_every_machine(order_id, mounts):
+    began = time.monotonic()
+    reply = call("PUT", f"/orders/{order_id}", LARGEST_CORRECTION)
+    print(f"a correction on {len(mounts)} machines: {time.monotonic() - began:.2f} s")
+    assert reply == {"id": order_id, "angle_degrees": 20, **LARGEST_CORRECTION}, reply
+
+
+def each_refusal_names_its_mount(order_id, mounts):
     last, began = mounts[-1], time.monotonic()
     for number, request in [
-        (0, ("PUT", f"/orders/{order_id}", {**order, "teeth": 2})),
+        (0, ("PUT", f"/orders/{order_id}", {**LARGEST_CORRECTION, "teeth": 2})),
         (0, ("DELETE", f"/orders/{order_id}")),
         (0, ("PUT", "/wheels/40", {"copies": 399})),
         (0, ("DELETE", "/wheels/40")),
@@ -135,10 +149,6 @@ def corrects_an_order_on_every_machine(machine_ids):
     ]:
         assert f"mount {mounts[number]['id']} off Large {number} " in refusal(*request)["error"]
     print(f"seven refusals among {len(mounts)} mounts: {time.monotonic() - began:.2f} s")
-
-    for mount in mounts:
-        call("DELETE", f"/mounts/{mount['id']}")
-        call("DELETE", f"/cutters/{mount['cutter_id']}")
 
 
 def answers_for_the_largest_shop():
@@ -155,7 +165,9 @@ def answers_for_the_largest_shop():
         for answer in pool.map(timed_search, [1] * 4):
             assert len(answer["setups"]) == 100 * 200
 
-    corrects_an_order_on_every_machine(ids)
+    with one_order_on_every_machine(ids) as (order_id, mounts):
+        corrects_an_order_on_every_machine(order_id, mounts)
+        each_refusal_names_its_mount(order_id, mounts)
     for id in ids:
         call("DELETE", f"/machines/{id}")
 

@@ -19,7 +19,6 @@
 
 ## Other rules
 ### Values
-- An order with no angle is 20°, and the reply shows it.
 - Sizes, angles and diameters have up to four decimal places, and more are refused, not rounded.
 - A wheel has 1 to 300 teeth and up to 1,000 copies, and a gear 1 to 10,000 teeth. A module is at most 100 mm, a diameter 20,000 mm, and each term of a constant 1,000,000.
 - The diameter is the blank's outside diameter. It may be far above teeth × module, since a blank may have a flange.
@@ -29,7 +28,7 @@
 - A character is invisible if Unicode calls it default-ignorable, or a control or format character, and it isn't white space.
 
 ### Setups
-- A wheel is free if it isn't mounted, in either train. A busy machine's own wheels aren't free, even for its next order.
+- A busy machine's own wheels aren't free, even for its next order.
 - An order reserves nothing, so the setups in one list are alternatives, and may share wheels.
 - Trains that only swap the two drivers, or the two driven wheels, are listed once. Any arrangement that fits may be mounted, listed or not.
 - Setups are listed by machine, oldest first, then by the smaller driver, the larger driver and the smaller driven wheel.

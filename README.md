@@ -17,7 +17,7 @@ You need Stet, Postgres 14 or later, and curl 7.82 or later. These commands buil
 stet build
 export ADMIN_TOKEN=$(openssl rand -hex 16)
 kit/bin/with-database tmp/main &
-curl -s --retry 6 --retry-connrefused 127.0.0.1:8080/healthz  # Waits until it's up.
+curl -s -w '\n' --retry 6 --retry-connrefused 127.0.0.1:8080/healthz  # Waits until it's up.
 api() { curl -s -w '\n' -H "Authorization: Bearer $ADMIN_TOKEN" "127.0.0.1:8080$@"; }
 ```
 
